@@ -1,0 +1,42 @@
+// Turns one exchange with a source into a range of offsets.
+
+import ./range { Range }
+import ./units { Offset, Rate, RateLimit, Uptime, gain }
+
+// This leaves room in an Offset for the drift that's added as a sample ages.
+pub type Measured = i128 where -(1 << 65) <= it <= 1 << 65
+
+// At the uptime `at`, the true time less the uptime was between `low` and `high`.
+pub data Sample { at: Uptime, low: Measured, high: Measured } where low <= high
+
+// The drift is the rate at which the offset grows, so it's positive if the oscillator is slow.
+pub data DriftRange { low: Rate, high: Rate } where low <= high
+
+// What a source said: when the request reached it, when it replied, and how wrong it may be.
+pub data Answer { received: Int, sent: Int, error: Int }
+
+// Allows for the grain of the timestamps, and for rounding.
+const reading_error = 1000
+
+// A request can't arrive before it's sent, and nor can a reply. That bounds the offset from both
+// sides, without supposing that the two trips took equally long. Returns none if no working clock
+// could have given this answer.
+pub fn measure(sent: Uptime, answer: Answer, received: Uptime, max_drift: RateLimit) -> Sample? {
+  if received < sent or answer.sent < answer.received or answer.error < 0 { return none }
+
+  error = i128(answer.error) + reading_error
+  low = i128(answer.sent) - received - error
+  high = i128(answer.received) - sent + error + gain(max_drift, sent, received)
+  if low <= high { Sample { at: received, low, high } } else { none }
+}
+
+pub fn Sample.width(self) -> i128 { @high - @low }
+
+// Returns the range that the offset is in at another time, if the drift stayed within `drift`.
+pub fn Sample.range_at(self, now: Uptime, drift: DriftRange) -> Range {
+  one = gain(drift.low, @at, now)
+  other = gain(drift.high, @at, now)
+
+  // The extra nanosecond makes up for rounding.
+  Range { low: @low + min(one, other) - 1, high: @high + max(one, other) + 1 }
+}
