@@ -1,0 +1,80 @@
+// Keeps one source's recent samples, and works out what they say for certain. Each source is judged
+// by its own samples alone, so a bad one can't spoil what's known of the others.
+
+import ./range { Range }
+import ./sample { DriftRange, Measured, Sample }
+import ./units { Rate, RateLimit, Uptime, billion }
+
+// At the usual longest poll this is 18 hours, which is enough to outlast a working day's traffic.
+pub const window = 64
+
+// The drift is never beyond `max_drift`, and its highest and lowest are at most `wander` apart.
+pub data Oscillator { max_drift: RateLimit, wander: RateLimit }
+
+pub type History {
+  // These are in order of time, and don't contradict each other.
+  pub readonly samples: List<Sample>,
+  // What they all say together, as of the newest.
+  pub readonly summary: Sample,
+  pub readonly drift: DriftRange,
+} where 1 <= samples.size <= window
+
+pub fn History.new(first: Sample, oscillator: Oscillator) -> History {
+  History { samples: [first], summary: first, drift: any_drift(oscillator) }
+}
+
+pub fn any_drift(oscillator: Oscillator) -> DriftRange {
+  DriftRange { low: -oscillator.max_drift, high: oscillator.max_drift }
+}
+
+// If the new sample contradicts the older ones, then the source or our own clock has jumped, and
+// the history starts again.
+pub fn History.with_sample(self, newest: Sample, oscillator: Oscillator) -> History {
+  var samples = copy @samples.last_items(window - 1)
+  samples.push(newest)
+
+  if bound_drift(samples, oscillator) is some(drift)
+      and summarize(samples, newest, drift) is some(summary) {
+    History { samples, summary, drift }
+  } else {
+    History.new(newest, oscillator)
+  }
+}
+
+pub fn History.range_at(self, now: Uptime) -> Range { @summary.range_at(now, @drift) }
+
+// Any two samples bound the mean drift between them, and the drift is never further than the wander
+// from that mean. Returns none if no drift fits them all.
+fn bound_drift(samples: [Sample], oscillator: Oscillator) -> DriftRange? {
+  var low = i128(-oscillator.max_drift), high = i128(oscillator.max_drift)
+  for index, later in samples {
+    for earlier in samples[..index] {
+      span = later.at - earlier.at
+      if span <= 0 { continue }
+
+      // The extra part per billion makes up for rounding.
+      low = max(low, (later.low - earlier.high) * billion / span - oscillator.wander - 1)
+      high = min(high, (later.high - earlier.low) * billion / span + oscillator.wander + 1)
+    }
+  }
+
+  if low <= high { DriftRange { low: Rate(low), high: Rate(high) } } else { none }
+}
+
+// Returns the part that the samples' ranges have in common, or none if there isn't one. This is
+// what favors quick exchanges: the quickest trip out sets the high end, and the quickest trip back
+// sets the low one, even if they were in different exchanges.
+fn summarize(samples: [Sample], newest: Sample, drift: DriftRange) -> Sample? {
+  var low: i128 = newest.low, high: i128 = newest.high
+  for sample in samples {
+    range = sample.range_at(newest.at, drift)
+    low = max(low, range.low)
+    high = min(high, range.high)
+  }
+
+  if low <= high {
+    Sample { at: newest.at, low: Measured(low), high: Measured(high) }
+  } else {
+    none
+  }
+}
