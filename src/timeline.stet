@@ -1,0 +1,36 @@
+// Converts between the system clock, which we steer, and the uptime, which runs free. It relies on
+// the daemon to apply each step and speed as it's told.
+
+import ./units { Offset, Rate, RateLimit, Uptime, billion }
+
+// What's left over from a division by a clock's speed.
+type Remainder = Int where 0 <= it < 2 * billion
+
+// When the clock last read `clock`, the uptime was `uptime`. Since then it has run at `speed`.
+pub data Timeline { clock: Int, uptime: Uptime = 0, speed: Rate = 0, remainder: Remainder = 0 }
+
+// Returns what the offset would be if the clock were right.
+pub fn Timeline.offset(self) -> Offset { i128(@clock) - @uptime }
+
+// Returns none if the clock can't have run to `now` by itself, because that's earlier than before,
+// or centuries later.
+pub fn Timeline.advanced_to(self, now: Int) -> Timeline? {
+  if now < @clock { return none }
+
+  // The remainder is carried, so that rounding doesn't add up over many calls.
+  scaled = (i128(now) - @clock) * billion + @remainder
+  uptime = try Uptime.of(@uptime + scaled / (billion + @speed))
+  Timeline { clock: now, uptime, speed: @speed, remainder: Remainder(scaled % (billion + @speed)) }
+}
+
+// Returns the latest that the uptime can have been at a reading that's no later than the last one.
+// The speed may have changed since then, so this supposes the fastest.
+pub fn Timeline.latest_uptime_at(self, reading: Int, max_speed: RateLimit) -> Uptime? {
+  Uptime.of(@uptime - (i128(@clock) - reading) * billion / (billion + max_speed))
+}
+
+// Returns what the clock will read once `wait` more of uptime has passed.
+pub fn Timeline.clock_after(self, wait: Uptime) -> Int {
+  reading = @clock + (i128(wait) * (billion + @speed) + billion - 1) / billion
+  Int.of(reading) else Int.max_value()  // That's in the year 2262, so it stands for never.
+}
