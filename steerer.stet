@@ -1,2 +1,95 @@
 // Decides which time sources to ask and believe, and how to steer a computer's clock. The daemon
 // that calls it keeps the sockets and the clock.
+//
+// A time is in nanoseconds since 1970. Each `now` must be a fresh reading of the system clock.
+
+import ./src/sample { Answer, measure }
+import ./src/settings { BadSetting, Config, Settings }
+import ./src/source { Request, Source }
+import ./src/timeline { Timeline }
+
+// The four timestamps of an exchange with a source.
+pub data Exchange {
+  source: Int,
+  // The `now` that `next_request` was given, as the reply quotes it.
+  request_sent: Int,
+  // These two are by the source's clock.
+  request_received: Int,
+  reply_sent: Int,
+  // This is by the system clock.
+  reply_received: Int,
+  // How wrong the source says that its own clock may be. In NTP, that's half of the root delay plus
+  // the root dispersion.
+  source_error_ns: Int,
+}
+
+pub type Receipt =
+  | accepted
+  // It isn't the first reply to the latest request to that source.
+  | unrequested
+  // Its timestamps contradict each other. The request can still be answered.
+  | impossible
+
+// All that's known of the sources and the clock.
+pub type Steerer { config: Config, timeline: Timeline, sources: List<Source> }
+
+export fn Steerer.new(settings: Settings, now: Int) -> Steerer fails BadSetting {
+  config = settings.checked()
+  Steerer {
+    config,
+    timeline: Timeline { clock: now },
+    sources: List.filled(config.source_count, Source {}),
+  }
+}
+
+// Returns a source that's due to be asked, if there is one. Send it a request that carries `now`,
+// and call this again for the next.
+export fn Steerer.next_request(edit self, now: Int) -> Int? {
+  @advance_to(now)
+  index = try @sources.find_where(source => source.wait(@timeline.uptime, @config) == 0)
+  @sources[index].ask(Request { clock: now, uptime: @timeline.uptime })
+  index
+}
+
+// Takes in a reply, whose fields may hold anything. Unless it's accepted, nothing changes.
+export fn Steerer.report(edit self, exchange: Exchange) -> Receipt {
+  request = @request_answered_by(exchange) else return :unrequested
+  if exchange.reply_received < exchange.request_sent { return :impossible }
+
+  // A reply may have waited in its socket while other calls were made.
+  timeline =
+    @timeline.advanced_to(max(exchange.reply_received, @timeline.clock)) else return :impossible
+  received =
+    timeline.latest_uptime_at(exchange.reply_received, @config.max_speed) else return :impossible
+  answer = Answer {
+    received: exchange.request_received,
+    sent: exchange.reply_sent,
+    error: exchange.source_error_ns,
+  }
+
+  sample =
+    measure(request.uptime, answer, received, @config.oscillator.max_drift) else return :impossible
+
+  @timeline = timeline
+  @sources[exchange.source].record(sample, @config.oscillator)
+  :accepted
+}
+
+fn Steerer.request_answered_by(self, exchange: Exchange) -> Request? {
+  request = try @sources.get(exchange.source)?.pending
+  if request.clock == exchange.request_sent { request } else { none }
+}
+
+// Call this if something else has set the clock, or the computer has been asleep. It forgets every
+// measurement, and asks the sources again. So does any `now` that's earlier than the last reading.
+export fn Steerer.clock_was_disturbed(edit self, now: Int) {
+  @timeline = Timeline { clock: now, speed: @timeline.speed }
+  @sources = List.filled(@config.source_count, Source {})
+}
+
+fn Steerer.advance_to(edit self, now: Int) {
+  match @timeline.advanced_to(now) {
+    some(timeline) => @timeline = timeline
+    none => @clock_was_disturbed(now)
+  }
+}

@@ -1,0 +1,56 @@
+// What's known of one source, and when to ask it next.
+
+import ./history { History, Oscillator }
+import ./sample { Sample }
+import ./settings { Config }
+import ./units { Uptime }
+
+// When a request was sent. Its reply has to quote `clock`.
+pub data Request { clock: Int, uptime: Uptime }
+
+// Counting further would change nothing, since no interval can be doubled this often.
+const max_unanswered = 64
+
+type Unanswered = Int where 0 <= it <= max_unanswered
+
+// The interval doubles each time that a source has given this many more samples.
+const samples_per_doubling = 8
+
+pub data Source {
+  history: History? = none,
+  // The one request that may still be answered.
+  pending: Request? = none,
+  last_asked: Uptime? = none,
+  // The requests since the last good reply, including the pending one.
+  unanswered: Unanswered = 0,
+}
+
+pub fn Source.ask(edit self, request: Request) {
+  @pending = request
+  @last_asked = request.uptime
+  @unanswered = min(@unanswered + 1, max_unanswered)
+}
+
+pub fn Source.record(edit self, sample: Sample, oscillator: Oscillator) {
+  @pending = none
+  @unanswered = 0
+  @history = match @history {
+    some(history) => history.with_sample(sample, oscillator)
+    none => History.new(sample, oscillator)
+  }
+}
+
+// Returns how long it is until the source should be asked, which is 0 if it's due.
+pub fn Source.wait(self, now: Uptime, config: Config) -> Uptime {
+  asked = @last_asked else return 0
+  interval = @poll_interval(config)
+  interval - (now - asked).clamp(0, interval)
+}
+
+// To spare the link, a source is asked less often as it gets better known, or while it's silent.
+// That also gives a very slow reply time to arrive before its request is replaced.
+fn Source.poll_interval(self, config: Config) -> Uptime {
+  sample_count = @history?.samples.size else 0
+  doublings = max(sample_count / samples_per_doubling, @unanswered - 1)
+  Uptime(min(i128(config.min_poll) << doublings, config.max_poll))
+}
