@@ -1,0 +1,111 @@
+// Makes the best guesses that one source's samples allow. A history's ranges are certain, but over
+// a satellite link they're far too wide to steer by.
+
+import ./history { History, Oscillator }
+import ./sample { DriftRange, Sample }
+import ./units { Offset, Rate, Uptime, billion }
+
+// A guess at an offset or a drift. Its weight is one over the square of its likely error.
+pub data Guess { value: Offset, weight: F64 }
+
+// The wander is a worst case. This is nearer to what it is from one hour to the next.
+fn usual_wander(oscillator: Oscillator) -> Rate { oscillator.wander / 8 }
+
+// Takes the middle between the quickest trip out and the quickest trip back, so a queue in either
+// direction doesn't move the guess. An older trip counts as a little slower than it was.
+pub fn guess_offset(history: History, now: Uptime, drift: Rate, oscillator: Oscillator) -> Guess {
+  claim history.range_at(now).has(result.value)
+
+  limit = oscillator.max_drift
+  likely = DriftRange {
+    low: (drift - usual_wander(oscillator)).clamp(-limit, limit),
+    high: (drift + usual_wander(oscillator)).clamp(-limit, limit),
+  }
+
+  first = history.samples[0].range_at(now, likely)
+  var low = first.low, high = first.high
+  for sample in history.samples[1..] {
+    range = sample.range_at(now, likely)
+    low = max(low, range.low)
+    high = min(high, range.high)
+  }
+
+  certain = history.range_at(now)
+  Guess {
+    value: ((low + high) / 2).clamp(certain.low, certain.high),
+    weight: weight_for(F64(certain.width()) / 2.0),
+  }
+}
+
+// Fits a line to the middles of the samples, by weighted least squares. A delay that's always
+// lopsided moves the line but doesn't tilt it. Returns none until the slope is worth having.
+pub fn guess_drift(history: History, oscillator: Oscillator) -> Guess? {
+  points = weighted_points(history, oscillator)
+  total = sum_over(points, _ => 1.0)
+  mean_time = sum_over(points, point => point.seconds) / total
+  mean_offset = sum_over(points, point => point.offset) / total
+  spread = sum_over(points, point => (point.seconds - mean_time).powi(2))
+
+  // The slope's likely error is one over the root of the spread.
+  limit = oscillator.max_drift
+  if spread < weight_for(F64(limit) / 8.0) { return none }
+
+  slope =
+    sum_over(points, point => (point.seconds - mean_time) * (point.offset - mean_offset)) / spread
+  Guess { value: slope.round().to_int_clamped(-limit, limit), weight: spread }
+}
+
+// A sample's time and middle. Both are relative to the history's summary, to keep their precision.
+data Point { seconds: F64, offset: F64, weight: F64 }
+
+fn weighted_points(history: History, oscillator: Oscillator) -> List<Point> {
+  summary = history.summary
+  quickest =
+    history.samples.map(sample => sample.width()).min() else panic("a history has a sample")
+
+  // The quickest exchange may have been held up too, but that's less likely among many.
+  least_error = F64(quickest) / 2.0 / F64(history.samples.size)
+
+  history.samples.map(sample => {
+    seconds = F64(sample.at - summary.at) / F64(billion)
+    queuing_error = F64(sample.width() - quickest) / 2.0
+    aging_error = seconds.abs() * F64(usual_wander(oscillator))
+    Point {
+      seconds,
+      offset: F64(sample.low + sample.high - summary.low - summary.high) / 2.0,
+      weight: weight_for(least_error + queuing_error + aging_error),
+    }
+  })
+}
+
+fn sum_over(points: [Point], term: fn(Point) -> F64) -> F64 {
+  var total = 0.0
+  for point in points { total += point.weight * term(point) }
+  total
+}
+
+// Nothing is known more finely than its unit, which also keeps the weight finite.
+fn weight_for(error: F64) -> F64 { 1.0 / (error * error + 1.0) }
+
+// Combines several sources' guesses, by taking the mean of the middle third of their weight. So
+// three equal sources give their median, a far better source is followed alone, and the result
+// doesn't hop about as the weights change. Returns none if there are no guesses.
+pub fn blend(guesses: [Guess]) -> Offset? {
+  sorted = guesses.sorted_by(guess => guess.value)
+  lowest = (try sorted.first()).value
+  highest = (try sorted.last()).value
+
+  var total = 0.0
+  for guess in sorted { total += guess.weight }
+
+  var below = 0.0, above_lowest = 0.0
+  for guess in sorted {
+    above = below + guess.weight / total
+    share = 3.0 * (above.clamp(1.0 / 3.0, 2.0 / 3.0) - below.clamp(1.0 / 3.0, 2.0 / 3.0))
+    above_lowest += share * F64(guess.value - lowest)
+    below = above
+  }
+
+  // Rounding mustn't take it past the highest guess.
+  min(lowest + above_lowest.round().to_int_clamped(0, Int.max_value()), highest)
+}

@@ -1,0 +1,60 @@
+import ./units { second }
+
+const millisecond = 1_000_000
+const crystal = Oscillator { max_drift: 200_000, wander: 10_000 }
+
+// The samples are five minutes apart, the offset starts at 0, and `trips` gives each exchange's
+// milliseconds out and back.
+fn history_of(count: Int, drift: Int, trips: fn(Int) -> (Int, Int)) -> History {
+  samples = List.filled_by(count, index => {
+    (up, down) = trips(index)
+    offset = drift * 300 * index
+    Sample {
+      at: 300 * index * second,
+      low: offset - down * millisecond,
+      high: offset + up * millisecond,
+    }
+  })
+
+  var history = History.new(samples[0], crystal)
+  for sample in samples[1..] { history = history.with_sample(sample, crystal) }
+  history
+}
+
+test "the drift is learned through a delay that's always lopsided" {
+  drift = each(-150_000, 0, 37_000)
+  expect guess_drift(history_of(40, drift, _ => (500, 100)), crystal)?.value == drift
+}
+
+test "slow exchanges hardly tilt the drift" {
+  // For the last quarter of the time, someone is sending a large file.
+  history = history_of(64, 37_000, index => (if index >= 48 { 2300 } else { 300 }, 300))
+  expect guess_drift(history, crystal) is some(guess) and (guess.value - 37_000).abs() < 200
+}
+
+test "a few vague samples say nothing about the drift" {
+  expect guess_drift(history_of(each(1, 2, 3), 37_000, _ => (300, 300)), crystal) is none
+}
+
+test "the offset is right even if no exchange was quick both ways" {
+  history = history_of(10, 37_000, index => if index % 2 == 0 { (300, 1500) } else { (900, 300) })
+  guess = guess_offset(history, 2700 * second, 37_000, crystal)
+  expect (guess.value - 37_000 * 2700).abs() < millisecond / 5
+}
+
+fn blend_of(pairs: [(Int, F64)]) -> Offset? {
+  blend(pairs.map(((value, weight)) => Guess { value, weight }))
+}
+
+test "guesses are blended by the middle of their weight" {
+  expect blend_of([]) is none
+  expect blend_of([(7, 1e-30)]) == 7
+  expect blend_of([(100, 1.0), (200, 1.0)]) == 150
+  expect blend_of([(9000, 1.0), (100, 1.0), (110, 1.0)]) == 110
+  expect blend_of([(100, 1.0), (200, 50.0), (90, 1.0)]) == 200
+}
+
+test "a blend keeps its precision when the clock is decades out" {
+  far = 1_800_000_000 * second
+  expect blend_of([(far + 1, 1.0), (far + 5, 1.0)]) == far + 3
+}
