@@ -5,8 +5,9 @@
 
 import ./src/sample { Answer, measure }
 import ./src/settings { BadSetting, Config, Settings }
-import ./src/source { Request, Source }
+import ./src/source { Request, Source, Standing }
 import ./src/timeline { Timeline }
+import ./src/vote { hold_vote }
 
 // The four timestamps of an exchange with a source.
 pub data Exchange {
@@ -72,8 +73,12 @@ export fn Steerer.report(edit self, exchange: Exchange) -> Receipt {
 
   @timeline = timeline
   @sources[exchange.source].record(sample, @config.oscillator)
+  _ = hold_vote(edit @sources, timeline.uptime)
   :accepted
 }
+
+// Says whether a source is believed. Returns none if there's no such source.
+export fn Steerer.standing(self, source: Int) -> Standing? { @sources.get(source)?.standing }
 
 fn Steerer.request_answered_by(self, exchange: Exchange) -> Request? {
   request = try @sources.get(exchange.source)?.pending

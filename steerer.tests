@@ -114,3 +114,61 @@ test "everything is asked again if the clock goes backward" {
   expect ask_all(edit steerer, start - second) == [0, 1]
   expect steerer.report(exchange(0, start, 0)) == :unrequested
 }
+
+// Asks the sources that are due, and has each reply that it's `ahead` by so much. A source whose
+// entry is none doesn't reply.
+fn poll(edit steerer: Steerer, now: Int, ahead: [Int?]) {
+  for source in ask_all(edit steerer, now) {
+    if ahead[source] is some(by) {
+      expect steerer.report(exchange(source, now, by)) == :accepted
+    }
+  }
+}
+
+fn standings(steerer: Steerer) -> List<Standing> {
+  List.filled_by(steerer.sources.size, source => steerer.standing(source) else panic("it exists"))
+}
+
+test "nobody is believed until most of the sources overlap" {
+  var steerer = new_steerer(3)
+  poll(edit steerer, start, [0, second, none])
+  expect standings(steerer) == [:unconfirmed, :unconfirmed, :unconfirmed]
+
+  poll(edit steerer, start + 16 * second, [0, second, 0])
+  expect standings(steerer) == [:believed, :outvoted, :believed]
+  expect steerer.standing(each(-1, 3)) is none
+}
+
+test "nobody is believed once the majority breaks up" {
+  var steerer = new_steerer(2)
+  poll(edit steerer, start, [0, 0])
+  poll(edit steerer, start + 16 * second, [0, second])
+  expect standings(steerer) == [:unconfirmed, :unconfirmed]
+}
+
+test "an outvoted source is seldom asked, and is believed again once it mends" {
+  var steerer = new_steerer(3)
+  poll(edit steerer, start, [0, second, 0])
+  expect ask_all(edit steerer, start + 1000 * second) == [0, 2]
+
+  // Its old samples lose it one more vote before its new reply is in, so it takes a second round.
+  poll(edit steerer, start + 1100 * second, [0, 0, 0])
+  poll(edit steerer, start + 2200 * second, [0, 0, 0])
+  expect standings(steerer) == [:believed, :believed, :believed]
+}
+
+test "an outage doesn't clear an outvoted source" {
+  var steerer = new_steerer(3)
+  poll(edit steerer, start, [0, second, 0])
+
+  // After a day, the others' ranges are wide enough to take in its error.
+  poll(edit steerer, start + 86_400 * second, [none, second, none])
+  expect standings(steerer) == [:believed, :outvoted, :believed]
+}
+
+test "nor does its own silence" {
+  var steerer = new_steerer(3)
+  poll(edit steerer, start, [0, second, 0])
+  poll(edit steerer, start + 86_400 * second, [0, none, 0])
+  expect standings(steerer) == [:believed, :outvoted, :believed]
+}

@@ -16,6 +16,14 @@ type Unanswered = Int where 0 <= it <= max_unanswered
 // The interval doubles each time that a source has given this many more samples.
 const samples_per_doubling = 8
 
+pub type Standing =
+  // It hasn't answered yet, or no majority of the sources overlaps.
+  | unconfirmed
+  // It agrees with every overlapping majority. Only these sources steer the clock.
+  | believed
+  // It disagreed with an overlapping majority, and hasn't been cleared since.
+  | outvoted
+
 pub data Source {
   history: History? = none,
   // The one request that may still be answered.
@@ -23,6 +31,9 @@ pub data Source {
   last_asked: Uptime? = none,
   // The requests since the last good reply, including the pending one.
   unanswered: Unanswered = 0,
+  standing: Standing = :unconfirmed,
+  // When it last disagreed with a majority.
+  outvoted_at: Uptime = 0,
 }
 
 pub fn Source.ask(edit self, request: Request) {
@@ -47,9 +58,11 @@ pub fn Source.wait(self, now: Uptime, config: Config) -> Uptime {
   interval - (now - asked).clamp(0, interval)
 }
 
-// To spare the link, a source is asked less often as it gets better known, or while it's silent.
-// That also gives a very slow reply time to arrive before its request is replaced.
+// To spare the link, a source is asked less often as it gets better known, and while it's outvoted
+// or silent. The last also gives a very slow reply time to arrive before its request is replaced.
 fn Source.poll_interval(self, config: Config) -> Uptime {
+  if @standing is :outvoted { return config.max_poll }
+
   sample_count = @history?.samples.size else 0
   doublings = max(sample_count / samples_per_doubling, @unanswered - 1)
   Uptime(min(i128(config.min_poll) << doublings, config.max_poll))
