@@ -3,6 +3,7 @@
 //
 // A time is in nanoseconds since 1970. Each `now` must be a fresh reading of the system clock.
 
+import ./src/estimate { Estimate }
 import ./src/sample { Answer, measure }
 import ./src/settings { BadSetting, Config, Settings }
 import ./src/source { Request, Source, Standing }
@@ -31,8 +32,16 @@ pub type Receipt =
   // Its timestamps contradict each other. The request can still be answered.
   | impossible
 
+// How far the system clock is from the true time.
+pub data Accuracy {
+  // The best guess at how far the clock is behind. It's negative if the clock is ahead.
+  offset_ns: Int,
+  // The most that the clock can be wrong by, either way. This includes the offset.
+  uncertainty_ns: Int,
+}
+
 // All that's known of the sources and the clock.
-pub type Steerer { config: Config, timeline: Timeline, sources: List<Source> }
+pub type Steerer { config: Config, timeline: Timeline, sources: List<Source>, estimate: Estimate }
 
 export fn Steerer.new(settings: Settings, now: Int) -> Steerer fails BadSetting {
   config = settings.checked()
@@ -40,6 +49,7 @@ export fn Steerer.new(settings: Settings, now: Int) -> Steerer fails BadSetting 
     config,
     timeline: Timeline { clock: now },
     sources: List.filled(config.source_count, Source {}),
+    estimate: Estimate.new(),
   }
 }
 
@@ -73,8 +83,32 @@ export fn Steerer.report(edit self, exchange: Exchange) -> Receipt {
 
   @timeline = timeline
   @sources[exchange.source].record(sample, @config.oscillator)
-  _ = hold_vote(edit @sources, timeline.uptime)
+  @reconsider(exchange.source)
   :accepted
+}
+
+// A reply from a source that isn't believed is only news if it changes who is.
+fn Steerer.reconsider(edit self, replier: Size) {
+  were_believed = who_is_believed(@sources)
+  majority = hold_vote(edit @sources, @timeline.uptime) else return
+  are_believed = who_is_believed(@sources)
+  if are_believed[replier] or are_believed != were_believed {
+    @estimate = @estimate.revised(@sources, majority, @timeline, @config.oscillator)
+  }
+}
+
+fn who_is_believed(sources: [Source]) -> List<Bool> {
+  sources.map(source => source.standing is :believed)
+}
+
+// Returns none if no majority has agreed since the start or the last disturbance, or if the
+// uncertainty is too large to state, at over 292 years.
+export fn Steerer.accuracy(self, now: Int) -> Accuracy? {
+  error = try @estimate.clock_error(try @timeline.advanced_to(now))
+  Accuracy {
+    offset_ns: try Int.of(error.behind),
+    uncertainty_ns: try Int.of(error.behind.abs() + error.margin),
+  }
 }
 
 // Says whether a source is believed. Returns none if there's no such source.
@@ -86,10 +120,12 @@ fn Steerer.request_answered_by(self, exchange: Exchange) -> Request? {
 }
 
 // Call this if something else has set the clock, or the computer has been asleep. It forgets every
-// measurement, and asks the sources again. So does any `now` that's earlier than the last reading.
+// measurement but the drift, and asks the sources again. So does any `now` that's earlier than the
+// last reading.
 export fn Steerer.clock_was_disturbed(edit self, now: Int) {
   @timeline = Timeline { clock: now, speed: @timeline.speed }
   @sources = List.filled(@config.source_count, Source {})
+  @estimate.forget_fix()
 }
 
 fn Steerer.advance_to(edit self, now: Int) {

@@ -172,3 +172,69 @@ test "nor does its own silence" {
   poll(edit steerer, start + 86_400 * second, [0, none, 0])
   expect standings(steerer) == [:believed, :outvoted, :believed]
 }
+
+fn accuracy_at(steerer: Steerer, now: Int) -> Accuracy {
+  steerer.accuracy(now) else panic("a majority has agreed")
+}
+
+fn is_near(value: Int, target: Int, tolerance: Int = millisecond) -> Bool {
+  (value - target).abs() <= tolerance
+}
+
+test "the accuracy is unknown until a majority agrees, and after a disturbance" {
+  var steerer = new_steerer(3)
+  poll(edit steerer, start, [0, none, none])
+  expect steerer.accuracy(start + second) is none
+
+  poll(edit steerer, start + 16 * second, [0, 0, none])
+  expect steerer.accuracy(start + 17 * second) is not none
+  expect steerer.accuracy(start) is none
+
+  steerer.clock_was_disturbed(start + 18 * second)
+  expect steerer.accuracy(start + 18 * second) is none
+}
+
+test "the offset comes from the majority, and the uncertainty adds half the round trip" {
+  var steerer = new_steerer(3)
+  poll(edit steerer, start, [-9 * second, 2 * second, 2 * second])
+  accuracy = accuracy_at(steerer, start + second)
+  expect is_near(accuracy.offset_ns, 2 * second)
+  expect is_near(accuracy.uncertainty_ns, 2 * second + 10 * millisecond)
+}
+
+test "before the drift is learned, the uncertainty grows at the oscillator's worst" {
+  var steerer = new_steerer(1)
+  poll(edit steerer, start, [0])
+  expect is_near(accuracy_at(steerer, start + 10_000 * second).uncertainty_ns, 2010 * millisecond)
+}
+
+test "afterward it grows little faster than the wander" {
+  var steerer = new_steerer(1)
+  for round in 0..=20 {
+    poll(edit steerer, start + round * 1000 * second, [round * 40 * millisecond])
+  }
+
+  accuracy = accuracy_at(steerer, start + 30_000 * second)
+  expect is_near(accuracy.offset_ns, 1200 * millisecond)
+  expect is_near(accuracy.uncertainty_ns - accuracy.offset_ns, 120 * millisecond)
+}
+
+test "an outvoted source's replies don't move the estimate" {
+  var steerer = new_steerer(3)
+  poll(edit steerer, start, [0, second, 0])
+  before = copy steerer.estimate
+  poll(edit steerer, start + 86_400 * second, [none, each(second, -second, 0), none])
+  expect steerer.estimate == before
+}
+
+test "a source that's long gone can't settle a dispute, or move the clock" {
+  var steerer = new_steerer(3)
+  poll(edit steerer, start, [none, none, 3 * second])
+  for round in 1..=9 {
+    poll(edit steerer, start + round * 10_000 * second, [none, none, none])
+  }
+
+  poll(edit steerer, start + 100_000 * second, [second, 2 * second, none])
+  expect standings(steerer) == [:outvoted, :outvoted, :believed]
+  expect accuracy_at(steerer, start + 100_001 * second).offset_ns == 0
+}

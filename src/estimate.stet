@@ -1,0 +1,88 @@
+// The best guess at the true time, and how wrong it may be.
+
+import ./guess { Guess, blend, guess_drift, guess_offset }
+import ./history { History, Oscillator, any_drift }
+import ./majority { Majority, find_majority }
+import ./range { Range }
+import ./source { Source }
+import ./timeline { Timeline }
+import ./units { Offset, Rate, Uptime, billion, gain, max_rate }
+
+type Margin = i128 where 0 <= it <= 1 << 67
+type DriftMargin = Int where 1 <= it <= 2 * max_rate
+
+// At the uptime `at`, the true offset was within `margin` of `offset`. The true drift stays within
+// `drift_margin` of the one that's been learned.
+data Fix { at: Uptime, offset: Offset, margin: Margin, drift_margin: DriftMargin }
+
+// There's no fix until a majority has agreed.
+pub type Estimate { pub readonly drift: Rate = 0, fix: Fix? = none }
+
+// The clock seems to be `behind` by this much, give or take `margin`.
+pub data ClockError { behind: i128, margin: i128 }
+
+pub fn Estimate.new() -> Estimate { Estimate {} }
+
+// The drift belongs to the oscillator, so it outlasts a disturbance of the clock.
+pub fn Estimate.forget_fix(edit self) { @fix = none }
+
+pub fn Estimate.clock_error(self, timeline: Timeline) -> ClockError? {
+  fix = try @fix
+  age = i128(timeline.uptime - fix.at).abs()
+  ClockError {
+    behind: fix.offset + gain(@drift, fix.at, timeline.uptime) - timeline.offset(),
+    // The two extra nanoseconds make up for rounding, here and in the gain.
+    margin: fix.margin + age * fix.drift_margin / billion + 2,
+  }
+}
+
+// The believed sources alone say where to aim. The others can only affect the margins, which have
+// to allow for any majority being the right one.
+pub fn Estimate.revised(
+  self,
+  sources: [Source],
+  majority: Majority,
+  timeline: Timeline,
+  oscillator: Oscillator,
+) -> Estimate {
+  believed = sources.filter(source => source.standing is :believed)
+  aim = choose_aim(believed, @drift, timeline, oscillator)
+  drift_error = drift_bounds(sources, oscillator).worst_error(aim.drift)
+  Estimate {
+    drift: aim.drift,
+    fix: Fix {
+      at: timeline.uptime,
+      offset: aim.offset,
+      margin: majority.bounds.worst_error(aim.offset),
+      drift_margin: DriftMargin(max(drift_error, oscillator.wander)),
+    },
+  }
+}
+
+data Aim { offset: Offset, drift: Rate }
+
+fn choose_aim(
+  believed: [Source],
+  old_drift: Rate,
+  timeline: Timeline,
+  oscillator: Oscillator,
+) -> Aim {
+  // A source that's long gone may know less than the clock does, so the clock is left where it is.
+  reachable = believed.filter(source => source.is_reachable())
+  if reachable.is_empty() { return Aim { offset: timeline.offset(), drift: old_drift } }
+
+  drifts = histories(reachable).filter_map(history => guess_drift(history, oscillator))
+  drift = Rate(blend(drifts) else old_drift)
+  offsets =
+    histories(believed).map(history => guess_offset(history, timeline.uptime, drift, oscillator))
+  Aim { offset: blend(offsets) else panic("a believed source has a history"), drift }
+}
+
+fn drift_bounds(sources: [Source], oscillator: Oscillator) -> Range {
+  ranges =
+    histories(sources).map(history => Range { low: history.drift.low, high: history.drift.high })
+  find_majority(ranges, sources.size)?.bounds
+    else Range { low: -oscillator.max_drift, high: oscillator.max_drift }
+}
+
+fn histories(sources: [Source]) -> List<History> { sources.filter_map(source => source.history) }
