@@ -3,11 +3,13 @@
 //
 // A time is in nanoseconds since 1970. Each `now` must be a fresh reading of the system clock.
 
+import ./src/correction { Survey, choose_speed, choose_step, slew_time }
 import ./src/estimate { Estimate }
 import ./src/sample { Answer, measure }
 import ./src/settings { BadSetting, Config, Settings }
 import ./src/source { Request, Source, Standing }
 import ./src/timeline { Timeline }
+import ./src/units { Uptime }
 import ./src/vote { hold_vote }
 
 // The four timestamps of an exchange with a source.
@@ -38,6 +40,25 @@ pub data Accuracy {
   offset_ns: Int,
   // The most that the clock can be wrong by, either way. This includes the offset.
   uncertainty_ns: Int,
+}
+
+// What to do to the clock. Later answers rely on its being done at once.
+pub data Advice {
+  // Add this to the clock first, unless it's 0. The times below are by the clock after that.
+  step_ns: Int,
+  // Then run the clock this much faster than it does unadjusted, in place of the last adjustment.
+  speed_ppb: Int,
+  // When the next source is due to be asked.
+  next_poll_at: Int,
+  // When to call `next_request` and `steer` again, if no reply comes first. It's never after
+  // `next_poll_at`.
+  wake_at: Int,
+  // The speed adjustment that would keep a right clock right, as far as that's been learned.
+  drift_ppb: Int,
+  // Whether any believed source is still answering.
+  is_tracking: Bool,
+  // This is what `accuracy` would return after the step.
+  accuracy: Accuracy?,
 }
 
 // All that's known of the sources and the clock.
@@ -99,6 +120,45 @@ fn Steerer.reconsider(edit self, replier: Size) {
 
 fn who_is_believed(sources: [Source]) -> List<Bool> {
   sources.map(source => source.standing is :believed)
+}
+
+// Says what to do to the clock. Call it at the start, after each accepted reply, when it's time to
+// wake, and when a survey ends. It can be called more often than that.
+export fn Steerer.steer(edit self, now: Int, survey: Survey) -> Advice {
+  @advance_to(now)
+
+  var step = 0, behind: i128 = 0
+  if @estimate.clock_error(@timeline) is some(error) {
+    step = choose_step(error, now, survey, @config.step_threshold)
+    behind = error.behind - step
+  }
+
+  if step != 0 { @step_to(now + step) }
+  @timeline.speed = choose_speed(behind, @estimate.drift, @config.max_speed)
+
+  // A slew has to be ended, or it would overshoot.
+  poll_wait = @time_to_next_poll()
+  wake_wait = if @timeline.speed == @estimate.drift { poll_wait } else { min(poll_wait, slew_time) }
+  Advice {
+    step_ns: step,
+    speed_ppb: @timeline.speed,
+    next_poll_at: @timeline.clock_after(poll_wait),
+    wake_at: @timeline.clock_after(wake_wait),
+    drift_ppb: @estimate.drift,
+    is_tracking: @sources.any(source => source.standing is :believed and source.is_reachable()),
+    accuracy: @accuracy(@timeline.clock),
+  }
+}
+
+// A reply that's on its way might be stamped before the step or after it, so it can't be used.
+fn Steerer.step_to(edit self, clock: Int) {
+  @timeline.clock = clock
+  for edit source in @sources { source.pending = none }
+}
+
+fn Steerer.time_to_next_poll(self) -> Uptime {
+  @sources.map(source => source.wait(@timeline.uptime, @config)).min()
+    else panic("there's a source")
 }
 
 // Returns none if no majority has agreed since the start or the last disturbance, or if the

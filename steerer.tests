@@ -238,3 +238,71 @@ test "a source that's long gone can't settle a dispute, or move the clock" {
   expect standings(steerer) == [:outvoted, :outvoted, :believed]
   expect accuracy_at(steerer, start + 100_001 * second).offset_ns == 0
 }
+
+test "with nothing known, the clock is left alone until the next poll" {
+  var steerer = new_steerer(2)
+  expect steerer.steer(start, :idle).next_poll_at == start
+
+  _ = ask_all(edit steerer, start)
+  expect steerer.steer(start, :idle) == Advice {
+    step_ns: 0,
+    speed_ppb: 0,
+    next_poll_at: start + 16 * second,
+    wake_at: start + 16 * second,
+    drift_ppb: 0,
+    is_tracking: false,
+    accuracy: none,
+  }
+}
+
+test "a large error is slewed during a survey, and stepped once when it ends" {
+  sign = each(1, -1)
+  var steerer = new_steerer(1)
+  poll(edit steerer, start, [sign * 60 * second])
+  during = steerer.steer(start + second, :recording)
+  expect during.step_ns == 0 and during.speed_ppb == sign * 500_000 and during.is_tracking
+
+  // Ten seconds at the limit have worked off five milliseconds.
+  now = start + 11 * second
+  after = steerer.steer(now, :idle)
+  expect is_near(after.step_ns, sign * 59_995 * millisecond, 10_000) and after.speed_ppb == 0
+  expect after.accuracy?.offset_ns == 0
+  expect is_near(after.next_poll_at, now + after.step_ns + 5 * second, 6 * millisecond)
+  expect steerer.steer(now + after.step_ns, :idle).step_ns == 0
+}
+
+test "a small error is slewed, and the daemon is woken to end the slew" {
+  var steerer = Steerer.new(Settings { ..default_settings(1), min_poll_ns: 1024 * second }, start)
+  poll(edit steerer, start, [8 * millisecond])
+  slewing = steerer.steer(start + second, :idle)
+  expect slewing.step_ns == 0 and is_near(slewing.speed_ppb, 125_000, 100)
+  expect is_near(slewing.wake_at, start + 65 * second + 8 * millisecond)
+
+  done = steerer.steer(slewing.wake_at, :idle)
+  expect done.speed_ppb == 0 and done.wake_at == done.next_poll_at
+  expect steerer.next_request(done.next_poll_at - 2) is none
+  expect steerer.next_request(done.next_poll_at) == 0
+}
+
+test "a reply that crosses a step is dropped" {
+  var steerer = new_steerer(3)
+  poll(edit steerer, start, [5 * second, 5 * second, none])
+  expect steerer.steer(start + second, :idle).step_ns != 0
+  expect steerer.report(exchange(2, start, 5 * second, trip: 4 * second)) == :unrequested
+}
+
+test "a clock that starts in 1970 is stepped to the present" {
+  var steerer = Steerer.new(default_settings(1), 0)
+  poll(edit steerer, 0, [start])
+  expect is_near(steerer.steer(second, :idle).step_ns, start)
+}
+
+test "the learned drift is still cancelled after a disturbance" {
+  var steerer = new_steerer(1)
+  for round in 0..=20 {
+    poll(edit steerer, start + round * 1000 * second, [round * 40 * millisecond])
+  }
+
+  advice = steerer.steer(start, :idle)
+  expect advice.accuracy is none and advice.step_ns == 0 and advice.speed_ppb == 40_000
+}
