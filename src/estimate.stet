@@ -2,7 +2,7 @@
 
 import ./guess { Guess, blend, guess_drift, guess_offset }
 import ./history { History, Oscillator, any_drift }
-import ./majority { Majority, find_majority }
+import ./majority { Majority, shared_bounds }
 import ./range { Range }
 import ./source { Source }
 import ./timeline { Timeline }
@@ -47,7 +47,7 @@ pub fn Estimate.revised(
 ) -> Estimate {
   believed = sources.filter(source => source.standing is :believed)
   aim = choose_aim(believed, @drift, timeline, oscillator)
-  drift_error = drift_bounds(sources, oscillator).worst_error(aim.drift)
+  drift_error = drift_bounds(sources, majority, timeline.uptime, oscillator).worst_error(aim.drift)
   Estimate {
     drift: aim.drift,
     fix: Fix {
@@ -78,10 +78,17 @@ fn choose_aim(
   Aim { offset: blend(offsets) else panic("a believed source has a history"), drift }
 }
 
-fn drift_bounds(sources: [Source], oscillator: Oscillator) -> Range {
-  ranges =
-    histories(sources).map(history => Range { low: history.drift.low, high: history.drift.high })
-  find_majority(ranges, sources.size)?.bounds
+// A source whose range is outside the bounds is known to be wrong, so it has no say in this.
+fn drift_bounds(
+  sources: [Source],
+  majority: Majority,
+  now: Uptime,
+  oscillator: Oscillator,
+) -> Range {
+  ranges = histories(sources)
+    .filter(history => history.range_at(now).overlaps(majority.bounds))
+    .map(history => Range { low: history.drift.low, high: history.drift.high })
+  shared_bounds(ranges, majority.honest_count)
     else Range { low: -oscillator.max_drift, high: oscillator.max_drift }
 }
 

@@ -4,8 +4,10 @@ import ./range { Range }
 import ./units { Offset }
 
 pub data Majority {
-  // This has every point that's in a majority of the ranges. So if a majority of them are right,
-  // it has the truth, whichever they are.
+  // If most of the voters are honest, then at least this many of the ranges are right. It allows
+  // for the voters with no range being among the honest ones.
+  honest_count: Int,
+  // This has every point that's in that many ranges. So it has the truth, whichever they are.
   bounds: Range,
   // There may be several majorities, each with a part that its ranges have in common. These are the
   // highest that any such part starts, and the lowest that any ends.
@@ -20,20 +22,31 @@ pub fn Majority.agrees_with(self, range: Range) -> Bool {
 
 // Returns none if no point is in more than half of `voter_count` ranges. A voter that has no range
 // yet still counts toward that total.
-pub fn find_majority(ranges: [Range], voter_count: Int) -> Majority? {
-  // A common part starts where one of its ranges does, and likewise ends.
-  starts = ranges.map(range => range.low).filter(point => has_majority(ranges, voter_count, point))
-  ends = ranges.map(range => range.high).filter(point => has_majority(ranges, voter_count, point))
-
+pub fn find_majority(ranges: [Range], voter_count: Size) -> Majority? {
+  needed = majority_of(voter_count)
+  honest_count = needed - (voter_count - ranges.size)
   Majority {
-    bounds: Range { low: try starts.min(), high: try ends.max() },
-    last_start: try starts.max(),
-    first_end: try ends.min(),
+    last_start: try shared_starts(ranges, needed).max(),
+    first_end: try shared_ends(ranges, needed).min(),
+    honest_count,
+    bounds: try shared_bounds(ranges, honest_count),
   }
 }
 
-fn has_majority(ranges: [Range], voter_count: Int, point: i128) -> Bool {
-  is_majority(ranges.count(range => range.has(point)), voter_count)
+pub fn majority_of(total: Size) -> Int { total / 2 + 1 }
+
+// Returns the smallest range that has every point that's in at least `count` of the ranges.
+pub fn shared_bounds(ranges: [Range], count: Int) -> Range? {
+  Range { low: try shared_starts(ranges, count).min(), high: try shared_ends(ranges, count).max() }
 }
 
-pub fn is_majority(count: Int, total: Int) -> Bool { count > total / 2 }
+// The part that some ranges have in common starts where one of them does, and likewise ends.
+fn shared_starts(ranges: [Range], count: Int) -> List<Offset> {
+  ranges.map(range => range.low).filter(point => votes_for(ranges, point) >= count)
+}
+
+fn shared_ends(ranges: [Range], count: Int) -> List<Offset> {
+  ranges.map(range => range.high).filter(point => votes_for(ranges, point) >= count)
+}
+
+fn votes_for(ranges: [Range], point: Offset) -> Int { ranges.count(range => range.has(point)) }

@@ -24,6 +24,11 @@ test "a voter with no range counts against a majority" {
   expect find_majority(ranges_of([(0, 1), (0, 1)]), 4) is none
 }
 
+test "the bounds allow for a voter with no range being the honest one" {
+  expect find_majority(ranges_of([(0, 10), (8, 20)]), 2)?.bounds == Range { low: 8, high: 10 }
+  expect find_majority(ranges_of([(0, 10), (8, 20)]), 3)?.bounds == Range { low: 0, high: 20 }
+}
+
 test "a vague range can't settle a dispute between two precise ones" {
   expect who_agrees([(0, 10), (0, 100), (90, 100)]) == [false, true, false]
 }

@@ -1,7 +1,7 @@
 // Decides which sources to believe. Every source that has ever answered has a vote, since an old
 // range is still true, though it widens with age.
 
-import ./majority { Majority, find_majority, is_majority }
+import ./majority { Majority, find_majority, majority_of }
 import ./range { Range }
 import ./source { Source }
 import ./units { Uptime }
@@ -17,10 +17,8 @@ pub fn hold_vote(edit sources: List<Source>, now: Uptime) -> Majority? {
   }
 
   agreeing_replies = sources.filter_map(source => agreeing_reply(source, majority, now))
-  source_count = sources.size
-  for edit source in sources {
-    judge(edit source, majority, agreeing_replies, source_count, now)
-  }
+  needed = majority_of(sources.size)
+  for edit source in sources { judge(edit source, majority, agreeing_replies, needed, now) }
 
   majority
 }
@@ -39,7 +37,7 @@ fn judge(
   edit source: Source,
   majority: Majority,
   agreeing_replies: [Uptime],
-  source_count: Int,
+  needed: Int,
   now: Uptime,
 ) {
   if source.history is none { return }
@@ -53,7 +51,6 @@ fn judge(
   // In a long outage, the ranges widen until even a bad source overlaps the rest. So it's only
   // cleared by new replies, both its own and a majority's.
   since = source.outvoted_at
-  is_cleared =
-    replied > since and is_majority(agreeing_replies.count(at => at > since), source_count)
+  is_cleared = replied > since and agreeing_replies.count(at => at > since) >= needed
   if source.standing is not :outvoted or is_cleared { source.standing = :believed }
 }

@@ -1,0 +1,181 @@
+// Runs the library in a closed loop, against generated days in a camp.
+
+import /src/correction { Survey }
+import /src/settings { Settings, default_settings }
+import /src/units { billion, second }
+import /steerer { Accuracy, Advice, Exchange, Steerer }
+
+const millisecond = 1_000_000
+const start = 1_800_000_000 * second
+
+// The link can lose an exchange, or delay each direction by up to a minute.
+type Link = down | quick(u8, u8) | slow(u16, u16)
+
+// The camp waits, and then asks whichever sources are due. Source 0 is wrong by `lie_ms`.
+data Round { wait_seconds: u16, links: [Link; 3], lie_ms: i16, survey: Survey, is_warm: Bool }
+
+data Camp {
+  steerer: Steerer,
+  truth: Int = start,
+  clock: Int,
+  speed: Int = 0,
+  drift: Int = 0,
+  survey: Survey = :recording,
+  advice: List<Advice> = [],
+}
+
+fn new_camp(clock_error_ms: i32) -> Camp {
+  clock = start + Int(clock_error_ms) * millisecond
+  steerer = Steerer.new(default_settings(3), clock) catch _ { panic("the defaults are valid") }
+  Camp { steerer, clock }
+}
+
+// Lets the oscillator count `ticks` nanoseconds.
+fn Camp.wait(edit self, ticks: Int) {
+  @truth += ticks + Int(i128(ticks) * @drift / billion)
+  @clock += ticks + Int(i128(ticks) * @speed / billion)
+}
+
+fn Camp.steer(edit self) {
+  advice = @steerer.steer(@clock, @survey)
+  error_before = (@truth - @clock).abs()
+  @clock += advice.step_ns
+  @speed = advice.speed_ppb
+  @advice.push(advice)
+
+  expect advice.step_ns == 0 or @survey is :idle
+  expect advice.speed_ppb.abs() <= 500_000
+  expect @clock <= advice.wake_at <= advice.next_poll_at
+  if advice.step_ns != 0 { expect error_before > 128 * millisecond }
+  if advice.accuracy is some(accuracy) { expect (@truth - @clock).abs() <= accuracy.uncertainty_ns }
+}
+
+fn Camp.exchange(edit self, source: Int, up_ms: Int, down_ms: Int, lie: Int) {
+  request_sent = @clock
+  @wait(up_ms * millisecond)
+  said = @truth + lie
+  @wait(down_ms * millisecond)
+  exchange = Exchange {
+    source,
+    request_sent,
+    request_received: said,
+    reply_sent: said,
+    reply_received: @clock,
+    source_error_ns: 0,
+  }
+
+  expect @steerer.report(exchange) == :accepted
+  @steer()
+}
+
+fn Camp.play(edit self, round: Round, cold_drift: Int, lie: Int) {
+  @survey = round.survey
+  @drift = if round.is_warm { cold_drift + 10_000 } else { cold_drift }
+  @wait(Int(round.wait_seconds) * second)
+  @steer()
+
+  for _ in 0..3 {
+    source = @steerer.next_request(@clock) else return
+    error = if source == 0 { lie } else { 0 }
+    match round.links[source] {
+      :down => {}
+      :quick(up, down) => @exchange(source, up, down, error)
+      :slow(up, down) => @exchange(source, up, down, error)
+    }
+  }
+}
+
+test "the clock stays within its uncertainty, whatever one source in three says" (
+  clock_error_ms: i32,
+  rounds: List<Round>,
+) {
+  cold_drift = each(-200_000, 30_000, 190_000)
+  var camp = new_camp(clock_error_ms)
+  for round in rounds {
+    camp.play(round, cold_drift, Int(round.lie_ms) * millisecond)
+  }
+}
+
+test "it makes no difference what an outvoted source says" (
+  clock_error_ms: i32,
+  rounds: List<Round>,
+) {
+  far = 1_000_000 * second
+  opening = Round {
+    wait_seconds: 0,
+    links: [:quick(1, 1); 3],
+    lie_ms: 0,
+    survey: :recording,
+    is_warm: false,
+  }
+
+  var one = new_camp(clock_error_ms), other = new_camp(clock_error_ms)
+  for round in [opening] + rounds {
+    one.play(round, 30_000, far)
+    other.play(round, 30_000, Int(round.lie_ms) * millisecond - far)
+  }
+
+  expect one.advice == other.advice
+}
+
+// These make it likely that a reply matches a request, and that sums reach the ends of an Int.
+type Time = near(i32) | exactly(Int)
+
+type Call =
+  | ask(Time)
+  | steer(Time, Survey)
+  | disturb(Time)
+  | reply(Time, Time, Time, Time)
+  | stray(Exchange)
+
+fn Time.from(self, base: Int) -> Int {
+  match self {
+    :near(by) => base.saturating_add(Int(by) * 1000)
+    :exactly(time) => time
+  }
+}
+
+test "no calls, however wild, cause a panic or break the limits" (calls: List<Call>) {
+  limit = each(1, 100_000_000)
+  settings = Settings {
+    ..default_settings(each(1, 3)),
+    max_speed_ppb: limit,
+    max_drift_ppb: each(1, 100_000_000),
+    min_poll_ns: 1,
+    max_poll_ns: each(1, Int.max_value()),
+  }
+
+  var steerer = Steerer.new(settings, 0), now = 0, asked = List<(Int, Int)>()
+  for call in calls {
+    match call {
+      :ask(time) => {
+        now = time.from(now)
+        while steerer.next_request(now) is some(source) { asked.push((source, now)) }
+      }
+      :steer(time, survey) => {
+        now = time.from(now)
+        advice = steerer.steer(now, survey)
+        expect advice.speed_ppb.abs() <= limit and (advice.step_ns == 0 or survey is :idle)
+        now += advice.step_ns
+      }
+      :disturb(time) => steerer.clock_was_disturbed(time.from(now))
+      :reply(there, held, back, error) => {
+        (source, request_sent) = asked.pop() else continue
+        exchange = Exchange {
+          source,
+          request_sent,
+          request_received: there.from(request_sent),
+          reply_sent: held.from(there.from(request_sent)),
+          reply_received: back.from(now),
+          source_error_ns: error.from(0),
+        }
+
+        if steerer.report(exchange) is :accepted {
+          now = max(now, exchange.reply_received)
+          expect steerer.report(exchange) == :unrequested
+        }
+      }
+      :stray(exchange) => _ = steerer.report(exchange)
+    }
+  }
+}
