@@ -1,0 +1,125 @@
+#include "camp.h"
+
+#include <math.h>
+#include <stdlib.h>
+
+#define START (1800000000 * SECOND)
+
+enum { MAX_PACKETS = 8 * steerer_max_sources };
+
+typedef struct { int64_t arrives; steerer_Exchange exchange; } Packet;
+
+Record record;
+
+static const Camp *camp;
+static int64_t true_time, error, speed_ppb;
+static double error_fraction;
+static uint64_t random_state;
+static Packet packets[MAX_PACKETS];
+static int packet_count;
+
+Camp usual_camp(void) {
+  return (Camp){
+    .source_count = 4,
+    .sources = {
+      {.up_ms = 310, .down_ms = 300, .queue_ms = 30},
+      {.up_ms = 330, .down_ms = 325, .queue_ms = 40},
+      {.up_ms = 350, .down_ms = 335, .queue_ms = 30},
+      {.up_ms = 290, .down_ms = 290, .queue_ms = 10, .wrong_by_ms = 2000},
+    },
+    .clock_error_ms = -42000,
+    .slow_by_ppm = 37,
+    .daily_swing_ppm = 1,
+    .loss = 0.2,
+    .duplication = 0.1,
+    .upload_queue_ms = 1500,
+    .seed = 1,
+  };
+}
+
+void open_camp(const Camp *chosen) {
+  camp = chosen;
+  record = (Record){0};
+  true_time = START;
+  error = llround(camp->clock_error_ms * MILLISECOND);
+  error_fraction = speed_ppb = packet_count = 0;
+  random_state = camp->seed;
+}
+
+double camp_hours(void) { return (double)(true_time - START) / (3600 * SECOND); }
+int64_t clock_error(void) { return error; }
+int64_t read_clock(void) { return true_time + error; }
+
+static bool is_during(Hours hours) { return hours.from <= camp_hours() && camp_hours() < hours.to; }
+bool is_survey_recording(void) { return is_during(camp->survey); }
+
+void step_clock(int64_t nanoseconds) {
+  error += nanoseconds;
+  record.steps++;
+  record.steps_in_survey += is_survey_recording();
+}
+
+void set_clock_speed(int64_t ppb) {
+  speed_ppb = ppb;
+  if (llabs(ppb) > record.top_speed_ppb) record.top_speed_ppb = llabs(ppb);
+}
+
+// Returns a number from 0 up to 1.
+static double random_fraction(void) {
+  random_state = random_state * 6364136223846793005u + 1442695040888963407u;
+  return (double)(random_state >> 11) / 0x1p53;
+}
+
+static double random_delay(double mean) { return -mean * log(1 - random_fraction()); }
+
+static void deliver(int64_t arrives, steerer_Exchange exchange) {
+  if (packet_count == MAX_PACKETS) abort();
+  packets[packet_count++] = (Packet){arrives, exchange};
+}
+
+void send_request(int64_t index, int64_t now) {
+  const Source *source = &camp->sources[index];
+  record.requests++;
+
+  double up_ms = source->up_ms + random_delay(source->queue_ms);
+  double down_ms = source->down_ms + random_delay(source->queue_ms);
+  if (!source->is_in_camp) {
+    if (is_during(camp->outage) || random_fraction() < camp->loss) return;
+    if (fmod(camp_hours(), 24) >= 19) up_ms += random_delay(camp->upload_queue_ms);
+  }
+
+  int64_t there = true_time + llround(up_ms * MILLISECOND);
+  int64_t back = there + llround(down_ms * MILLISECOND);
+  int64_t said = there + llround(source->wrong_by_ms * MILLISECOND);
+  steerer_Exchange exchange = {.source = index, .request_sent = now, .request_received = said, .reply_sent = said};
+  deliver(back, exchange);
+  if (random_fraction() < camp->duplication) deliver(back + llround(random_delay(5) * SECOND), exchange);
+}
+
+static void pass_time(int64_t span) {
+  double slow_by_ppm = camp->slow_by_ppm + camp->daily_swing_ppm * sin(camp_hours() / 24 * 2 * M_PI);
+  double gained = span * ((1 + speed_ppb / 1e9) / (1 + slow_by_ppm / 1e6) - 1) + error_fraction;
+  error += llround(gained);
+  error_fraction = gained - llround(gained);
+  true_time += span;
+}
+
+bool wait_for_reply(int64_t deadline, steerer_Exchange *reply) {
+  Packet *next = NULL;
+  for (Packet *packet = packets; packet < packets + packet_count; packet++) {
+    if (!next || packet->arrives < next->arrives) next = packet;
+  }
+
+  while (!next || next->arrives > true_time) {
+    int64_t span = deadline - read_clock();
+    if (span <= 0) return false;
+    if (span > 10 * SECOND) span = 10 * SECOND;
+    if (next && span > next->arrives - true_time) span = next->arrives - true_time;
+    pass_time(span);
+  }
+
+  *reply = next->exchange;
+  reply->reply_received = read_clock();
+  *next = packets[--packet_count];
+  return true;
+}

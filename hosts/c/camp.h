@@ -1,0 +1,45 @@
+// A simulated camp, which stands in for the daemon's clock and sockets.
+#ifndef CAMP_H
+#define CAMP_H
+
+#include "daemon.h"
+
+#define MILLISECOND INT64_C(1000000)
+#define SECOND (1000 * MILLISECOND)
+
+typedef struct { double from, to; } Hours;
+
+typedef struct {
+  double up_ms, down_ms;  // The quickest that each trip can be.
+  double queue_ms;        // The mean of a random extra delay, each way.
+  double wrong_by_ms;
+  bool is_in_camp;        // If so, the link's troubles don't affect it.
+} Source;
+
+typedef struct {
+  int source_count;
+  Source sources[steerer_max_sources];
+  double clock_error_ms;             // How far ahead the clock starts.
+  double slow_by_ppm, daily_swing_ppm;
+  double loss, duplication;          // The chances for each exchange.
+  double upload_queue_ms;            // The mean extra delay on the way out, every evening.
+  Hours outage, survey;
+  uint64_t seed;
+} Camp;
+
+// What the daemon has done since the camp was opened.
+typedef struct { int steps, steps_in_survey, requests; int64_t top_speed_ppb; } Record;
+extern Record record;
+
+// Three servers behind a poor satellite link, and a fourth that's two seconds out.
+Camp usual_camp(void);
+
+// There's one camp at a time, and it has to outlast the run.
+void open_camp(const Camp *camp);
+
+double camp_hours(void);
+
+// How far the clock is ahead of the true time.
+int64_t clock_error(void);
+
+#endif

@@ -1,0 +1,32 @@
+// A small daemon that keeps a clock with the library. Times are in nanoseconds since 1970.
+#ifndef DAEMON_H
+#define DAEMON_H
+
+#include "steerer.h"
+
+// Asks the sources that are due, corrects the clock, and waits for a reply or the next deadline.
+// Returns the advice that it followed. Call it in a loop.
+steerer_Advice keep_time(steerer_Steerer *steerer);
+
+// The daemon needs these from its platform. camp.c simulates them, and the comments say what they
+// would be under Linux.
+
+// clock_gettime(CLOCK_REALTIME)
+int64_t read_clock(void);
+
+// adjtimex with ADJ_SETOFFSET
+void step_clock(int64_t nanoseconds);
+
+// adjtimex with ADJ_FREQUENCY, where freq is ppb * 65536 / 1000
+void set_clock_speed(int64_t ppb);
+
+// A survey mustn't start between this call and the step that may follow it.
+bool is_survey_recording(void);
+
+// Sends an NTP request whose transmit timestamp is `now`.
+void send_request(int64_t source, int64_t now);
+
+// Returns true with the next reply, or false once the clock reads `deadline`.
+bool wait_for_reply(int64_t deadline, steerer_Exchange *reply);
+
+#endif
