@@ -1,0 +1,201 @@
+// Runs the C daemon through simulated camps, and compares its clock with the true time.
+#include <math.h>
+#include <stdio.h>
+#include <stdlib.h>
+
+#include "camp.h"
+
+static const char *test_name;
+static Camp camp;
+static steerer_Settings settings;
+static steerer_Steerer steerer;
+static steerer_Advice advice;
+
+#define EXPECT(condition) ((condition) ? (void)0 : fail(__LINE__, #condition))
+
+static void fail(int line, const char *condition) {
+  printf("FAILED at tests.c:%d, in %s with seed %d, at hour %.3f: %s\n", line, test_name, (int)camp.seed,
+         camp_hours(), condition);
+  exit(1);
+}
+
+static void start(void) {
+  open_camp(&camp);
+  settings.source_count = camp.source_count;
+  steerer_SteererOrBadSetting made = steerer_Steerer_new(&settings, read_clock());
+  EXPECT(made.kind == steerer_SteererOrBadSetting_ok);
+  steerer = made.ok;
+}
+
+// Checks the rules at every turn, and returns the clock's worst error in milliseconds.
+static double run_until(double hour) {
+  double worst_ms = 0;
+  while (camp_hours() < hour) {
+    advice = keep_time(&steerer);
+    EXPECT(record.steps_in_survey == 0);
+    EXPECT(record.top_speed_ppb <= settings.max_speed_ppb);
+
+    steerer_AccuracyOrNone accuracy = steerer_Steerer_accuracy(&steerer, read_clock());
+    EXPECT(!accuracy.is_some || llabs(clock_error()) <= accuracy.value.uncertainty_ns);
+    worst_ms = fmax(worst_ms, fabs((double)clock_error()) / MILLISECOND);
+  }
+
+  return worst_ms;
+}
+
+static steerer_Standing standing(int source) { return steerer_Steerer_standing(&steerer, source).value; }
+
+// Lets the clock settle, and returns its worst error over the next two days.
+static double settled_error_ms(void) {
+  start();
+  run_until(4);
+  return run_until(52);
+}
+
+static void a_poor_link_keeps_the_clock_close(void) {
+  EXPECT(settled_error_ms() < 80);
+  EXPECT(record.steps == 1);
+  EXPECT(llabs(advice.drift_ppb - 37000) < 3000);
+  EXPECT(standing(3) == steerer_Standing_outvoted);
+}
+
+// No exchange can show this, so the clock is out by half of the difference.
+static void a_link_that_is_always_lopsided_stays_within_the_uncertainty(void) {
+  for (int source = 0; source < 3; source++) camp.sources[source] = (Source){.up_ms = 600, .down_ms = 0.01};
+  settled_error_ms();
+  EXPECT(llabs(clock_error() - 300 * MILLISECOND) < 30 * MILLISECOND);
+  EXPECT(llabs(advice.drift_ppb - 37000) < 3000);
+}
+
+static void a_quick_source_is_favored_and_carries_on_through_an_outage(void) {
+  camp.sources[3] = (Source){.up_ms = 0.2, .down_ms = 0.2, .queue_ms = 0.05, .is_in_camp = true};
+  camp.outage = (Hours){10, 40};
+  EXPECT(settled_error_ms() < 2);
+}
+
+static void a_survey_is_slewed_at_the_limit_and_stepped_when_it_ends(void) {
+  settings.max_speed_ppb = 100000;
+  camp.survey = (Hours){0, 10};
+  start();
+  run_until(9);
+  EXPECT(record.steps == 0 && advice.speed_ppb == 100000);
+  run_until(10.5);
+  EXPECT(record.steps == 1 && run_until(12) < 80);
+}
+
+static void a_survey_that_never_ends_is_slewed_all_the_way(void) {
+  camp.survey = (Hours){0, INFINITY};
+  start();
+  run_until(27);
+  EXPECT(run_until(40) < 80 && record.steps == 0);
+}
+
+static void the_drift_carries_the_clock_through_a_week_long_outage(void) {
+  camp.outage = (Hours){36, 204};
+  start();
+  run_until(39);
+
+  // Left unadjusted, the clock would lose 22 seconds.
+  for (int hour = 40; hour < 204; hour++) {
+    int64_t before = advice.accuracy.value.uncertainty_ns;
+    EXPECT(run_until(hour) < 1500);
+    EXPECT(!advice.is_tracking && advice.accuracy.value.uncertainty_ns > before);
+  }
+
+  run_until(208);
+  EXPECT(advice.is_tracking && run_until(210) < 80);
+  EXPECT(standing(3) == steerer_Standing_outvoted);
+}
+
+static void a_bad_source_in_camp_never_steers_even_when_it_is_the_only_one_left(void) {
+  camp.sources[3].is_in_camp = true;
+  camp.outage = (Hours){36, 132};
+  start();
+  run_until(4);
+  EXPECT(run_until(140) < 900);
+  EXPECT(standing(3) == steerer_Standing_outvoted);
+}
+
+static void a_source_that_goes_bad_is_dropped_until_it_mends(void) {
+  camp.sources[3].wrong_by_ms = 0;
+  start();
+  run_until(6);
+  camp.sources[0].wrong_by_ms = -3600000;
+  EXPECT(run_until(12) < 80 && standing(0) == steerer_Standing_outvoted);
+  camp.sources[0].wrong_by_ms = 0;
+  EXPECT(run_until(18) < 80 && standing(0) == steerer_Standing_believed);
+  EXPECT(record.steps == 1);
+}
+
+static void sources_that_all_disagree_leave_the_clock_alone(void) {
+  for (int source = 0; source < 4; source++) camp.sources[source].wrong_by_ms = 60000 * source;
+  start();
+  run_until(24);
+  EXPECT(record.steps == 0 && record.top_speed_ppb == 0 && !advice.accuracy.is_some);
+}
+
+// The uncertainty is wrong until the sources have been heard from, so that time isn't checked.
+static void the_clock_recovers_from_being_set_behind_the_librarys_back(void) {
+  start();
+  run_until(6);
+  step_clock(camp.seed % 2 ? 30 * SECOND : -30 * SECOND);
+  while (camp_hours() < 10) keep_time(&steerer);
+  EXPECT(run_until(18) < 80);
+}
+
+static void a_year_passes(void) {
+  start();
+  run_until(4);
+  EXPECT(run_until(365 * 24) < 150 && record.steps == 1);
+}
+
+static void the_most_sources_are_nearly_half_bad(void) {
+  camp.source_count = steerer_max_sources;
+  for (int source = 0; source < steerer_max_sources; source++) {
+    camp.sources[source] = (Source){.up_ms = 300, .down_ms = 300, .queue_ms = 30};
+    if (source < steerer_max_sources / 2 - 1) camp.sources[source].wrong_by_ms = 5000;
+  }
+
+  start();
+  run_until(1);
+  EXPECT(run_until(10) < 80 && record.steps == 1);
+}
+
+static void a_bad_setting_is_reported(void) {
+  start();
+  settings.max_speed_ppb = -1;
+  steerer_SteererOrBadSetting made = steerer_Steerer_new(&settings, read_clock());
+  EXPECT(made.kind == steerer_SteererOrBadSetting_failed && made.failed == steerer_BadSetting_max_speed);
+}
+
+#define RUN(test, seeds) run(#test, test, seeds)
+
+static void run(const char *name, void (*test)(void), int seeds) {
+  test_name = name;
+  for (int seed = 1; seed <= seeds; seed++) {
+    camp = usual_camp();
+    camp.seed = seed;
+    settings = steerer_default_settings(camp.source_count);
+    test();
+    steerer_drop_Steerer(&steerer);
+  }
+
+  printf("ok  %s\n", name);
+}
+
+int main(void) {
+  RUN(a_poor_link_keeps_the_clock_close, 50);
+  RUN(a_link_that_is_always_lopsided_stays_within_the_uncertainty, 50);
+  RUN(a_quick_source_is_favored_and_carries_on_through_an_outage, 50);
+  RUN(a_survey_is_slewed_at_the_limit_and_stepped_when_it_ends, 50);
+  RUN(a_survey_that_never_ends_is_slewed_all_the_way, 50);
+  RUN(the_drift_carries_the_clock_through_a_week_long_outage, 50);
+  RUN(a_bad_source_in_camp_never_steers_even_when_it_is_the_only_one_left, 50);
+  RUN(a_source_that_goes_bad_is_dropped_until_it_mends, 50);
+  RUN(sources_that_all_disagree_leave_the_clock_alone, 50);
+  RUN(the_clock_recovers_from_being_set_behind_the_librarys_back, 50);
+  RUN(a_year_passes, 1);
+  RUN(the_most_sources_are_nearly_half_bad, 1);
+  RUN(a_bad_setting_is_reported, 1);
+  return 0;
+}
