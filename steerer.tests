@@ -59,8 +59,8 @@ test "a source is asked less often as it gets better known" {
 }
 
 test "a silent source is asked less often, but never given up" {
-  expect poll_intervals(70, is_answering: false)
-    == [16, 32, 64, 128, 256, 512] + List.filled(64, 1024)
+  expect poll_intervals(140, is_answering: false)
+    == [16, 16, 32, 32, 64, 64, 128, 128, 256, 256, 512, 512] + List.filled(128, 1024)
 }
 
 test "a duplicate reply changes nothing" {

@@ -9,12 +9,14 @@ import ./units { Uptime }
 pub data Request { clock: Int, uptime: Uptime }
 
 // Counting further would change nothing, since no interval can be doubled this often.
-const max_unanswered = 64
+const max_unanswered = 128
 
 type Unanswered = Int where 0 <= it <= max_unanswered
 
-// The interval doubles each time that a source has given this many more samples.
+// The interval doubles each time that a source has given this many more samples, or has left this
+// many more requests unanswered.
 const samples_per_doubling = 8
+const misses_per_doubling = 2
 
 pub type Standing =
   // It hasn't answered yet, or no majority of the sources overlaps.
@@ -67,6 +69,6 @@ fn Source.poll_interval(self, config: Config) -> Uptime {
   if @standing is :outvoted { return config.max_poll }
 
   sample_count = @history?.samples.size else 0
-  doublings = max(sample_count / samples_per_doubling, @unanswered - 1)
+  doublings = max(sample_count / samples_per_doubling, (@unanswered - 1) / misses_per_doubling)
   Uptime(min(i128(config.min_poll) << doublings, config.max_poll))
 }
