@@ -306,3 +306,16 @@ test "the learned drift is still cancelled after a disturbance" {
   advice = steerer.steer(start, :idle)
   expect advice.accuracy is none and advice.step_ns == 0 and advice.speed_ppb == 40_000
 }
+
+test "a dispute in an outage doesn't stop a slew that's certain to be needed" {
+  var steerer = new_steerer(3)
+  poll(edit steerer, start, [60 * second, 60 * second + 15 * millisecond, 61 * second])
+  for round in 1..=4 {
+    poll(edit steerer, start + round * 1100 * second, [none, none, none])
+  }
+
+  // By now, the bad source just overlaps one of the old ranges.
+  poll(edit steerer, start + 5500 * second, [none, none, 61_125 * millisecond])
+  expect standings(steerer) == [:outvoted, :believed, :outvoted]
+  expect steerer.steer(start + 5501 * second, :recording).speed_ppb == 500_000
+}

@@ -1,7 +1,7 @@
 // The best guess at the true time, and how wrong it may be.
 
 import ./guess { Guess, blend, guess_drift, guess_offset }
-import ./history { History, Oscillator, any_drift }
+import ./history { History, Oscillator }
 import ./majority { Majority, shared_bounds }
 import ./range { Range }
 import ./source { Source }
@@ -67,14 +67,19 @@ fn choose_aim(
   timeline: Timeline,
   oscillator: Oscillator,
 ) -> Aim {
-  // A source that's long gone may know less than the clock does, so the clock is left where it is.
-  reachable = believed.filter(source => source.is_reachable())
-  if reachable.is_empty() { return Aim { offset: timeline.offset(), drift: old_drift } }
+  now = timeline.uptime
+  reachable = histories(believed.filter(source => source.is_reachable()))
+  drift =
+    Rate(blend(reachable.filter_map(history => guess_drift(history, oscillator))) else old_drift)
 
-  drifts = histories(reachable).filter_map(history => guess_drift(history, oscillator))
-  drift = Rate(blend(drifts) else old_drift)
-  offsets =
-    histories(believed).map(history => guess_offset(history, timeline.uptime, drift, oscillator))
+  // Sources that are long gone may know less than the clock does, so unless they rule its time out,
+  // it's left where it is.
+  known = histories(believed)
+  if reachable.is_empty() and known.all(history => history.range_at(now).has(timeline.offset())) {
+    return Aim { offset: timeline.offset(), drift }
+  }
+
+  offsets = known.map(history => guess_offset(history, now, drift, oscillator))
   Aim { offset: blend(offsets) else panic("a believed source has a history"), drift }
 }
 

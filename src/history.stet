@@ -23,7 +23,7 @@ pub fn History.new(first: Sample, oscillator: Oscillator) -> History {
   History { samples: [first], summary: first, drift: any_drift(oscillator) }
 }
 
-pub fn any_drift(oscillator: Oscillator) -> DriftRange {
+fn any_drift(oscillator: Oscillator) -> DriftRange {
   DriftRange { low: -oscillator.max_drift, high: oscillator.max_drift }
 }
 
