@@ -3,6 +3,9 @@
 //
 // A time is in nanoseconds since 1970. Each `now` must be a fresh reading of the system clock.
 
+// A panic would abort the daemon.
+must not panic
+
 import ./src/correction { Survey, choose_speed, choose_step, slew_time }
 import ./src/estimate { Estimate }
 import ./src/sample { Answer, measure }
@@ -63,6 +66,7 @@ pub data Advice {
 
 // All that's known of the sources and the clock.
 pub type Steerer { config: Config, timeline: Timeline, sources: List<Source>, estimate: Estimate }
+  where sources.size == config.source_count
 
 export fn Steerer.new(settings: Settings, now: Int) -> Steerer fails BadSetting {
   config = settings.checked()
@@ -110,6 +114,8 @@ export fn Steerer.report(edit self, exchange: Exchange) -> Receipt {
 
 // A reply from a source that isn't believed is only news if it changes who is.
 fn Steerer.reconsider(edit self, replier: Size) {
+  require replier < @sources.size
+
   were_believed = who_is_believed(@sources)
   majority = hold_vote(edit @sources, @timeline.uptime) else return
   are_believed = who_is_believed(@sources)
@@ -119,6 +125,8 @@ fn Steerer.reconsider(edit self, replier: Size) {
 }
 
 fn who_is_believed(sources: [Source]) -> List<Bool> {
+  claim result.size == sources.size
+
   sources.map(source => source.standing is :believed)
 }
 

@@ -20,6 +20,7 @@ pub type Estimate { pub readonly drift: Rate = 0, fix: Fix? = none }
 
 // The clock seems to be `behind` by this much, give or take `margin`.
 pub data ClockError { behind: i128, margin: i128 }
+  where -(1 << 68) <= behind <= 1 << 68 and 0 <= margin <= 1 << 68
 
 pub fn Estimate.new() -> Estimate { Estimate {} }
 

@@ -40,6 +40,8 @@ pub fn guess_offset(history: History, now: Uptime, drift: Rate, oscillator: Osci
 // Fits a line to the middles of the samples, by weighted least squares. A delay that's always
 // lopsided moves the line but doesn't tilt it. Returns none until the slope is worth having.
 pub fn guess_drift(history: History, oscillator: Oscillator) -> Guess? {
+  claim if result is some(guess) { -oscillator.max_drift <= guess.value <= oscillator.max_drift }
+
   points = weighted_points(history, oscillator)
   total = sum_over(points, _ => 1.0)
   mean_time = sum_over(points, point => point.seconds) / total
@@ -91,6 +93,11 @@ fn weight_for(error: F64) -> F64 { 1.0 / (error * error + 1.0) }
 // three equal sources give their median, a far better source is followed alone, and the result
 // doesn't hop about as the weights change. Returns none if there are no guesses.
 pub fn blend(guesses: [Guess]) -> Offset? {
+  claim (result is none) == guesses.is_empty()
+  claim if result is some(value) {
+    guesses.any(guess => guess.value <= value) and guesses.any(guess => guess.value >= value)
+  }
+
   sorted = guesses.sorted_by(guess => guess.value)
   lowest = (try sorted.first()).value
   highest = (try sorted.last()).value

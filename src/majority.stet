@@ -1,5 +1,7 @@
 // Finds where enough ranges overlap, and which ranges agree with all such groups.
 
+part proofs/majority
+
 import ./range { Range }
 import ./units { Offset }
 
@@ -37,16 +39,61 @@ pub fn majority_of(total: Size) -> Int { total / 2 + 1 }
 
 // Returns the smallest range that has every point that's in at least `count` of the ranges.
 pub fn shared_bounds(ranges: [Range], count: Int) -> Range? {
-  Range { low: try shared_starts(ranges, count).min(), high: try shared_ends(ranges, count).max() }
+  claim every point: i128 {
+    if votes(ranges, point) >= max(count, 1) {
+      result is some(bounds) and bounds.low <= point <= bounds.high
+    }
+  }
+
+  low = try shared_starts(ranges, count).min()
+  ends = shared_ends(ranges, count)
+  prove votes(ranges, low) >= max(count, 1)
+  prove any end in ends { low <= end }
+  Range { low, high: try ends.max() }
 }
 
 // The part that some ranges have in common starts where one of them does, and likewise ends.
 fn shared_starts(ranges: [Range], count: Int) -> List<Offset> {
+  claim every start in result { votes(ranges, start) >= count and votes(ranges, start) >= 1 }
+  claim every point: i128 {
+    if votes(ranges, point) >= max(count, 1) {
+      any start in result { starts_common_part(ranges, point, start) }
+    }
+  }
+
+  prove every point: i128 {
+    votes(ranges, point) == 0
+      or (any range in ranges { starts_common_part(ranges, point, range.low) })
+  } by {
+    common_part_has_ends(ranges, point)
+  }
+
   ranges.map(range => range.low).filter(point => votes_for(ranges, point) >= count)
 }
 
 fn shared_ends(ranges: [Range], count: Int) -> List<Offset> {
+  claim every point: i128 {
+    if votes(ranges, point) >= max(count, 1) {
+      any end in result { ends_common_part(ranges, point, end) }
+    }
+  }
+
+  prove every point: i128 {
+    votes(ranges, point) == 0
+      or (any range in ranges { ends_common_part(ranges, point, range.high) })
+  } by {
+    common_part_has_ends(ranges, point)
+  }
+
   ranges.map(range => range.high).filter(point => votes_for(ranges, point) >= count)
 }
 
-fn votes_for(ranges: [Range], point: Offset) -> Int { ranges.count(range => range.has(point)) }
+fn votes_for(ranges: [Range], point: Offset) -> Int {
+  claim result == votes(ranges, point)
+
+  ranges.count(range => range.has(point))
+}
+
+pub spec fn votes(ranges: [Range], point: Int) -> Int {
+  ranges.count(range => range.low <= point <= range.high)
+}

@@ -8,6 +8,8 @@ import ./units { Uptime }
 
 // Sets each source's standing, and returns the majority if there is one.
 pub fn hold_vote(edit sources: List<Source>, now: Uptime) -> Majority? {
+  claim sources.size == old sources.size
+
   majority = find_majority(ranges_at(sources, now), sources.size) else {
     for edit source in sources {
       if source.standing is :believed { source.standing = :unconfirmed }
