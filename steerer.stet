@@ -67,8 +67,20 @@ pub data Advice {
 // All that's known of the sources and the clock.
 pub type Steerer { config: Config, timeline: Timeline, sources: List<Source>, estimate: Estimate }
   where sources.size == config.source_count
+  claim every method { @config == old @config }
+  // **One reply to each request.** Nothing but `next_request` opens one.
+  claim every method except [next_request] {
+    every source: Int, sent: Int {
+      if @awaits(source, sent) { (old self).awaits(source, sent) }
+    }
+  }
 
 export fn Steerer.new(settings: Settings, now: Int) -> Steerer fails BadSetting {
+  claim if succeeds { result.config.max_speed == settings.max_speed_ppb }
+  claim if succeeds {
+    every source in result.sources { source.pending is none }
+  }
+
   config = settings.checked()
   Steerer {
     config,
@@ -78,9 +90,23 @@ export fn Steerer.new(settings: Settings, now: Int) -> Steerer fails BadSetting 
   }
 }
 
+// Whether the request that was sent to `source` at `sent` may still be answered.
+spec fn Steerer.awaits(self, source: Int, sent: Int) -> Bool {
+  0 <= source < @sources.size
+    and @sources[source].pending is some(request)
+    and request.clock == sent
+}
+
 // Returns a source that's due to be asked, if there is one. Send it a request that carries `now`,
 // and call this again for the next.
 export fn Steerer.next_request(edit self, now: Int) -> Int? {
+  claim if result is some(source) { @awaits(source, now) }
+  claim every source: Int, sent: Int {
+    if @awaits(source, sent) {
+      (old self).awaits(source, sent) or (result == source and sent == now)
+    }
+  }
+
   @advance_to(now)
   index = try @sources.find_where(source => source.wait(@timeline.uptime, @config) == 0)
   @sources[index].ask(Request { clock: now, uptime: @timeline.uptime })
@@ -89,6 +115,11 @@ export fn Steerer.next_request(edit self, now: Int) -> Int? {
 
 // Takes in a reply, whose fields may hold anything. Unless it's accepted, nothing changes.
 export fn Steerer.report(edit self, exchange: Exchange) -> Receipt {
+  // **One reply to each request.**
+  claim (result is :unrequested) == not (old self).awaits(exchange.source, exchange.request_sent)
+  claim if result is not :accepted { identical(self, old self) }
+  claim if result is :accepted { @sources[exchange.source].pending is none }
+
   request = @request_answered_by(exchange) else return :unrequested
   if exchange.reply_received < exchange.request_sent { return :impossible }
 
@@ -133,6 +164,12 @@ fn who_is_believed(sources: [Source]) -> List<Bool> {
 // Says what to do to the clock. Call it at the start, after each accepted reply, when it's time to
 // wake, and when a survey ends. It can be called more often than that.
 export fn Steerer.steer(edit self, now: Int, survey: Survey) -> Advice {
+  // **No step in a survey.**
+  claim if survey is :recording { result.step_ns == 0 }
+
+  // **Speed limit.**
+  claim -@config.max_speed <= result.speed_ppb <= @config.max_speed
+
   @advance_to(now)
 
   var step = 0, behind: i128 = 0

@@ -14,6 +14,15 @@ pub const slew_time = slew_seconds * second
 // Returns how far to step the clock, which reads `now`, or 0 to leave it. A step needs the error to
 // be certain, so a slow or lopsided exchange never causes one.
 pub fn choose_step(error: ClockError, now: Int, survey: Survey, threshold: Threshold) -> Int {
+  claim if survey is :recording { result == 0 }
+
+  // Wherever the truth is within the margin, a step is needed, and goes the right way.
+  claim every truth: i128 {
+    if result != 0 and error.behind - error.margin <= truth <= error.behind + error.margin {
+      (truth > threshold and result > 0) or (truth < -threshold and result < 0)
+    }
+  }
+
   if survey is :recording or error.behind.abs() - error.margin <= threshold { return 0 }
 
   // There's no stepping to a time that the clock can't hold.

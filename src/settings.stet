@@ -63,6 +63,8 @@ pub data Config {
 }
 
 pub fn Settings.checked(self) -> Config fails BadSetting {
+  claim if succeeds { result.max_speed == @max_speed_ppb }
+
   config = Config {
     source_count: SourceCount.of(@source_count) else fail :source_count,
     max_speed: RateLimit.of(@max_speed_ppb) else fail :max_speed,

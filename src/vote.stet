@@ -9,6 +9,10 @@ import ./units { Uptime }
 // Sets each source's standing, and returns the majority if there is one.
 pub fn hold_vote(edit sources: List<Source>, now: Uptime) -> Majority? {
   claim sources.size == old sources.size
+  claim every index, source in sources {
+    source.pending == (old sources)[index].pending
+      and source.history == (old sources)[index].history
+  }
 
   majority = find_majority(ranges_at(sources, now), sources.size) else {
     for edit source in sources {
