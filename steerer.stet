@@ -13,7 +13,7 @@ import ./src/settings { BadSetting, Config, Settings }
 import ./src/source { Request, Source, Standing }
 import ./src/timeline { Timeline }
 import ./src/units { Uptime }
-import ./src/vote { hold_vote }
+import ./src/vote { believes_no_dissenter, hold_vote }
 
 // The four timestamps of an exchange with a source.
 pub data Exchange {
@@ -119,6 +119,9 @@ export fn Steerer.report(edit self, exchange: Exchange) -> Receipt {
   claim (result is :unrequested) == not (old self).awaits(exchange.source, exchange.request_sent)
   claim if result is not :accepted { identical(self, old self) }
   claim if result is :accepted { @sources[exchange.source].pending is none }
+
+  // **Majority.**
+  claim if result is :accepted { believes_no_dissenter(@sources, @timeline.uptime) }
 
   request = @request_answered_by(exchange) else return :unrequested
   if exchange.reply_received < exchange.request_sent { return :impossible }

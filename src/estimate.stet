@@ -68,6 +68,12 @@ fn choose_aim(
   timeline: Timeline,
   oscillator: Oscillator,
 ) -> Aim {
+  // The clock is either left alone, or aimed within the span of the believed sources' ranges.
+  claim result.offset == timeline.offset()
+    or (histories(believed).any(history => history.range_at(timeline.uptime).low <= result.offset)
+      and histories(believed)
+        .any(history => history.range_at(timeline.uptime).high >= result.offset))
+
   now = timeline.uptime
   reachable = histories(believed.filter(source => source.is_reachable()))
   drift =
@@ -99,3 +105,25 @@ fn drift_bounds(
 }
 
 fn histories(sources: [Source]) -> List<History> { sources.filter_map(source => source.history) }
+
+// Whatever the other sources have said, and however the vote went, the aim is the same.
+pub proof fn only_believed_sources_set_the_aim(
+  estimate: Estimate,
+  sources: [Source],
+  majority: Majority,
+  other_sources: [Source],
+  other_majority: Majority,
+  timeline: Timeline,
+  oscillator: Oscillator,
+) {
+  require identical(
+    sources.filter(source => source.standing is :believed),
+    other_sources.filter(source => source.standing is :believed),
+  )
+
+  claim if estimate.revised(sources, majority, timeline, oscillator) returns one {
+    if estimate.revised(other_sources, other_majority, timeline, oscillator) returns other {
+      one.drift == other.drift and one.fix?.offset == other.fix?.offset
+    }
+  }
+}

@@ -22,9 +22,35 @@ pub fn Majority.agrees_with(self, range: Range) -> Bool {
   range.low <= @first_end and range.high >= @last_start
 }
 
+// More than half of the voters share a point, and `range` is clear of one of them.
+pub spec fn disagrees(range: Range, ranges: [Range], voter_count: Int) -> Bool {
+  any point: i128 {
+    2 * votes(ranges, point) > voter_count and any other in ranges {
+      other.low <= point <= other.high and (range.high < other.low or other.high < range.low)
+    }
+  }
+}
+
 // Returns none if no point is in more than half of `voter_count` ranges. A voter that has no range
 // yet still counts toward that total.
 pub fn find_majority(ranges: [Range], voter_count: Size) -> Majority? {
+  require ranges.size <= voter_count
+  claim (result is none) == every point: i128 { 2 * votes(ranges, point) <= voter_count }
+  claim if result is some(majority) {
+    every range in ranges {
+      if majority.agrees_with(range) { not disagrees(range, ranges, voter_count) }
+    }
+  }
+
+  // The truth has the votes of a majority, counting those that have no range.
+  claim if result is some(majority) {
+    every truth: i128 {
+      if 2 * (votes(ranges, truth) + voter_count - ranges.size) > voter_count {
+        majority.bounds.has(truth)
+      }
+    }
+  }
+
   needed = majority_of(voter_count)
   honest_count = needed - (voter_count - ranges.size)
   Majority {
@@ -72,6 +98,7 @@ fn shared_starts(ranges: [Range], count: Int) -> List<Offset> {
 }
 
 fn shared_ends(ranges: [Range], count: Int) -> List<Offset> {
+  claim every end in result { votes(ranges, end) >= count }
   claim every point: i128 {
     if votes(ranges, point) >= max(count, 1) {
       any end in result { ends_common_part(ranges, point, end) }

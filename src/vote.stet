@@ -1,13 +1,23 @@
 // Decides which sources to believe. Every source that has ever answered has a vote, since an old
 // range is still true, though it widens with age.
 
-import ./majority { Majority, find_majority, majority_of }
+import ./majority { Majority, disagrees, find_majority, majority_of }
 import ./range { Range }
 import ./source { Source }
 import ./units { Uptime }
 
+// No source that's believed disagrees with an overlapping majority.
+pub spec fn believes_no_dissenter(sources: [Source], now: Uptime) -> Bool {
+  every source in sources {
+    if source.standing is :believed and source.history is some(history) {
+      not disagrees(history.range_at(now), ranges_at(sources, now), sources.size)
+    }
+  }
+}
+
 // Sets each source's standing, and returns the majority if there is one.
 pub fn hold_vote(edit sources: List<Source>, now: Uptime) -> Majority? {
+  claim believes_no_dissenter(sources, now)
   claim sources.size == old sources.size
   claim every index, source in sources {
     source.pending == (old sources)[index].pending
