@@ -106,6 +106,15 @@ fn drift_bounds(
 
 fn histories(sources: [Source]) -> List<History> { sources.filter_map(source => source.history) }
 
+// With no news, the margin never shrinks, and gains at least a nanosecond each second.
+pub proof fn margin_grows(estimate: Estimate, earlier: Timeline, later: Timeline) {
+  require estimate.fix is some(fix) and fix.at <= earlier.uptime <= later.uptime
+
+  claim estimate.clock_error(earlier) is some(before)
+    and estimate.clock_error(later) is some(after)
+    and after.margin >= before.margin + (later.uptime - earlier.uptime) / billion
+}
+
 // Whatever the other sources have said, and however the vote went, the aim is the same.
 pub proof fn only_believed_sources_set_the_aim(
   estimate: Estimate,

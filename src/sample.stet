@@ -1,7 +1,7 @@
 // Turns one exchange with a source into a range of offsets.
 
 import ./range { Range }
-import ./units { Offset, Rate, RateLimit, Uptime, gain }
+import ./units { Offset, Rate, RateLimit, Uptime, billion, gain }
 
 // This leaves room in an Offset for the drift that's added as a sample ages.
 pub type Measured = i128 where -(1 << 65) <= it <= 1 << 65
@@ -22,6 +22,19 @@ const reading_error = 1000
 // sides, without supposing that the two trips took equally long. Returns none if no working clock
 // could have given this answer.
 pub fn measure(sent: Uptime, answer: Answer, received: Uptime, max_drift: RateLimit) -> Sample? {
+  // Take any true offset as the reply arrived. It's in the sample if the source was as right as it
+  // said, and neither trip took less than no time.
+  claim every offset: i128 {
+    spec earliest_sent = sent + offset - (received - sent) * max_drift / billion
+    if sent <= received
+        and answer.received <= answer.sent
+        and answer.error >= 0
+        and earliest_sent <= answer.received + answer.error
+        and answer.sent - answer.error <= received + offset {
+      result is some(sample) and sample.at == received and sample.low <= offset <= sample.high
+    }
+  }
+
   if received < sent or answer.sent < answer.received or answer.error < 0 { return none }
 
   error = i128(answer.error) + reading_error
@@ -34,6 +47,13 @@ pub fn Sample.width(self) -> i128 { @high - @low }
 
 // Returns the range that the offset is in at another time, if the drift stayed within `drift`.
 pub fn Sample.range_at(self, now: Uptime, drift: DriftRange) -> Range {
+  claim every rate: Int {
+    if drift.low <= rate <= drift.high {
+      result.low * billion <= @low * billion + (now - @at) * rate
+        and @high * billion + (now - @at) * rate <= result.high * billion
+    }
+  }
+
   one = gain(drift.low, @at, now)
   other = gain(drift.high, @at, now)
 
