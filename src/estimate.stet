@@ -97,6 +97,8 @@ fn drift_bounds(
   now: Uptime,
   oscillator: Oscillator,
 ) -> Range {
+  claim -max_rate <= result.low and result.high <= max_rate
+
   ranges = histories(sources)
     .filter(history => history.range_at(now).overlaps(majority.bounds))
     .map(history => Range { low: history.drift.low, high: history.drift.high })

@@ -65,17 +65,17 @@ pub fn majority_of(total: Size) -> Int { total / 2 + 1 }
 
 // Returns the smallest range that has every point that's in at least `count` of the ranges.
 pub fn shared_bounds(ranges: [Range], count: Int) -> Range? {
+  claim if result is some(bounds) {
+    ranges.any(range => range.low == bounds.low) and ranges.any(range => range.high == bounds.high)
+  }
+
   claim every point: i128 {
     if votes(ranges, point) >= max(count, 1) {
       result is some(bounds) and bounds.low <= point <= bounds.high
     }
   }
 
-  low = try shared_starts(ranges, count).min()
-  ends = shared_ends(ranges, count)
-  prove votes(ranges, low) >= max(count, 1)
-  prove any end in ends { low <= end }
-  Range { low, high: try ends.max() }
+  Range { low: try shared_starts(ranges, count).min(), high: try shared_ends(ranges, count).max() }
 }
 
 // The part that some ranges have in common starts where one of them does, and likewise ends.

@@ -24,14 +24,10 @@ proof fn common_part_has_ends(ranges: [Range], point: i128) {
   }
 
   group = ranges.filter(range => range.low <= point <= range.high)
-  if group.max_by(range => range.low) is some(last) {
-    votes_carry_over(ranges, point, last.low)
-    prove starts_common_part(ranges, point, last.low)
-  }
+  if group.max_by(range => range.low) is some(last) { votes_carry_over(ranges, point, last.low) }
 
   if group.min_by(range => range.high) is some(first) {
     votes_carry_over(ranges, point, first.high)
-    prove ends_common_part(ranges, point, first.high)
   }
 }
 
