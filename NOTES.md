@@ -6,7 +6,8 @@
   that starts up with half its sources out of reach gets no steering until more of them answer.
 - **What if two majorities overlap only in part?** A vague source can agree with two precise ones
   that contradict each other. Each of those two then disagrees with an overlapping majority, so
-  neither steers, even though one of them may be right.
+  neither steers, even though one of them may be right. So a bad source that's close enough to
+  overlap the satellite sources can shut out a good receiver in camp.
 - **May the clock be stepped when no survey is recording?** Here it may, in either direction.
 
 ## Rules that must always hold
@@ -19,3 +20,27 @@
 6. The uncertainty grows while no source can be reached, apart from what it loses as a known offset
    is worked off.
 7. Nothing that arrives from the network can crash the daemon.
+
+## Other rules
+- A step is only made if the clock is certain to be wrong by more than the threshold. A smaller or
+  doubtful error is slewed away over 64 s, or as fast as the limit allows.
+- A slew goes on until the next call of `steer`, so a daemon that misses `wake_at` overshoots.
+- If the speed limit is less than the drift, the limit wins, and the clock falls behind or runs ahead.
+- Only the latest request to a source can be answered, and a step cancels every open request.
+- A source is asked every `min_poll_ns` at first. That doubles for each 8 samples that are kept, or
+  each 2 requests in a row that go unanswered, whichever gives more, up to `max_poll_ns`. An outvoted
+  source is asked every `max_poll_ns`. No source is ever given up for good.
+- A source is out of reach from the fourth request after its last reply. It keeps its vote, with a
+  range that widens, so one believed source can go on steering while the others are cut off.
+- If every believed source is out of reach when the vote changes, the clock is left where it is,
+  unless their old ranges rule its time out.
+- An outvoted source is believed again only after it and a majority have replied anew and agree. So
+  it can't be cleared during an outage.
+- While no majority overlaps, the clock follows the last estimate.
+- A source that contradicts its own earlier samples loses them, and starts again.
+- A source that's wrong by less than the ranges are wide overlaps the majority, so it's believed. A
+  delay that's always lopsided can't be seen either. Both are within the uncertainty.
+- The learned drift is kept until the believed sources give a usable one again, even if a source that
+  it came from has since been outvoted. It isn't kept across a restart of the daemon.
+- A clock reading that's earlier than the last one counts as a disturbance. If the clock is set in
+  any other way without `clock_was_disturbed`, the uncertainty is wrong until most sources reply.

@@ -38,7 +38,7 @@ pub data Source {
   outvoted_at: Uptime = 0,
 }
 
-// A poor link often loses a request or two, so a source is only given up after its fourth.
+// A poor link often loses a request or two, so this only turns false at the fourth.
 pub fn Source.is_reachable(self) -> Bool { @unanswered < 4 }
 
 pub fn Source.ask(edit self, request: Request) {
