@@ -1,15 +1,5 @@
 # Notes
 
-## Open questions about the spec
-- **A majority of what?** Here it's more than half of all the configured sources, and not of those
-  that have answered, since otherwise a bad source that answers first would set the clock. So a camp
-  that starts up with half its sources out of reach gets no steering until more of them answer.
-- **What if two majorities overlap only in part?** A vague source can agree with two precise ones
-  that contradict each other. Each of those two then disagrees with an overlapping majority, so
-  neither steers, even though one of them may be right. So a bad source that's close enough to
-  overlap the satellite sources can shut out a good receiver in camp.
-- **May the clock be stepped when no survey is recording?** Here it may, in either direction.
-
 ## Rules that must always hold
 1. The clock is never stepped while a survey is recording.
 2. No speed adjustment is beyond the limit that we set.
@@ -22,6 +12,11 @@
 7. Nothing that arrives from the network can crash the daemon.
 
 ## Other rules
+- A majority is more than half of the configured sources, and not of those that have answered. So a
+  camp that starts up with half its sources out of reach gets no steering until more of them answer.
+- A source that disagrees with any overlapping majority doesn't steer. A vague source can agree with
+  two precise ones that contradict each other, and then neither of those steers, even if one is right.
+- Outside a survey, a step may go either way.
 - A step is only made if the clock is certain to be wrong by more than the threshold. A smaller or
   doubtful error is slewed away over 64 s, or as fast as the limit allows.
 - A slew goes on until the next call of `steer`, so a daemon that misses `wake_at` overshoots.
