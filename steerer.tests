@@ -319,3 +319,28 @@ test "a dispute in an outage doesn't stop a slew that's certain to be needed" {
   expect standings(steerer) == [:outvoted, :believed, :outvoted]
   expect steerer.steer(start + 5501 * second, :recording).speed_ppb == 500_000
 }
+
+// Sources 0 and 1 agree on a drift of 40,000 ppb, and source 2 is far out. Returns the next time
+// that they're all due.
+fn learn_from_two_of_three(edit steerer: Steerer) -> Int {
+  for round in 0..20 {
+    ahead = round * 44 * millisecond
+    poll(edit steerer, start + round * 1100 * second, [ahead, ahead, -1000 * second])
+  }
+
+  start + 22_000 * second
+}
+
+test "the drift outlasts the majority, but not a vote that leaves nobody believed" {
+  var steerer = new_steerer(3)
+  now = learn_from_two_of_three(edit steerer)
+  poll(edit steerer, now, [880 * millisecond, 10 * second, none])
+  expect standings(steerer) == [:unconfirmed, :unconfirmed, :outvoted]
+  expect steerer.steer(now + 20 * millisecond, :recording).drift_ppb == 40_000
+
+  // The third is now so vague that it makes a majority with each of the others.
+  expect steerer.report(exchange(2, now, 0, trip: 20 * second)) == :accepted
+  expect standings(steerer) == [:outvoted, :outvoted, :outvoted]
+  advice = steerer.steer(now + 40 * second, :recording)
+  expect advice.drift_ppb == 0 and advice.speed_ppb == 0
+}

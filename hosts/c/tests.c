@@ -143,6 +143,83 @@ static void the_clock_recovers_from_being_set_behind_the_librarys_back(void) {
   EXPECT(run_until(18) < 80);
 }
 
+// Source 0 is a receiver in camp, and the others are right but far away. The clock starts right, a
+// survey never ends, and the link is down for the second day.
+static Source *camp_with_receiver(int far_count) {
+  camp = (Camp){.source_count = 1 + far_count, .slow_by_ppm = 37, .survey = {0, INFINITY}, .outage = {24, 48}};
+  camp.sources[0] = (Source){.up_ms = 1, .down_ms = 1, .is_in_camp = true};
+  for (int source = 1; source <= far_count; source++) camp.sources[source] = (Source){.up_ms = 300, .down_ms = 300};
+  return &camp.sources[0];
+}
+
+static void run_one_turn(void) { run_until(nextafter(camp_hours(), INFINITY)); }
+
+static void run_until_the_receiver_is_outvoted(double near_hour) {
+  while (standing(0) != steerer_Standing_outvoted && camp_hours() < near_hour + 0.5) run_one_turn();
+  EXPECT(fabs(camp_hours() - near_hour) < 0.5);
+}
+
+static void expect_until(double hour, steerer_Standing receiver, int64_t drift_ppb) {
+  while (camp_hours() < hour) {
+    run_one_turn();
+    EXPECT(standing(0) == receiver);
+    EXPECT(llabs(advice.drift_ppb - drift_ppb) <= 1000);
+  }
+}
+
+static void the_receiver_runs_off_in_the_outage(int far_count, double gains_ppm, double outvoted_near_hour) {
+  Source *receiver = camp_with_receiver(far_count);
+  receiver->gains_ppm = gains_ppm;
+  receiver->gains_from_hour = 24;
+  start();
+  run_until_the_receiver_is_outvoted(outvoted_near_hour);
+  expect_until(48, steerer_Standing_outvoted, 37000);
+  EXPECT(llabs(clock_error()) <= 600 * MILLISECOND);
+}
+
+static void a_fast_receiver_loses_its_rate_when_outvoted(void) { the_receiver_runs_off_in_the_outage(3, 50, 27); }
+static void a_slow_receiver_loses_its_rate_when_outvoted(void) { the_receiver_runs_off_in_the_outage(3, -100, 25); }
+static void two_silent_sources_are_enough_to_give_the_drift(void) { the_receiver_runs_off_in_the_outage(2, 50, 27); }
+
+static void the_receiver_stays_right_in_the_outage(bool is_answering) {
+  camp_with_receiver(3)->is_in_camp = is_answering;
+  start();
+  run_until(1);
+  expect_until(48, steerer_Standing_believed, 37000);
+  EXPECT(llabs(clock_error()) <= 5 * MILLISECOND);
+}
+
+static void a_good_receiver_keeps_the_drift_in_an_outage(void) { the_receiver_stays_right_in_the_outage(true); }
+static void the_drift_is_kept_when_the_receiver_is_silent_too(void) { the_receiver_stays_right_in_the_outage(false); }
+
+// The far sources answer just one more request. The receiver gains, and jumps after an hour.
+static void the_receiver_alone_gives_a_drift_and_jumps(int64_t drift_afterward_ppb) {
+  double hour = camp_hours();
+  camp.outage = (Hours){hour + 0.001, INFINITY};
+  camp.sources[0].gains_ppm = 100;
+  camp.sources[0].gains_from_hour = hour;
+  run_until(hour + 1);
+  EXPECT(llabs(advice.drift_ppb - 137000) <= 1000);
+
+  camp.sources[0].wrong_by_ms = 60000;
+  run_until_the_receiver_is_outvoted(hour + 1);
+  expect_until(hour + 3, steerer_Standing_outvoted, drift_afterward_ppb);
+}
+
+static void with_no_other_drift_it_goes_back_to_zero(void) {
+  camp_with_receiver(3);
+  start();
+  the_receiver_alone_gives_a_drift_and_jumps(0);
+}
+
+static void with_no_other_drift_it_goes_back_to_the_one_carried_over_a_disturbance(void) {
+  camp_with_receiver(3);
+  start();
+  run_until(24);
+  steerer_Steerer_clock_was_disturbed(&steerer, read_clock());
+  the_receiver_alone_gives_a_drift_and_jumps(37000);
+}
+
 static void a_year_passes(void) {
   start();
   run_until(4);
@@ -194,6 +271,13 @@ int main(void) {
   RUN(a_source_that_goes_bad_is_dropped_until_it_mends, 50);
   RUN(sources_that_all_disagree_leave_the_clock_alone, 50);
   RUN(the_clock_recovers_from_being_set_behind_the_librarys_back, 50);
+  RUN(a_good_receiver_keeps_the_drift_in_an_outage, 1);
+  RUN(the_drift_is_kept_when_the_receiver_is_silent_too, 1);
+  RUN(a_fast_receiver_loses_its_rate_when_outvoted, 1);
+  RUN(a_slow_receiver_loses_its_rate_when_outvoted, 1);
+  RUN(two_silent_sources_are_enough_to_give_the_drift, 1);
+  RUN(with_no_other_drift_it_goes_back_to_zero, 1);
+  RUN(with_no_other_drift_it_goes_back_to_the_one_carried_over_a_disturbance, 1);
   RUN(a_year_passes, 1);
   RUN(the_most_sources_are_nearly_half_bad, 1);
   RUN(a_bad_setting_is_reported, 1);
