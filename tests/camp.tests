@@ -24,9 +24,12 @@ data Camp {
   advice: List<Advice> = [],
 }
 
-fn new_camp(clock_error_ms: i32) -> Camp {
+fn new_camp(clock_error_ms: i32, source_count: Int = 3) -> Camp {
   clock = start + Int(clock_error_ms) * millisecond
-  steerer = Steerer.new(default_settings(3), clock) catch _ { panic("the defaults are valid") }
+  steerer = Steerer.new(default_settings(source_count), clock) catch _ {
+    panic("the defaults are valid")
+  }
+
   Camp { steerer, clock }
 }
 
@@ -116,6 +119,58 @@ test "it makes no difference what an outvoted source says" (
   }
 
   expect one.advice == other.advice
+}
+
+type Reach = all | bad_one | all_but_bad_one | nobody | each_of([Bool; 5])
+type Polls = Int where 1 <= it <= 12
+
+// A few hours in which the same sources answer. The bad one jumps, and then keeps a rate of its
+// own.
+data Spell { is_disturbed: Bool, reach: Reach, polls: Polls, jump_ms: i16, gains_ppm: i8 }
+
+type Spells = List<Spell> where it.size <= 8
+
+fn Reach.has(self, source: Int, bad: Int) -> Bool {
+  match self {
+    :all => true
+    :bad_one => source == bad
+    :all_but_bad_one => source != bad
+    :nobody => false
+    :each_of(answers) => answers[source]
+  }
+}
+
+fn Camp.advised_drift(self) -> Int { @advice.last()?.drift_ppb else 0 }
+
+// The good sources' trips never vary, so any drift that comes from them alone is the true one.
+test "while a bad source is outvoted, the drift is the true one or the carried one" (
+  spells: Spells,
+) {
+  (source_count, bad) = each((3, 0), (4, 3), (5, 2))
+  var camp = new_camp(0, source_count), carried = 0, lie = 0
+  camp.drift = 37_000
+  for spell in spells {
+    if spell.is_disturbed {
+      carried = camp.advised_drift()
+      camp.steerer.clock_was_disturbed(camp.clock)
+    }
+
+    lie += Int(spell.jump_ms) * millisecond
+    for _ in 0..spell.polls {
+      while camp.steerer.next_request(camp.clock) is some(source) {
+        if not spell.reach.has(source, bad) { continue }
+
+        trip_ms = if source == bad { 1 } else { 300 }
+        camp.exchange(source, trip_ms, trip_ms, if source == bad { lie } else { 0 })
+        if camp.steerer.standing(bad) == :outvoted {
+          expect (camp.advised_drift() - 37_000).abs() <= 10 or camp.advised_drift() == carried
+        }
+      }
+
+      camp.wait(1100 * second)
+      lie += 1100 * Int(spell.gains_ppm) * 1000
+    }
+  }
 }
 
 // These make it likely that a reply matches a request, and that sums reach the ends of an Int.
