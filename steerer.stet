@@ -68,6 +68,8 @@ pub data Advice {
 pub type Steerer { config: Config, timeline: Timeline, sources: List<Source>, estimate: Estimate }
   where sources.size == config.source_count
   claim every method { @config == old @config }
+  // **No drift from an outvoted source.**
+  claim not @estimate.drift.rests_on_outvoted(@sources)
   // **One reply to each request.** Nothing but `next_request` opens one.
   claim every method except [next_request] {
     every source: Int, sent: Int {
@@ -182,17 +184,22 @@ export fn Steerer.steer(edit self, now: Int, survey: Survey) -> Advice {
   }
 
   if step != 0 { @step_to(now + step) }
-  @timeline.speed = choose_speed(behind, @estimate.drift, @config.max_speed)
+  @timeline.speed = choose_speed(behind, @estimate.drift.rate, @config.max_speed)
 
   // A slew has to be ended, or it would overshoot.
   poll_wait = @time_to_next_poll()
-  wake_wait = if @timeline.speed == @estimate.drift { poll_wait } else { min(poll_wait, slew_time) }
+  wake_wait = if @timeline.speed == @estimate.drift.rate {
+    poll_wait
+  } else {
+    min(poll_wait, slew_time)
+  }
+
   Advice {
     step_ns: step,
     speed_ppb: @timeline.speed,
     next_poll_at: @timeline.clock_after(poll_wait),
     wake_at: @timeline.clock_after(wake_wait),
-    drift_ppb: @estimate.drift,
+    drift_ppb: @estimate.drift.rate,
     is_tracking: @sources.any(source => source.standing is :believed and source.is_reachable()),
     accuracy: @accuracy(@timeline.clock),
   }
@@ -233,7 +240,7 @@ fn Steerer.request_answered_by(self, exchange: Exchange) -> Request? {
 export fn Steerer.clock_was_disturbed(edit self, now: Int) {
   @timeline = Timeline { clock: now, speed: @timeline.speed }
   @sources = List.filled(@config.source_count, Source {})
-  @estimate.forget_fix()
+  @estimate = @estimate.after_disturbance()
 }
 
 fn Steerer.advance_to(edit self, now: Int) {

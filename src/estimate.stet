@@ -1,6 +1,7 @@
 // The best guess at the true time, and how wrong it may be.
 
-import ./guess { Guess, blend, guess_drift, guess_offset }
+import ./drift { Drift }
+import ./guess { Guess, blend, guess_offset }
 import ./history { History, Oscillator }
 import ./majority { Majority, shared_bounds }
 import ./range { Range }
@@ -16,22 +17,22 @@ type DriftMargin = Int where 1 <= it <= 2 * max_rate
 data Fix { at: Uptime, offset: Offset, margin: Margin, drift_margin: DriftMargin }
 
 // There's no fix until a majority has agreed.
-pub type Estimate { pub readonly drift: Rate = 0, fix: Fix? = none }
+pub type Estimate { pub readonly drift: Drift, fix: Fix? = none }
 
 // The clock seems to be `behind` by this much, give or take `margin`.
 pub data ClockError { behind: i128, margin: i128 }
   where -(1 << 68) <= behind <= 1 << 68 and 0 <= margin <= 1 << 68
 
-pub fn Estimate.new() -> Estimate { Estimate {} }
+pub fn Estimate.new() -> Estimate { Estimate { drift: Drift.new(0) } }
 
 // The drift belongs to the oscillator, so it outlasts a disturbance of the clock.
-pub fn Estimate.forget_fix(edit self) { @fix = none }
+pub fn Estimate.after_disturbance(self) -> Estimate { Estimate { drift: Drift.new(@drift.rate) } }
 
 pub fn Estimate.clock_error(self, timeline: Timeline) -> ClockError? {
   fix = try @fix
   age = i128(timeline.uptime - fix.at).abs()
   ClockError {
-    behind: fix.offset + gain(@drift, fix.at, timeline.uptime) - timeline.offset(),
+    behind: fix.offset + gain(@drift.rate, fix.at, timeline.uptime) - timeline.offset(),
     // The two extra nanoseconds make up for rounding, here and in the gain.
     margin: fix.margin + age * fix.drift_margin / billion + 2,
   }
@@ -47,47 +48,43 @@ pub fn Estimate.revised(
   oscillator: Oscillator,
 ) -> Estimate {
   believed = sources.filter(source => source.standing is :believed)
-  aim = choose_aim(believed, @drift, timeline, oscillator)
-  drift_error = drift_bounds(sources, majority, timeline.uptime, oscillator).worst_error(aim.drift)
+  drift = @drift.revised(sources, oscillator)
+  offset = choose_offset(believed, drift.rate, timeline, oscillator)
+  drift_error = drift_bounds(sources, majority, timeline.uptime, oscillator).worst_error(drift.rate)
   Estimate {
-    drift: aim.drift,
+    drift,
     fix: Fix {
       at: timeline.uptime,
-      offset: aim.offset,
-      margin: majority.bounds.worst_error(aim.offset),
+      offset,
+      margin: majority.bounds.worst_error(offset),
       drift_margin: DriftMargin(max(drift_error, oscillator.wander)),
     },
   }
 }
 
-data Aim { offset: Offset, drift: Rate }
-
-fn choose_aim(
+fn choose_offset(
   believed: [Source],
-  old_drift: Rate,
+  drift: Rate,
   timeline: Timeline,
   oscillator: Oscillator,
-) -> Aim {
+) -> Offset {
   // The clock is either left alone, or aimed within the span of the believed sources' ranges.
-  claim result.offset == timeline.offset()
-    or (histories(believed).any(history => history.range_at(timeline.uptime).low <= result.offset)
-      and histories(believed)
-        .any(history => history.range_at(timeline.uptime).high >= result.offset))
+  claim result == timeline.offset()
+    or (histories(believed).any(history => history.range_at(timeline.uptime).low <= result)
+      and histories(believed).any(history => history.range_at(timeline.uptime).high >= result))
 
   now = timeline.uptime
   reachable = histories(believed.filter(source => source.is_reachable()))
-  drift =
-    Rate(blend(reachable.filter_map(history => guess_drift(history, oscillator))) else old_drift)
 
   // Sources that are long gone may know less than the clock does, so unless they rule its time out,
   // it's left where it is.
   known = histories(believed)
   if reachable.is_empty() and known.all(history => history.range_at(now).has(timeline.offset())) {
-    return Aim { offset: timeline.offset(), drift }
+    return timeline.offset()
   }
 
   offsets = known.map(history => guess_offset(history, now, drift, oscillator))
-  Aim { offset: blend(offsets) else panic("a believed source has a history"), drift }
+  blend(offsets) else panic("a believed source has a history")
 }
 
 // A source whose range is outside the bounds is known to be wrong, so it has no say in this.
@@ -134,7 +131,7 @@ pub proof fn only_believed_sources_set_the_aim(
 
   claim if estimate.revised(sources, majority, timeline, oscillator) returns one {
     if estimate.revised(other_sources, other_majority, timeline, oscillator) returns other {
-      one.drift == other.drift and one.fix?.offset == other.fix?.offset
+      one.drift.rate == other.drift.rate and one.fix?.offset == other.fix?.offset
     }
   }
 }

@@ -1,0 +1,65 @@
+// The drift that's been learned, and which sources it was learned from.
+
+import ./guess { Guess, blend, guess_drift }
+import ./history { Oscillator }
+import ./source { Source }
+import ./units { Rate }
+
+pub type Drift {
+  pub readonly rate: Rate = 0,
+  // The guesses that the rate came from, by source. A source that had no part in it has none.
+  guesses: List<Guess?> = [],
+  // What the rate was at the last disturbance.
+  pub readonly carried: Rate = 0,
+}
+  // Nothing else has a part in the rate.
+  claim @rate == (blend(@guesses.filter_map(guess => guess)) else @carried)
+
+// A drift that no source has a part in.
+pub fn Drift.new(carried: Rate) -> Drift { Drift { rate: carried, carried } }
+
+pub fn Drift.rests_on_outvoted(self, sources: [Source]) -> Bool {
+  for index, guess in @guesses {
+    if guess is not none and sources.get(index)?.standing == :outvoted { return true }
+  }
+
+  false
+}
+
+pub fn Drift.revised(self, sources: [Source], oscillator: Oscillator) -> Drift {
+  @learned_from(sources, oscillator, is_reachable: true) else self
+}
+
+// Asks the believed sources that are in reach, or those that aren't. Returns none if none of them
+// gives a usable drift.
+fn Drift.learned_from(
+  self,
+  sources: [Source],
+  oscillator: Oscillator,
+  is_reachable: Bool,
+) -> Drift? {
+  claim result?.rate == blend(
+    sources
+      .filter(source => source.standing is :believed)
+      .filter_map(source => guess_of(source, oscillator, is_reachable))
+  )
+
+  guesses = sources.map(source => guess_of(source, oscillator, is_reachable))
+  prove identical(
+    guesses.filter_map(guess => guess),
+    sources.filter_map(source => guess_of(source, oscillator, is_reachable)),
+  )
+  prove identical(
+    guesses.filter_map(guess => guess),
+    sources
+      .filter(source => source.standing is :believed)
+      .filter_map(source => guess_of(source, oscillator, is_reachable)),
+  )
+  rate = try blend(guesses.filter_map(guess => guess))
+  Drift { rate: Rate(rate), guesses, carried: @carried }
+}
+
+fn guess_of(source: Source, oscillator: Oscillator, is_reachable: Bool) -> Guess? {
+  if source.standing is not :believed or source.is_reachable() != is_reachable { return none }
+  guess_drift(try source.history, oscillator)
+}
