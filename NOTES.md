@@ -3,7 +3,9 @@
 ## Rules that must always hold
 1. The clock is never stepped while a survey is recording.
 2. No speed adjustment is beyond the limit that we set.
-3. A source that disagrees with an overlapping majority never steers the clock.
+3. A source that disagrees with an overlapping majority never steers the clock. That includes its
+   rate: once a source is outvoted, the clock no longer runs at a drift that was learned from it since
+   the last disturbance, even if no other source can be reached.
 4. A duplicate or unrequested reply changes nothing.
 5. The clock is never further from the true time than the uncertainty says, however lopsided the
    delays are. This takes an honest majority, and an oscillator that's as good as the settings say.
@@ -35,7 +37,13 @@
 - A source that contradicts its own earlier samples loses them, and starts again.
 - A source that's wrong by less than the ranges are wide overlaps the majority, so it's believed. A
   delay that's always lopsided can't be seen either. Both are within the uncertainty.
-- The learned drift is kept until the believed sources give a usable one again, even if a source that
-  it came from has since been outvoted. It isn't kept across a restart of the daemon.
+- The learned drift is kept through outages, disturbances and the lack of a majority, until the
+  believed sources in reach give a usable one again. It isn't kept across a restart of the daemon.
+- The drift is dropped by the reply that outvotes any source that had a part in it, however small. It
+  then comes from the believed sources in reach, or else from those out of reach. If none gives a
+  usable one, it's the drift that was carried over the last disturbance, or 0 if there has been none.
+  Outvoting a source that had no part in the drift doesn't drop it.
+- An outvoted source may be one of the right ones, so while it's close to the majority, it can still
+  make the uncertainty larger or grow faster. Once it's believed again, it can give a drift again.
 - A clock reading that's earlier than the last one counts as a disturbance. If the clock is set in
   any other way without `clock_was_disturbed`, the uncertainty is wrong until most sources reply.

@@ -148,14 +148,18 @@ export fn Steerer.report(edit self, exchange: Exchange) -> Receipt {
   :accepted
 }
 
-// A reply from a source that isn't believed is only news if it changes who is.
+// A reply from a source that isn't believed is only news if it changes who is, or outvotes a source
+// that had a part in the drift. That source may have stopped being believed when a majority broke
+// up.
 fn Steerer.reconsider(edit self, replier: Size) {
   require replier < @sources.size
 
   were_believed = who_is_believed(@sources)
   majority = hold_vote(edit @sources, @timeline.uptime) else return
   are_believed = who_is_believed(@sources)
-  if are_believed[replier] or are_believed != were_believed {
+  if are_believed[replier]
+      or are_believed != were_believed
+      or @estimate.drift.rests_on_outvoted(@sources) {
     @estimate = @estimate.revised(@sources, majority, @timeline, @config.oscillator)
   }
 }

@@ -26,8 +26,15 @@ pub fn Drift.rests_on_outvoted(self, sources: [Source]) -> Bool {
   false
 }
 
+// Sources that are out of reach only have old news, so they're only asked if the rate can't be
+// kept.
 pub fn Drift.revised(self, sources: [Source], oscillator: Oscillator) -> Drift {
-  @learned_from(sources, oscillator, is_reachable: true) else self
+  claim not result.rests_on_outvoted(sources)
+  claim result.carried == @carried
+
+  if @learned_from(sources, oscillator, is_reachable: true) is some(drift) { return drift }
+  if not @rests_on_outvoted(sources) { return self }
+  @learned_from(sources, oscillator, is_reachable: false) else Drift.new(@carried)
 }
 
 // Asks the believed sources that are in reach, or those that aren't. Returns none if none of them

@@ -114,7 +114,8 @@ pub proof fn margin_grows(estimate: Estimate, earlier: Timeline, later: Timeline
     and after.margin >= before.margin + (later.uptime - earlier.uptime) / billion
 }
 
-// Whatever the other sources have said, and however the vote went, the aim is the same.
+// Whatever the other sources have said, and however the vote went, the aim is the same. All that
+// counts is whether the drift that was learned before has to be dropped.
 pub proof fn only_believed_sources_set_the_aim(
   estimate: Estimate,
   sources: [Source],
@@ -128,6 +129,8 @@ pub proof fn only_believed_sources_set_the_aim(
     sources.filter(source => source.standing is :believed),
     other_sources.filter(source => source.standing is :believed),
   )
+  require estimate.drift.rests_on_outvoted(sources)
+    == estimate.drift.rests_on_outvoted(other_sources)
 
   claim if estimate.revised(sources, majority, timeline, oscillator) returns one {
     if estimate.revised(other_sources, other_majority, timeline, oscillator) returns other {
