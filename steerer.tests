@@ -344,3 +344,60 @@ test "the drift outlasts the majority, but not a vote that leaves nobody believe
   advice = steerer.steer(now + 40 * second, :recording)
   expect advice.drift_ppb == 0 and advice.speed_ppb == 0
 }
+
+// Polls every 1,100 s. Each source gains its own parts per million on the clock, or is silent.
+fn poll_gaining(edit steerer: Steerer, from: Int, to: Int, gains_ppm: [Int?]) {
+  for round in from..to {
+    ahead = gains_ppm.map(ppm => ppm.map(rate => rate * round * 1100 * 1000))
+    poll(edit steerer, start + round * 1100 * second, ahead)
+  }
+}
+
+// Has one source say that it's a minute ahead, and returns the drift after that outvotes it.
+fn drift_after_outvoting(edit steerer: Steerer, source: Int, round: Int) -> Int {
+  now = start + round * 1100 * second
+  _ = ask_all(edit steerer, now)
+  expect steerer.report(exchange(source, now, 60 * second)) == :accepted
+  expect steerer.standing(source) == :outvoted
+  steerer.steer(now + second, :recording).drift_ppb
+}
+
+test "a dropped drift comes from a source in reach before one that's out of reach" {
+  (second_source, drift) = each((some(41), 41_000), (none, 40_000))
+  var steerer = new_steerer(3)
+  poll_gaining(edit steerer, 0, 10, [42, second_source else 40, 40])
+  poll_gaining(edit steerer, 10, 15, [42, second_source, none])
+  expect drift_after_outvoting(edit steerer, 0, 15) == drift
+}
+
+test "outvoting a source that had no part in the drift leaves it alone" {
+  var steerer = new_steerer(3)
+  poll_gaining(edit steerer, 0, 10, [41, 40, 40])
+  poll_gaining(edit steerer, 10, 20, [41, none, none])
+  poll_gaining(edit steerer, 20, 30, [none, none, none])
+  expect drift_after_outvoting(edit steerer, 1, 30) == 41_000
+}
+
+test "the drift from sources out of reach is dropped too if one of them is outvoted" {
+  var steerer = new_steerer(5)
+  poll_gaining(edit steerer, 0, 1, [42, 40, 40, 40, 40])
+  poll_gaining(edit steerer, 1, 10, [42, 40, none, none, none])
+  poll_gaining(edit steerer, 10, 20, [42, none, none, none, none])
+
+  expect drift_after_outvoting(edit steerer, 0, 20) == 40_000
+  expect drift_after_outvoting(edit steerer, 1, 21) == 0
+}
+
+test "the drift that's carried over the last disturbance is kept, whoever gave it" {
+  var steerer = new_steerer(3)
+  poll_gaining(edit steerer, 0, 10, [40, 40, 40])
+  steerer.clock_was_disturbed(start + 10 * 1100 * second)
+  poll_gaining(edit steerer, 10, 11, [41, 41, 41])
+  poll_gaining(edit steerer, 11, 20, [41, none, none])
+
+  // This time, the clock is set back.
+  poll_gaining(edit steerer, 0, 1, [0, 0, 0])
+  next = each(1, 10)
+  poll_gaining(edit steerer, 1, next, [90, none, none])
+  expect drift_after_outvoting(edit steerer, 0, next) == 41_000
+}
