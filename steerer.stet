@@ -70,6 +70,8 @@ pub type Steerer { config: Config, timeline: Timeline, sources: List<Source>, es
   claim every method { @config == old @config }
   // **No drift from an outvoted source.**
   claim not @estimate.drift.rests_on_outvoted(@sources)
+  // Nothing but a reply changes the drift.
+  claim every pub method except [report] { @estimate.drift.rate == old @estimate.drift.rate }
   // **One reply to each request.** Nothing but `next_request` opens one.
   claim every method except [next_request] {
     every source: Int, sent: Int {
@@ -124,6 +126,9 @@ export fn Steerer.report(edit self, exchange: Exchange) -> Receipt {
 
   // **Majority.**
   claim if result is :accepted { believes_no_dissenter(@sources, @timeline.uptime) }
+
+  // **No drift from an outvoted source.** A reply can't pass a drift off as the carried one.
+  claim @estimate.drift.carried == old @estimate.drift.carried
 
   request = @request_answered_by(exchange) else return :unrequested
   if exchange.reply_received < exchange.request_sent { return :impossible }

@@ -26,19 +26,25 @@ pub fn Drift.rests_on_outvoted(self, sources: [Source]) -> Bool {
   false
 }
 
-// Sources that are out of reach only have old news, so they're only asked if the rate can't be
-// kept.
+// Sources that are out of reach have only old news, so they count only if the rate can't be kept.
 pub fn Drift.revised(self, sources: [Source], oscillator: Oscillator) -> Drift {
   claim not result.rests_on_outvoted(sources)
   claim result.carried == @carried
+
+  // A new guess is put down to the source whose samples gave it.
+  claim identical(result, self) or every index, guess in result.guesses {
+    guess is none
+      or (sources.get(index)?.history is some(history)
+        and identical(guess, guess_drift(history, oscillator)))
+  }
 
   if @learned_from(sources, oscillator, is_reachable: true) is some(drift) { return drift }
   if not @rests_on_outvoted(sources) { return self }
   @learned_from(sources, oscillator, is_reachable: false) else Drift.new(@carried)
 }
 
-// Asks the believed sources that are in reach, or those that aren't. Returns none if none of them
-// gives a usable drift.
+// Blends the guesses of the believed sources that are in reach, or of those that aren't. Returns
+// none if none of them gives a usable drift.
 fn Drift.learned_from(
   self,
   sources: [Source],

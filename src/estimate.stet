@@ -138,3 +138,22 @@ pub proof fn only_believed_sources_set_the_aim(
     }
   }
 }
+
+// Once the drift has to be dropped, nothing but the carried one is left of the old estimate.
+pub proof fn a_dropped_drift_leaves_no_trace(
+  estimate: Estimate,
+  sources: [Source],
+  majority: Majority,
+  timeline: Timeline,
+  oscillator: Oscillator,
+  other_estimate: Estimate,
+) {
+  require estimate.drift.rests_on_outvoted(sources), other_estimate.drift.rests_on_outvoted(sources)
+  require estimate.drift.carried == other_estimate.drift.carried
+
+  claim if estimate.revised(sources, majority, timeline, oscillator) returns one {
+    if other_estimate.revised(sources, majority, timeline, oscillator) returns other {
+      identical(one, other)
+    }
+  }
+}
