@@ -1,5 +1,10 @@
 # Notes
 
+## Open questions about the spec
+- **Should the last estimate outlive the sources that gave it?** After a majority breaks up, a later
+  vote can outvote them all and leave nobody believed. If the drift is dropped by that vote, the clock
+  is left where it is. Otherwise it still follows the last estimate, and may slew or step to it.
+
 ## Rules that must always hold
 1. The clock is never stepped while a survey is recording.
 2. No speed adjustment is beyond the limit that we set.
