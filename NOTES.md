@@ -2,8 +2,8 @@
 
 ## Open questions about the spec
 - **Should the last estimate outlive the sources that gave it?** After a majority breaks up, a later
-  vote can outvote them all and leave nobody believed. If the drift is dropped by that vote, the clock
-  is left where it is. Otherwise it still follows the last estimate, and may slew or step to it.
+  vote can outvote them all and leave nobody believed. Rule 3 is taken to mean no, so the clock is
+  then left where it is, even if it's certain to be wrong, until some source is believed again.
 
 ## Rules that must always hold
 1. The clock is never stepped while a survey is recording.
@@ -38,7 +38,8 @@
   unless their old ranges rule its time out.
 - An outvoted source is believed again only after it and a majority have replied anew and agree. So
   it can't be cleared during an outage.
-- While no majority overlaps, the clock follows the last estimate.
+- While no majority overlaps, the clock follows the last estimate. If a vote then outvotes the sources
+  that gave it and leaves nobody believed, the clock is left where it is.
 - A source that contradicts its own earlier samples loses them, and starts again.
 - A source that's wrong by less than the ranges are wide overlaps the majority, so it's believed. A
   delay that's always lopsided can't be seen either. Both are within the uncertainty.

@@ -10,7 +10,7 @@ import ./src/correction { Survey, choose_speed, choose_step, slew_time }
 import ./src/estimate { Estimate }
 import ./src/sample { Answer, measure }
 import ./src/settings { BadSetting, Config, Settings }
-import ./src/source { Request, Source, Standing }
+import ./src/source { Request, Source, Standing, who_is_believed }
 import ./src/timeline { Timeline }
 import ./src/units { Uptime }
 import ./src/vote { believes_no_dissenter, hold_vote }
@@ -68,8 +68,8 @@ pub data Advice {
 pub type Steerer { config: Config, timeline: Timeline, sources: List<Source>, estimate: Estimate }
   where sources.size == config.source_count
   claim every method { @config == old @config }
-  // **No drift from an outvoted source.**
-  claim not @estimate.drift.rests_on_outvoted(@sources)
+  // **No time or drift from an outvoted source.**
+  claim not @estimate.rests_on_outvoted(@sources)
   // Nothing but a reply changes the drift.
   claim every pub method except [report] { @estimate.drift.rate == old @estimate.drift.rate }
   // **One reply to each request.** Nothing but `next_request` opens one.
@@ -154,8 +154,8 @@ export fn Steerer.report(edit self, exchange: Exchange) -> Receipt {
 }
 
 // A reply from a source that isn't believed is only news if it changes who is, or outvotes a source
-// that had a part in the drift. That source may have stopped being believed when a majority broke
-// up.
+// that had a part in the estimate. That source may have stopped being believed when a majority
+// broke up.
 fn Steerer.reconsider(edit self, replier: Size) {
   require replier < @sources.size
 
@@ -164,15 +164,9 @@ fn Steerer.reconsider(edit self, replier: Size) {
   are_believed = who_is_believed(@sources)
   if are_believed[replier]
       or are_believed != were_believed
-      or @estimate.drift.rests_on_outvoted(@sources) {
+      or @estimate.rests_on_outvoted(@sources) {
     @estimate = @estimate.revised(@sources, majority, @timeline, @config.oscillator)
   }
-}
-
-fn who_is_believed(sources: [Source]) -> List<Bool> {
-  claim result.size == sources.size
-
-  sources.map(source => source.standing is :believed)
 }
 
 // Says what to do to the clock. Call it at the start, after each accepted reply, when it's time to

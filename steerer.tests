@@ -345,6 +345,25 @@ test "the drift outlasts the majority, but not a vote that leaves nobody believe
   expect advice.drift_ppb == 0 and advice.speed_ppb == 0
 }
 
+test "the aim outlasts the majority, but not a vote that leaves nobody believed" {
+  var steerer = new_steerer(3)
+  poll(edit steerer, start, [60 * second, 60 * second, -1000 * second])
+
+  // No drift has been learned, so there's none to drop.
+  now = start + 1100 * second
+  poll(edit steerer, now, [none, 70 * second, none])
+  expect standings(steerer) == [:unconfirmed, :unconfirmed, :outvoted]
+  expect steerer.steer(now + second, :recording).speed_ppb == 500_000
+
+  expect steerer.report(exchange(2, now, 65 * second, trip: 20 * second)) == :accepted
+  expect standings(steerer) == [:outvoted, :outvoted, :outvoted]
+  advice = steerer.steer(now + 40 * second, each(Survey.all))
+  expect advice.step_ns == 0 and advice.speed_ppb == 0
+
+  // The uncertainty still covers whichever of them is right.
+  expect advice.accuracy is some(accuracy) and accuracy.uncertainty_ns > 69 * second
+}
+
 // Polls every 1,100 s. Each source gains its own parts per million on the clock, or is silent.
 fn poll_gaining(edit steerer: Steerer, from: Int, to: Int, gains_ppm: [Int?]) {
   for round in from..to {

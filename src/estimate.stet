@@ -5,7 +5,7 @@ import ./guess { Guess, blend, guess_offset }
 import ./history { History, Oscillator }
 import ./majority { Majority, shared_bounds }
 import ./range { Range }
-import ./source { Source }
+import ./source { Source, who_is_believed }
 import ./timeline { Timeline }
 import ./units { Offset, Rate, Uptime, billion, gain, max_rate }
 
@@ -16,8 +16,13 @@ type DriftMargin = Int where 1 <= it <= 2 * max_rate
 // `drift_margin` of the one that's been learned.
 data Fix { at: Uptime, offset: Offset, margin: Margin, drift_margin: DriftMargin }
 
-// There's no fix until a majority has agreed.
-pub type Estimate { pub readonly drift: Drift, fix: Fix? = none }
+pub type Estimate {
+  pub readonly drift: Drift,
+  // There's no fix until a majority has agreed.
+  fix: Fix? = none,
+  // Whether each source was believed when the fix was made, and so had a part in its offset.
+  aimed_by: List<Bool> = [],
+}
 
 // The clock seems to be `behind` by this much, give or take `margin`.
 pub data ClockError { behind: i128, margin: i128 }
@@ -27,6 +32,14 @@ pub fn Estimate.new() -> Estimate { Estimate { drift: Drift.new(0) } }
 
 // The drift belongs to the oscillator, so it outlasts a disturbance of the clock.
 pub fn Estimate.after_disturbance(self) -> Estimate { Estimate { drift: Drift.new(@drift.rate) } }
+
+pub fn Estimate.rests_on_outvoted(self, sources: [Source]) -> Bool {
+  for index, had_part in @aimed_by {
+    if had_part and sources.get(index)?.standing == :outvoted { return true }
+  }
+
+  @drift.rests_on_outvoted(sources)
+}
 
 pub fn Estimate.clock_error(self, timeline: Timeline) -> ClockError? {
   fix = try @fix
@@ -59,6 +72,7 @@ pub fn Estimate.revised(
       margin: majority.bounds.worst_error(offset),
       drift_margin: DriftMargin(max(drift_error, oscillator.wander)),
     },
+    aimed_by: who_is_believed(sources),
   }
 }
 

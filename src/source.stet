@@ -38,6 +38,12 @@ pub data Source {
   outvoted_at: Uptime = 0,
 }
 
+pub fn who_is_believed(sources: [Source]) -> List<Bool> {
+  claim result.size == sources.size
+
+  sources.map(source => source.standing is :believed)
+}
+
 // A poor link often loses a request or two, so this only turns false at the fourth.
 pub fn Source.is_reachable(self) -> Bool { @unanswered < 4 }
 
