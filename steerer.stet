@@ -13,7 +13,7 @@ import ./src/settings { BadSetting, Config, Settings }
 import ./src/source { Request, Source, Standing, who_is_believed }
 import ./src/timeline { Timeline }
 import ./src/units { Uptime }
-import ./src/vote { believes_no_dissenter, hold_vote }
+import ./src/vote { believes_no_dissenter, hold_vote, is_fair_vote }
 
 // The four timestamps of an exchange with a source.
 pub data Exchange {
@@ -126,6 +126,7 @@ export fn Steerer.report(edit self, exchange: Exchange) -> Receipt {
 
   // **Majority.**
   claim if result is :accepted { believes_no_dissenter(@sources, @timeline.uptime) }
+  claim if result is :accepted { is_fair_vote(old @sources, @sources, @timeline.uptime) }
 
   // **No drift from an outvoted source.** A reply can't pass a drift off as the carried one.
   claim @estimate.drift.carried == old @estimate.drift.carried

@@ -38,7 +38,7 @@ pub fn find_majority(ranges: [Range], voter_count: Size) -> Majority? {
   claim (result is none) == every point: i128 { 2 * votes(ranges, point) <= voter_count }
   claim if result is some(majority) {
     every range in ranges {
-      if majority.agrees_with(range) { not disagrees(range, ranges, voter_count) }
+      majority.agrees_with(range) == not disagrees(range, ranges, voter_count)
     }
   }
 
@@ -81,6 +81,7 @@ pub fn shared_bounds(ranges: [Range], count: Int) -> Range? {
 // The part that some ranges have in common starts where one of them does, and likewise ends.
 fn shared_starts(ranges: [Range], count: Int) -> List<Offset> {
   claim every start in result { votes(ranges, start) >= count and votes(ranges, start) >= 1 }
+  claim every start in result { ranges.any(range => range.low == start) }
   claim every point: i128 {
     if votes(ranges, point) >= max(count, 1) {
       any start in result { starts_common_part(ranges, point, start) }
@@ -99,6 +100,7 @@ fn shared_starts(ranges: [Range], count: Int) -> List<Offset> {
 
 fn shared_ends(ranges: [Range], count: Int) -> List<Offset> {
   claim every end in result { votes(ranges, end) >= count }
+  claim every end in result { ranges.any(range => range.high == end) }
   claim every point: i128 {
     if votes(ranges, point) >= max(count, 1) {
       any end in result { ends_common_part(ranges, point, end) }

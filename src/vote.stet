@@ -1,7 +1,9 @@
 // Decides which sources to believe. Every source that has ever answered has a vote, since an old
 // range is still true, though it widens with age.
 
-import ./majority { Majority, disagrees, find_majority, majority_of }
+part proofs/vote
+
+import ./majority { Majority, disagrees, find_majority, majority_of, votes }
 import ./range { Range }
 import ./source { Source }
 import ./units { Uptime }
@@ -15,9 +17,59 @@ pub spec fn believes_no_dissenter(sources: [Source], now: Uptime) -> Bool {
   }
 }
 
+pub spec fn has_majority(sources: [Source], now: Uptime) -> Bool {
+  any point: i128 { 2 * votes(ranges_at(sources, now), point) > sources.size }
+}
+
+spec fn dissents(source: Source, sources: [Source], now: Uptime) -> Bool {
+  source.history is some(history)
+    and disagrees(history.range_at(now), ranges_at(sources, now), sources.size)
+}
+
+spec fn agrees_anew(source: Source, since: Uptime, sources: [Source], now: Uptime) -> Bool {
+  source.history is some(history)
+    and history.summary.at > since
+    and not dissents(source, sources, now)
+}
+
+spec fn count_agreeing_anew(since: Uptime, sources: [Source], now: Uptime) -> Int {
+  sources.count(source => agrees_anew(source, since, sources, now))
+}
+
+// Whether a vote among `sources` that found a majority should have turned `before` into `after`.
+spec fn is_fairly_judged(before: Source, after: Source, sources: [Source], now: Uptime) -> Bool {
+  if dissents(after, sources, now) {
+    return after.standing is :outvoted and after.outvoted_at == now
+  }
+
+  since = before.outvoted_at
+  is_cleared = agrees_anew(after, since, sources, now)
+    and 2 * count_agreeing_anew(since, sources, now) > sources.size
+  is_believed = after.history is not none and (before.standing is not :outvoted or is_cleared)
+  after.outvoted_at == since
+    and after.standing == if is_believed { :believed } else { before.standing }
+}
+
+// A source that agrees with every majority is believed, unless it's outvoted and not yet cleared.
+// With no majority, nobody is believed, and nobody is outvoted or cleared.
+pub spec fn is_fair_vote(before: [Source], after: [Source], now: Uptime) -> Bool {
+  before.size == after.size
+    and if has_majority(after, now) {
+      every index, source in after { is_fairly_judged(before[index], source, after, now) }
+    } else {
+      every index, source in after {
+        source.outvoted_at == before[index].outvoted_at
+          and source.standing
+            == if before[index].standing is :outvoted { :outvoted } else { :unconfirmed }
+      }
+    }
+}
+
 // Sets each source's standing, and returns the majority if there is one.
 pub fn hold_vote(edit sources: List<Source>, now: Uptime) -> Majority? {
   claim believes_no_dissenter(sources, now)
+  claim is_fair_vote(old sources, sources, now)
+  claim (result is not none) == has_majority(sources, now)
   claim sources.size == old sources.size
   claim every index, source in sources {
     source.pending == (old sources)[index].pending
@@ -29,13 +81,33 @@ pub fn hold_vote(edit sources: List<Source>, now: Uptime) -> Majority? {
       if source.standing is :believed { source.standing = :unconfirmed }
     }
 
+    proof only_histories_count(old sources, sources, now)
     return none
   }
 
   agreeing_replies = sources.filter_map(source => agreeing_reply(source, majority, now))
   needed = majority_of(sources.size)
-  for edit source in sources { judge(edit source, majority, agreeing_replies, needed, now) }
+  spec before = sources
+  prove every source in before { is_settled_by(majority, source, before, now) }
+  prove every since: Uptime {
+    agreeing_replies.count(at => at > since) == count_agreeing_anew(since, before, now)
+  } by {
+    counts_agreeing_replies(before, before, majority, since, now)
+  }
 
+  for index, edit source in sources {
+    invariant sources.size == before.size
+    invariant every at in index..sources.size { identical(sources[at], before[at]) }
+    invariant every at in 0..sources.size {
+      sources[at].history == before[at].history and sources[at].pending == before[at].pending
+    }
+
+    invariant every at in 0..index { is_fairly_judged(before[at], sources[at], before, now) }
+
+    judge(edit source, majority, agreeing_replies, needed, now)
+  }
+
+  proof only_histories_count(before, sources, now)
   majority
 }
 
