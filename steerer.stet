@@ -8,9 +8,10 @@ must not panic
 
 import ./src/correction { Survey, choose_speed, choose_step, slew_time }
 import ./src/estimate { Estimate }
-import ./src/sample { Answer, measure }
+import ./src/majority { Majority }
+import ./src/sample { Answer, Sample, measure }
 import ./src/settings { BadSetting, Config, Settings }
-import ./src/source { Request, Source, Standing, who_is_believed }
+import ./src/source { Request, Source, Standing, believes_only_answerers, who_is_believed }
 import ./src/timeline { Timeline }
 import ./src/units { Uptime }
 import ./src/vote { believes_no_dissenter, hold_vote, is_fair_vote }
@@ -70,7 +71,12 @@ pub type Steerer { config: Config, timeline: Timeline, sources: List<Source>, es
   claim every method { @config == old @config }
   // **No time or drift from an outvoted source.**
   claim not @estimate.rests_on_outvoted(@sources)
-  // Nothing but a reply changes the drift.
+  // **The aim is the believed sources'.**
+  claim believes_only_answerers(@sources) and @estimate.follows_believed(@sources)
+  // Nothing but a reply gives a new estimate, or changes the drift.
+  claim every pub method except [report] {
+    identical(@estimate, old @estimate) or identical(@estimate, (old @estimate).after_disturbance())
+  }
   claim every pub method except [report] { @estimate.drift.rate == old @estimate.drift.rate }
   // **One reply to each request.** Nothing but `next_request` opens one.
   claim every method except [next_request] {
@@ -128,6 +134,10 @@ export fn Steerer.report(edit self, exchange: Exchange) -> Receipt {
   claim if result is :accepted { believes_no_dissenter(@sources, @timeline.uptime) }
   claim if result is :accepted { is_fair_vote(old @sources, @sources, @timeline.uptime) }
 
+  // **The aim is the believed sources'.** A new estimate comes from them as they now stand, and a
+  // reply from one of them always gives one.
+  claim if result is :accepted { @has_taken_in(exchange.source, old @estimate) }
+
   // **No drift from an outvoted source.** A reply can't pass a drift off as the carried one.
   claim @estimate.drift.carried == old @estimate.drift.carried
 
@@ -149,17 +159,25 @@ export fn Steerer.report(edit self, exchange: Exchange) -> Receipt {
     measure(request.uptime, answer, received, @config.oscillator.max_drift) else return :impossible
 
   @timeline = timeline
-  @sources[exchange.source].record(sample, @config.oscillator)
-  @reconsider(exchange.source)
+  @take_in(exchange.source, sample)
   :accepted
+}
+
+spec fn Steerer.has_taken_in(self, replier: Size, before: Estimate) -> Bool {
+  if identical(@estimate, before) and @standing(replier) != :believed { return true }
+
+  any majority: Majority {
+    identical(@estimate, before.revised(@sources, majority, @timeline, @config.oscillator))
+  }
 }
 
 // A reply from a source that isn't believed is only news if it changes who is, or outvotes a source
 // that had a part in the estimate. That source may have stopped being believed when a majority
 // broke up.
-fn Steerer.reconsider(edit self, replier: Size) {
+fn Steerer.take_in(edit self, replier: Size, sample: Sample) {
   require replier < @sources.size
 
+  @sources[replier].record(sample, @config.oscillator)
   were_believed = who_is_believed(@sources)
   majority = hold_vote(edit @sources, @timeline.uptime) else return
   are_believed = who_is_believed(@sources)

@@ -19,6 +19,10 @@ pub type Drift {
 pub fn Drift.new(carried: Rate) -> Drift { Drift { rate: carried, carried } }
 
 pub fn Drift.rests_on_outvoted(self, sources: [Source]) -> Bool {
+  claim result == any index, source in sources {
+    source.standing is :outvoted and index < @guesses.size and @guesses[index] is not none
+  }
+
   for index, guess in @guesses {
     if guess is not none and sources.get(index)?.standing == :outvoted { return true }
   }

@@ -1,11 +1,13 @@
 // The best guess at the true time, and how wrong it may be.
 
+part proofs/estimate
+
 import ./drift { Drift }
 import ./guess { Guess, blend, guess_offset }
 import ./history { History, Oscillator }
 import ./majority { Majority, shared_bounds }
 import ./range { Range }
-import ./source { Source, who_is_believed }
+import ./source { Source, believes_only_answerers, who_is_believed }
 import ./timeline { Timeline }
 import ./units { Offset, Rate, Uptime, billion, gain, max_rate }
 
@@ -34,6 +36,11 @@ pub fn Estimate.new() -> Estimate { Estimate { drift: Drift.new(0) } }
 pub fn Estimate.after_disturbance(self) -> Estimate { Estimate { drift: Drift.new(@drift.rate) } }
 
 pub fn Estimate.rests_on_outvoted(self, sources: [Source]) -> Bool {
+  claim result
+    == (@drift.rests_on_outvoted(sources) or any index, source in sources {
+      source.standing is :outvoted and @aimed_by.get(index) == true
+    })
+
   for index, had_part in @aimed_by {
     if had_part and sources.get(index)?.standing == :outvoted { return true }
   }
@@ -41,7 +48,36 @@ pub fn Estimate.rests_on_outvoted(self, sources: [Source]) -> Bool {
   @drift.rests_on_outvoted(sources)
 }
 
+// If any source is believed, then just the believed ones gave the fix, and it's within the span of
+// the ranges that their samples give.
+pub spec fn Estimate.follows_believed(self, sources: [Source]) -> Bool {
+  if not sources.any(source => source.standing is :believed) { return true }
+
+  @aimed_by.size == sources.size
+    and (every index, source in sources { @aimed_by[index] == (source.standing is :believed) })
+    and @fix is some(fix)
+    and (any source in sources {
+      believed_range(source, fix.at) is some(range) and range.low <= fix.offset
+    })
+    and (any source in sources {
+      believed_range(source, fix.at) is some(range) and range.high >= fix.offset
+    })
+}
+
+spec fn believed_range(source: Source, now: Uptime) -> Range? {
+  if source.standing is :believed { source.history?.range_at(now) } else { none }
+}
+
+// The time that the clock should read at an uptime.
+pub spec fn Estimate.aim(self, now: Uptime) -> Int? {
+  fix = try @fix
+  now + fix.offset + (now - fix.at) * @drift.rate / billion
+}
+
 pub fn Estimate.clock_error(self, timeline: Timeline) -> ClockError? {
+  claim (result is none) == (@aim(timeline.uptime) is none)
+  claim if result is some(error) { @aim(timeline.uptime) == timeline.clock + error.behind }
+
   fix = try @fix
   age = i128(timeline.uptime - fix.at).abs()
   ClockError {
@@ -60,9 +96,16 @@ pub fn Estimate.revised(
   timeline: Timeline,
   oscillator: Oscillator,
 ) -> Estimate {
+  claim not result.rests_on_outvoted(sources)
+  claim if believes_only_answerers(sources) { result.follows_believed(sources) }
+  claim if not sources.any(source => source.standing is :believed) {
+    result.aim(timeline.uptime) == timeline.clock
+  }
+
   believed = sources.filter(source => source.standing is :believed)
   drift = @drift.revised(sources, oscillator)
   offset = choose_offset(believed, drift.rate, timeline, oscillator)
+  proof believed_histories(sources, timeline.uptime)
   drift_error = drift_bounds(sources, majority, timeline.uptime, oscillator).worst_error(drift.rate)
   Estimate {
     drift,
@@ -82,10 +125,14 @@ fn choose_offset(
   timeline: Timeline,
   oscillator: Oscillator,
 ) -> Offset {
-  // The clock is either left alone, or aimed within the span of the believed sources' ranges.
-  claim result == timeline.offset()
-    or (histories(believed).any(history => history.range_at(timeline.uptime).low <= result)
-      and histories(believed).any(history => history.range_at(timeline.uptime).high >= result))
+  // The clock is aimed within the span of the believed sources' ranges, or left alone if there are
+  // none.
+  claim if histories(believed).is_empty() {
+    result == timeline.offset()
+  } else {
+    histories(believed).any(history => history.range_at(timeline.uptime).low <= result)
+      and histories(believed).any(history => history.range_at(timeline.uptime).high >= result)
+  }
 
   now = timeline.uptime
   reachable = histories(believed.filter(source => source.is_reachable()))

@@ -38,8 +38,15 @@ pub data Source {
   outvoted_at: Uptime = 0,
 }
 
+pub spec fn believes_only_answerers(sources: [Source]) -> Bool {
+  every source in sources {
+    source.standing is not :believed or source.history is not none
+  }
+}
+
 pub fn who_is_believed(sources: [Source]) -> List<Bool> {
   claim result.size == sources.size
+  claim every index, source in sources { result[index] == (source.standing is :believed) }
 
   sources.map(source => source.standing is :believed)
 }
