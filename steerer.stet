@@ -46,6 +46,9 @@ pub data Accuracy {
   uncertainty_ns: Int,
 }
 
+// The part of the uncertainty that steering can't work off.
+spec fn Accuracy.margin(self) -> Int { @uncertainty_ns - @offset_ns.abs() }
+
 // What to do to the clock. Later answers rely on its being done at once.
 pub data Advice {
   // Add this to the clock first, unless it's 0. The times below are by the clock after that.
@@ -86,7 +89,8 @@ pub type Steerer { config: Config, timeline: Timeline, sources: List<Source>, es
   }
 
 export fn Steerer.new(settings: Settings, now: Int) -> Steerer fails BadSetting {
-  claim if succeeds { result.config.max_speed == settings.max_speed_ppb }
+  claim succeeds == settings.are_in_range()
+  claim if succeeds { result.config.is_from(settings) }
   claim if succeeds {
     every source in result.sources { source.pending is none }
   }
@@ -105,6 +109,11 @@ spec fn Steerer.awaits(self, source: Int, sent: Int) -> Bool {
   0 <= source < @sources.size
     and @sources[source].pending is some(request)
     and request.clock == sent
+}
+
+// What the clock should read when it reads `now`, if that's known.
+spec fn Steerer.aim(self, now: Int) -> Int? {
+  @estimate.aim((try @timeline.advanced_to(now)).uptime)
 }
 
 // Returns a source that's due to be asked, if there is one. Send it a request that carries `now`,
@@ -197,6 +206,27 @@ export fn Steerer.steer(edit self, now: Int, survey: Survey) -> Advice {
   // **Speed limit.**
   claim -@config.max_speed <= result.speed_ppb <= @config.max_speed
 
+  // **The clock goes to the aim, and nowhere else.** What a step leaves is worked off over 64 s, on
+  // top of the drift.
+  spec aim = (old self).aim(now) else now
+  claim result.step_ns == 0 or now + result.step_ns == aim
+  claim result.speed_ppb == (result.drift_ppb + (aim - now - result.step_ns) / 64).clamp(
+    -@config.max_speed,
+    @config.max_speed,
+  )
+  claim result.drift_ppb == old @estimate.drift.rate
+
+  // Outside a survey, it's stepped just when the error is certain to be over the threshold.
+  claim if survey is :idle
+      and (old self).accuracy(now) is some(accuracy)
+      and Int.min_value() <= aim <= Int.max_value() {
+    (result.step_ns != 0) == (accuracy.offset_ns.abs() - accuracy.margin() > @config.step_threshold)
+  }
+
+  // Later answers suppose that the clock was given this advice.
+  claim @timeline.clock == now + result.step_ns and @timeline.speed == result.speed_ppb
+  claim result.accuracy == @accuracy(now + result.step_ns)
+
   @advance_to(now)
 
   var step = 0, behind: i128 = 0
@@ -241,6 +271,8 @@ fn Steerer.time_to_next_poll(self) -> Uptime {
 // Returns none if no majority has agreed since the start or the last disturbance, or if the
 // uncertainty is too large to state, at over 292 years.
 export fn Steerer.accuracy(self, now: Int) -> Accuracy? {
+  claim if result is some(accuracy) { @aim(now) == now + accuracy.offset_ns }
+
   error = try @estimate.clock_error(try @timeline.advanced_to(now))
   Accuracy {
     offset_ns: try Int.of(error.behind),

@@ -62,8 +62,26 @@ pub data Config {
   max_poll: Interval,
 }
 
+pub spec fn Settings.are_in_range(self) -> Bool {
+  1 <= @source_count <= 256
+    and [@max_speed_ppb, @max_drift_ppb, @wander_ppb].all(rate => 1 <= rate <= 100_000_000)
+    and @step_threshold_ns >= 0
+    and 1 <= @min_poll_ns <= @max_poll_ns
+}
+
+pub spec fn Config.is_from(self, settings: Settings) -> Bool {
+  @source_count == settings.source_count
+    and @max_speed == settings.max_speed_ppb
+    and @oscillator.max_drift == settings.max_drift_ppb
+    and @oscillator.wander == settings.wander_ppb
+    and @step_threshold == settings.step_threshold_ns
+    and @min_poll == settings.min_poll_ns
+    and @max_poll == settings.max_poll_ns
+}
+
 pub fn Settings.checked(self) -> Config fails BadSetting {
-  claim if succeeds { result.max_speed == @max_speed_ppb }
+  claim succeeds == @are_in_range()
+  claim if succeeds { result.is_from(self) }
 
   config = Config {
     source_count: SourceCount.of(@source_count) else fail :source_count,
