@@ -7,13 +7,13 @@
 must not panic
 
 import ./src/correction { Survey, choose_speed, choose_step, slew_time }
-import ./src/estimate { Estimate }
+import ./src/estimate { Estimate, margin_grows }
 import ./src/majority { Majority }
 import ./src/sample { Answer, Sample, measure }
 import ./src/settings { BadSetting, Config, Settings }
 import ./src/source { Request, Source, Standing, believes_only_answerers, who_is_believed }
 import ./src/timeline { Timeline }
-import ./src/units { Uptime }
+import ./src/units { Uptime, second }
 import ./src/vote { believes_no_dissenter, hold_vote, is_fair_vote }
 
 // The four timestamps of an exchange with a source.
@@ -76,9 +76,10 @@ pub type Steerer { config: Config, timeline: Timeline, sources: List<Source>, es
   claim not @estimate.rests_on_outvoted(@sources)
   // **The aim is the believed sources'.**
   claim believes_only_answerers(@sources) and @estimate.follows_believed(@sources)
+  claim @estimate.was_made_by(@timeline.uptime)
   // Nothing but a reply gives a new estimate, or changes the drift.
   claim every pub method except [report] {
-    identical(@estimate, old @estimate) or identical(@estimate, (old @estimate).after_disturbance())
+    @has_no_news_since(old self) or @has_started_again_since(old self)
   }
   claim every pub method except [report] { @estimate.drift.rate == old @estimate.drift.rate }
   // **One reply to each request.** Nothing but `next_request` opens one.
@@ -111,14 +112,38 @@ spec fn Steerer.awaits(self, source: Int, sent: Int) -> Bool {
     and request.clock == sent
 }
 
-// What the clock should read when it reads `now`, if that's known.
-spec fn Steerer.aim(self, now: Int) -> Int? {
-  @estimate.aim((try @timeline.advanced_to(now)).uptime)
+// It's none if the reading shows that the clock was disturbed.
+spec fn Steerer.uptime_at(self, now: Int) -> Uptime? { @timeline.advanced_to(now)?.uptime }
+
+spec fn Steerer.has_no_news_since(self, before: Steerer) -> Bool {
+  identical(@estimate, before.estimate)
+    and @timeline.uptime >= before.timeline.uptime
+    and @sources.size == before.sources.size
+    and every index, source in @sources {
+      source.history == before.sources[index].history
+        and source.standing == before.sources[index].standing
+        and source.outvoted_at == before.sources[index].outvoted_at
+    }
 }
+
+spec fn Steerer.has_started_again_since(self, before: Steerer) -> Bool {
+  identical(@estimate, before.estimate.after_disturbance())
+    and every source in @sources { source.history is none and source.standing is :unconfirmed }
+}
+
+// The clock has been read, and has either just run on, or been found to be disturbed.
+spec fn Steerer.has_only_read(self, now: Int, before: Steerer) -> Bool {
+  uptime = before.uptime_at(now) else return @has_started_again_since(before)
+  @timeline.uptime == uptime and @has_no_news_since(before)
+}
+
+// What the clock should read when it reads `now`, if that's known.
+spec fn Steerer.aim(self, now: Int) -> Int? { @estimate.aim(try @uptime_at(now)) }
 
 // Returns a source that's due to be asked, if there is one. Send it a request that carries `now`,
 // and call this again for the next.
 export fn Steerer.next_request(edit self, now: Int) -> Int? {
+  claim @has_only_read(now, old self)
   claim if result is some(source) { @awaits(source, now) }
   claim every source: Int, sent: Int {
     if @awaits(source, sent) {
@@ -223,6 +248,8 @@ export fn Steerer.steer(edit self, now: Int, survey: Survey) -> Advice {
     (result.step_ns != 0) == (accuracy.offset_ns.abs() - accuracy.margin() > @config.step_threshold)
   }
 
+  claim @has_only_read(now, old self)
+
   // Later answers suppose that the clock was given this advice.
   claim @timeline.clock == now + result.step_ns and @timeline.speed == result.speed_ppb
   claim result.accuracy == @accuracy(now + result.step_ns)
@@ -272,6 +299,10 @@ fn Steerer.time_to_next_poll(self) -> Uptime {
 // uncertainty is too large to state, at over 292 years.
 export fn Steerer.accuracy(self, now: Int) -> Accuracy? {
   claim if result is some(accuracy) { @aim(now) == now + accuracy.offset_ns }
+  claim (result is not none)
+    == (@timeline.advanced_to(now) is some(timeline)
+      and @estimate.clock_error(timeline) is some(error)
+      and error.behind.abs() + error.margin <= Int.max_value())
 
   error = try @estimate.clock_error(try @timeline.advanced_to(now))
   Accuracy {
@@ -292,6 +323,8 @@ fn Steerer.request_answered_by(self, exchange: Exchange) -> Request? {
 // measurement but the drift, and asks the sources again. So does any `now` that's earlier than the
 // last reading.
 export fn Steerer.clock_was_disturbed(edit self, now: Int) {
+  claim @has_started_again_since(old self)
+
   @timeline = Timeline { clock: now, speed: @timeline.speed }
   @sources = List.filled(@config.source_count, Source {})
   @estimate = @estimate.after_disturbance()
@@ -301,5 +334,27 @@ fn Steerer.advance_to(edit self, now: Int) {
   match @timeline.advanced_to(now) {
     some(timeline) => @timeline = timeline
     none => @clock_was_disturbed(now)
+  }
+}
+
+// **The uncertainty grows in an outage.** Whatever calls are made in between, as long as they bring
+// no news, it gains at least a nanosecond each second, apart from the change in the known offset.
+pub proof fn uncertainty_grows(earlier: Steerer, then: Int, later: Steerer, now: Int) {
+  require later.has_no_news_since(earlier)
+
+  claim if earlier.accuracy(then) is some(before)
+      and later.accuracy(now) is some(after)
+      and earlier.uptime_at(then) is some(from)
+      and later.uptime_at(now) is some(to)
+      and from <= to {
+    spec worked_off = before.offset_ns.abs() - after.offset_ns.abs()
+    after.uncertainty_ns >= before.uncertainty_ns - worked_off + (to - from) / second
+  }
+
+  if earlier.timeline.advanced_to(then) is some(first)
+      and later.timeline.advanced_to(now) is some(last)
+      and first.uptime <= last.uptime
+      and earlier.aim(then) is not none {
+    margin_grows(earlier.estimate, first, last)
   }
 }

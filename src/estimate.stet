@@ -68,6 +68,8 @@ spec fn believed_range(source: Source, now: Uptime) -> Range? {
   if source.standing is :believed { source.history?.range_at(now) } else { none }
 }
 
+pub spec fn Estimate.was_made_by(self, now: Uptime) -> Bool { (@fix?.at else now) <= now }
+
 // The time that the clock should read at an uptime.
 pub spec fn Estimate.aim(self, now: Uptime) -> Int? {
   fix = try @fix
@@ -168,7 +170,8 @@ fn histories(sources: [Source]) -> List<History> { sources.filter_map(source => 
 
 // With no news, the margin never shrinks, and gains at least a nanosecond each second.
 pub proof fn margin_grows(estimate: Estimate, earlier: Timeline, later: Timeline) {
-  require estimate.fix is some(fix) and fix.at <= earlier.uptime <= later.uptime
+  require estimate.aim(earlier.uptime) is not none, estimate.was_made_by(earlier.uptime)
+  require earlier.uptime <= later.uptime
 
   claim estimate.clock_error(earlier) is some(before)
     and estimate.clock_error(later) is some(after)

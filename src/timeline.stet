@@ -15,6 +15,19 @@ pub fn Timeline.offset(self) -> Offset { i128(@clock) - @uptime }
 // Returns none if the clock can't have run to `now` by itself, because that's earlier than before,
 // or centuries later.
 pub fn Timeline.advanced_to(self, now: Int) -> Timeline? {
+  // Each nanosecond on the clock is counted once, at the speed that the clock was running at.
+  spec gone_by = (now - @clock) * billion + @remainder
+  claim if result is some(later) {
+    later.clock == now
+      and later.speed == @speed
+      and later.uptime >= @uptime
+      and later.remainder < billion + @speed
+      and (later.uptime - @uptime) * (billion + @speed) + later.remainder == gone_by
+  }
+
+  claim (result is none)
+    == (now < @clock or @uptime + gone_by / (billion + @speed) > Int.max_value())
+
   if now < @clock { return none }
 
   // The remainder is carried, so that rounding doesn't add up over many calls.
