@@ -1,8 +1,11 @@
 // Keeps one source's recent samples, and works out what they say for certain. Each source is judged
 // by its own samples alone, so a bad one can't spoil what's known of the others.
 
+part proofs/history
+
 import ./range { Range }
-import ./sample { DriftRange, Measured, Sample }
+import ./sample { DriftRange, Measured, Sample, aged_sample_holds }
+import ./truth { Truth, drift_limits_change }
 import ./units { Rate, RateLimit, Uptime, billion }
 
 // At the usual longest poll this is 18 hours, which is enough to outlast a working day's traffic.
@@ -19,7 +22,23 @@ pub type History {
   pub readonly drift: DriftRange,
 } where 1 <= samples.size <= window
 
+pub spec fn all_hold(samples: [Sample], truth: Truth) -> Bool {
+  every sample in samples { sample.holds(truth) }
+}
+
+// If its samples are right, so are the summary and the drift that were worked out from them.
+pub spec fn History.is_sound(self, oscillator: Oscillator) -> Bool {
+  opaque
+  every truth: Truth {
+    if truth.keeps_to(oscillator) and all_hold(@samples, truth) {
+      @summary.holds(truth) and truth.drifts_between(@drift.low, @drift.high)
+    }
+  }
+}
+
 pub fn History.new(first: Sample, oscillator: Oscillator) -> History {
+  claim result.is_sound(oscillator) and result.samples == [first]
+
   History { samples: [first], summary: first, drift: any_drift(oscillator) }
 }
 
@@ -30,6 +49,10 @@ fn any_drift(oscillator: Oscillator) -> DriftRange {
 // If the new sample contradicts the older ones, then the source or our own clock has jumped, and
 // the history starts again.
 pub fn History.with_sample(self, newest: Sample, oscillator: Oscillator) -> History {
+  claim result.is_sound(oscillator)
+  claim every sample in result.samples { sample == newest or @samples.has(sample) }
+  claim result.summary.at == newest.at and result.samples.last() == newest
+
   var samples = copy @samples.last_items(window - 1)
   samples.push(newest)
 
@@ -46,11 +69,36 @@ pub fn History.range_at(self, now: Uptime) -> Range { @summary.range_at(now, @dr
 // Any two samples bound the mean drift between them, and the drift is never further than the wander
 // from that mean. Returns none if no drift fits them all.
 fn bound_drift(samples: [Sample], oscillator: Oscillator) -> DriftRange? {
+  claim every truth: Truth {
+    if truth.keeps_to(oscillator) and all_hold(samples, truth) {
+      result is some(drift) and truth.drifts_between(drift.low, drift.high)
+    }
+  }
+
   var low = i128(-oscillator.max_drift), high = i128(oscillator.max_drift)
   for index, later in samples {
+    invariant every truth: Truth {
+      if truth.keeps_to(oscillator) and all_hold(samples, truth) { truth.drifts_between(low, high) }
+    }
+
     for earlier in samples[..index] {
+      invariant every truth: Truth {
+        if truth.keeps_to(oscillator) and all_hold(samples, truth) {
+          truth.drifts_between(low, high)
+        }
+      }
+
       span = later.at - earlier.at
       if span <= 0 { continue }
+
+      prove every truth: Truth {
+        if truth.keeps_to(oscillator) and all_hold(samples, truth) {
+          (later.low - earlier.high) * billion / span <= truth.most_drift
+            and truth.least_drift <= (later.high - earlier.low) * billion / span
+        }
+      } by {
+        two_samples_bound_drift(earlier, later, truth)
+      }
 
       // The extra part per billion makes up for rounding.
       low = max(low, (later.low - earlier.high) * billion / span - oscillator.wander - 1)
@@ -65,9 +113,37 @@ fn bound_drift(samples: [Sample], oscillator: Oscillator) -> DriftRange? {
 // what favors quick exchanges: the quickest trip out sets the high end, and the quickest trip back
 // sets the low one, even if they were in different exchanges.
 fn summarize(samples: [Sample], newest: Sample, drift: DriftRange) -> Sample? {
+  claim every truth: Truth {
+    if truth.keeps_to_its_drifts()
+        and truth.drifts_between(drift.low, drift.high)
+        and all_hold(samples, truth)
+        and newest.holds(truth) {
+      result is some(summary) and summary.holds(truth)
+    }
+  }
+
   var low: i128 = newest.low, high: i128 = newest.high
   for sample in samples {
+    invariant every truth: Truth {
+      if truth.keeps_to_its_drifts()
+          and truth.drifts_between(drift.low, drift.high)
+          and all_hold(samples, truth)
+          and newest.holds(truth) {
+        truth.is_between(newest.at, low, high)
+      }
+    }
+
     range = sample.range_at(newest.at, drift)
+    prove every truth: Truth {
+      if truth.keeps_to_its_drifts()
+          and truth.drifts_between(drift.low, drift.high)
+          and sample.holds(truth) {
+        truth.is_between(newest.at, range.low, range.high)
+      }
+    } by {
+      aged_sample_holds(sample, newest.at, drift, truth)
+    }
+
     low = max(low, range.low)
     high = min(high, range.high)
   }

@@ -1,6 +1,7 @@
 // Turns one exchange with a source into a range of offsets.
 
 import ./range { Range }
+import ./truth { Truth, drift_limits_change }
 import ./units { Offset, Rate, RateLimit, Uptime, billion, gain }
 
 // This leaves room in an Offset for the drift that's added as a sample ages.
@@ -41,6 +42,20 @@ pub fn measure(sent: Uptime, answer: Answer, received: Uptime, max_drift: RateLi
   low = i128(answer.sent) - received - error
   high = i128(answer.received) - sent + error + gain(max_drift, sent, received)
   if low <= high { Sample { at: received, low, high } } else { none }
+}
+
+pub spec fn Sample.holds(self, truth: Truth) -> Bool { truth.is_between(@at, @low, @high) }
+
+// A right sample stays right as it ages, even if the drift varies.
+pub proof fn aged_sample_holds(sample: Sample, now: Uptime, drift: DriftRange, truth: Truth) {
+  require truth.keeps_to_its_drifts(),
+    truth.drifts_between(drift.low, drift.high),
+    sample.holds(truth)
+
+  spec range = sample.range_at(now, drift)
+  claim truth.is_between(now, range.low, range.high)
+
+  drift_limits_change(truth, sample.at, now, drift.low, drift.high)
 }
 
 pub fn Sample.width(self) -> i128 { @high - @low }
