@@ -5,9 +5,14 @@ part proofs/estimate
 import ./drift { Drift }
 import ./guess { Guess, blend, guess_offset }
 import ./history { History, Oscillator }
-import ./majority { Majority, shared_bounds }
+import ./majority { Majority, shared_bounds, votes }
 import ./range { Range }
-import ./source { Source, believes_only_answerers, who_is_believed }
+import ./source {
+  Source, believes_only_answerers, have_sound_histories, most_are_right, who_is_believed,
+}
+import ./sample { aged_sample_holds }
+import ./truth { Truth, drift_limits_change }
+import ./vote { ranges_at }
 import ./timeline { Timeline }
 import ./units { Offset, Rate, Uptime, billion, gain, max_rate }
 
@@ -70,6 +75,13 @@ spec fn believed_range(source: Source, now: Uptime) -> Range? {
 
 pub spec fn Estimate.was_made_by(self, now: Uptime) -> Bool { (@fix?.at else now) <= now }
 
+// The fix, if there is one, is as close to the truth as it says.
+pub spec fn Estimate.holds(self, truth: Truth) -> Bool {
+  fix = @fix else return true
+  truth.is_between(fix.at, fix.offset - fix.margin, fix.offset + fix.margin)
+    and truth.drifts_between(@drift.rate - fix.drift_margin, @drift.rate + fix.drift_margin)
+}
+
 // The time that the clock should read at an uptime.
 pub spec fn Estimate.aim(self, now: Uptime) -> Int? {
   fix = try @fix
@@ -89,6 +101,20 @@ pub fn Estimate.clock_error(self, timeline: Timeline) -> ClockError? {
   }
 }
 
+// The oscillator keeps to its limits, most of the sources are right, and the majority is theirs.
+spec fn can_find(
+  truth: Truth,
+  sources: [Source],
+  majority: Majority,
+  now: Uptime,
+  oscillator: Oscillator,
+) -> Bool {
+  truth.keeps_to(oscillator)
+    and most_are_right(sources, truth)
+    and have_sound_histories(sources, oscillator)
+    and majority.allows_for_any_minority(ranges_at(sources, now), sources.size)
+}
+
 // The believed sources alone say where to aim. The others can only affect the margins, which have
 // to allow for any majority being the right one.
 pub fn Estimate.revised(
@@ -102,6 +128,13 @@ pub fn Estimate.revised(
   claim if believes_only_answerers(sources) { result.follows_believed(sources) }
   claim if not sources.any(source => source.standing is :believed) {
     result.aim(timeline.uptime) == timeline.clock
+  }
+
+  // The margins cover the truth, wherever the aim is, and whatever the drift has changed to.
+  claim every truth: Truth {
+    if can_find(truth, sources, majority, timeline.uptime, oscillator) { result.holds(truth) }
+  } by {
+    bounds_hold(sources, majority, timeline.uptime, oscillator, truth)
   }
 
   believed = sources.filter(source => source.standing is :believed)
@@ -158,6 +191,15 @@ fn drift_bounds(
   oscillator: Oscillator,
 ) -> Range {
   claim -max_rate <= result.low and result.high <= max_rate
+  claim every truth: Truth {
+    if can_find(truth, sources, majority, now, oscillator) {
+      truth.drifts_between(result.low, result.high)
+    }
+  } by {
+    bounds_hold(sources, majority, now, oscillator, truth)
+    counts_drift_votes(sources, truth.least_drift, majority, now)
+    counts_drift_votes(sources, truth.most_drift, majority, now)
+  }
 
   ranges = histories(sources)
     .filter(history => history.range_at(now).overlaps(majority.bounds))
@@ -167,6 +209,27 @@ fn drift_bounds(
 }
 
 fn histories(sources: [Source]) -> List<History> { sources.filter_map(source => source.history) }
+
+// A fix that was right stays right, however old it gets.
+pub proof fn clock_error_holds(estimate: Estimate, timeline: Timeline, truth: Truth) {
+  require truth.keeps_to_its_drifts(), estimate.holds(truth)
+
+  claim if estimate.clock_error(timeline) is some(error) {
+    (truth.time(timeline.uptime) - (timeline.clock + error.behind) * billion).abs()
+      <= error.margin * billion
+  }
+
+  if estimate.fix is some(fix) {
+    rate = estimate.drift.rate
+    drift_limits_change(
+      truth,
+      fix.at,
+      timeline.uptime,
+      rate - fix.drift_margin,
+      rate + fix.drift_margin,
+    )
+  }
+}
 
 // With no news, the margin never shrinks, and gains at least a nanosecond each second.
 pub proof fn margin_grows(estimate: Estimate, earlier: Timeline, later: Timeline) {

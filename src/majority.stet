@@ -22,6 +22,15 @@ pub fn Majority.agrees_with(self, range: Range) -> Bool {
   range.low <= @first_end and range.high >= @last_start
 }
 
+// The count and the bounds are as their comments say.
+pub spec fn Majority.allows_for_any_minority(self, ranges: [Range], voter_count: Int) -> Bool {
+  @honest_count == voter_count / 2 + 1 - (voter_count - ranges.size)
+    and @honest_count >= 1
+    and every point: i128 {
+      if votes(ranges, point) >= @honest_count { @bounds.low <= point <= @bounds.high }
+    }
+}
+
 // More than half of the voters share a point, and `range` is clear of one of them.
 pub spec fn disagrees(range: Range, ranges: [Range], voter_count: Int) -> Bool {
   any point: i128 {
@@ -50,6 +59,8 @@ pub fn find_majority(ranges: [Range], voter_count: Size) -> Majority? {
       }
     }
   }
+
+  claim if result is some(majority) { majority.allows_for_any_minority(ranges, voter_count) }
 
   needed = majority_of(voter_count)
   honest_count = needed - (voter_count - ranges.size)

@@ -1,8 +1,9 @@
 // What's known of one source, and when to ask it next.
 
-import ./history { History, Oscillator }
+import ./history { History, Oscillator, all_hold }
 import ./sample { Sample }
 import ./settings { Config }
+import ./truth { Truth }
 import ./units { Uptime }
 
 // When a request was sent. Its reply has to quote `clock`.
@@ -36,6 +37,21 @@ pub data Source {
   standing: Standing = :unconfirmed,
   // When it last disagreed with a majority.
   outvoted_at: Uptime = 0,
+}
+
+// Every sample that's kept of it holds the true offset. That includes one that has never answered.
+pub spec fn Source.is_right(self, truth: Truth) -> Bool {
+  if @history is some(history) { all_hold(history.samples, truth) } else { true }
+}
+
+pub spec fn most_are_right(sources: [Source], truth: Truth) -> Bool {
+  2 * sources.count(source => source.is_right(truth)) > sources.size
+}
+
+pub spec fn have_sound_histories(sources: [Source], oscillator: Oscillator) -> Bool {
+  every source in sources {
+    if source.history is some(history) { history.is_sound(oscillator) }
+  }
 }
 
 pub spec fn believes_only_answerers(sources: [Source]) -> Bool {

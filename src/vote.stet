@@ -70,6 +70,10 @@ pub fn hold_vote(edit sources: List<Source>, now: Uptime) -> Majority? {
   claim believes_no_dissenter(sources, now)
   claim is_fair_vote(old sources, sources, now)
   claim (result is not none) == has_majority(sources, now)
+  claim if result is some(majority) {
+    majority.allows_for_any_minority(ranges_at(sources, now), sources.size)
+  }
+
   claim sources.size == old sources.size
   claim every index, source in sources {
     source.pending == (old sources)[index].pending
@@ -111,7 +115,7 @@ pub fn hold_vote(edit sources: List<Source>, now: Uptime) -> Majority? {
   majority
 }
 
-fn ranges_at(sources: [Source], now: Uptime) -> List<Range> {
+pub fn ranges_at(sources: [Source], now: Uptime) -> List<Range> {
   sources.filter_map(source => source.history?.range_at(now))
 }
 

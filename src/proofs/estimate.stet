@@ -12,3 +12,106 @@ proof fn believed_histories(sources: [Source], now: Uptime) {
     not believed.is_empty()
   }
 }
+
+spec fn vouches_for(source: Source, drift: Int, majority: Majority, now: Uptime) -> Bool {
+  source.history is some(history)
+    and history.range_at(now).overlaps(majority.bounds)
+    and history.drift.low <= drift <= history.drift.high
+}
+
+proof fn counts_drift_votes(sources: [Source], drift: Int, majority: Majority, now: Uptime) {
+  spec ranges = histories(sources)
+    .filter(history => history.range_at(now).overlaps(majority.bounds))
+    .map(history => Range { low: history.drift.low, high: history.drift.high })
+  claim votes(ranges, drift) == sources.count(source => vouches_for(source, drift, majority, now))
+}
+
+// What a source's history says at `now` is right.
+spec fn tells_truth(source: Source, now: Uptime, truth: Truth) -> Bool {
+  source.history is some(history)
+    and truth.is_between(now, history.range_at(now).low, history.range_at(now).high)
+    and truth.drifts_between(history.drift.low, history.drift.high)
+}
+
+proof fn right_source_tells_truth(
+  source: Source,
+  now: Uptime,
+  oscillator: Oscillator,
+  truth: Truth,
+) {
+  require truth.keeps_to(oscillator), source.is_right(truth)
+  require source.history is some(history) and history.is_sound(oscillator)
+
+  claim tells_truth(source, now, truth)
+
+  if source.history is some(history) {
+    aged_sample_holds(history.summary, now, history.drift, truth)
+  }
+}
+
+proof fn counts_right_sources(sources: [Source], now: Uptime, truth: Truth) {
+  require every source in sources {
+    if source.is_right(truth) { source.history is none or tells_truth(source, now, truth) }
+  }
+
+  claim sources.count(source => source.is_right(truth))
+    <= sources.count(source => tells_truth(source, now, truth))
+      + sources.size
+      - ranges_at(sources, now).size
+}
+
+// The truth falls between two whole nanoseconds, and a range that holds it has both.
+proof fn truth_has_votes(sources: [Source], now: Uptime, truth: Truth, point: Int) {
+  require (point * billion - truth.offset(now)).abs() < billion
+
+  claim votes(ranges_at(sources, now), point)
+    >= sources.count(source => tells_truth(source, now, truth))
+}
+
+proof fn true_drift_has_votes(
+  sources: [Source],
+  majority: Majority,
+  now: Uptime,
+  truth: Truth,
+  drift: Int,
+) {
+  require truth.is_between(now, majority.bounds.low, majority.bounds.high)
+  require truth.least_drift <= drift <= truth.most_drift
+
+  claim sources.count(source => vouches_for(source, drift, majority, now))
+    >= sources.count(source => tells_truth(source, now, truth))
+}
+
+proof fn bounds_hold(
+  sources: [Source],
+  majority: Majority,
+  now: Uptime,
+  oscillator: Oscillator,
+  truth: Truth,
+) {
+  require can_find(truth, sources, majority, now, oscillator)
+
+  claim truth.is_between(now, majority.bounds.low, majority.bounds.high)
+  claim sources.count(source => vouches_for(source, truth.least_drift, majority, now))
+    >= majority.honest_count
+  claim sources.count(source => vouches_for(source, truth.most_drift, majority, now))
+    >= majority.honest_count
+
+  prove every source in sources {
+    if source.is_right(truth) and source.history is not none { tells_truth(source, now, truth) }
+  } by {
+    right_source_tells_truth(source, now, oscillator, truth)
+  }
+
+  counts_right_sources(sources, now, truth)
+  prove sources.count(source => tells_truth(source, now, truth)) >= majority.honest_count
+  prove any source in sources { tells_truth(source, now, truth) }
+  prove truth.is_between(now, -(1 << 66), 1 << 66)
+  below = truth.offset(now).floor_div(billion)
+  above = -(-truth.offset(now)).floor_div(billion)
+  truth_has_votes(sources, now, truth, below)
+  truth_has_votes(sources, now, truth, above)
+  prove truth.is_between(now, majority.bounds.low, majority.bounds.high)
+  true_drift_has_votes(sources, majority, now, truth, truth.least_drift)
+  true_drift_has_votes(sources, majority, now, truth, truth.most_drift)
+}
