@@ -7,13 +7,17 @@
 must not panic
 
 import ./src/correction { Survey, choose_speed, choose_step, slew_time }
-import ./src/estimate { Estimate, margin_grows }
+import ./src/estimate { Estimate, clock_error_holds, margin_grows }
 import ./src/majority { Majority }
 import ./src/sample { Answer, Sample, measure }
 import ./src/settings { BadSetting, Config, Settings }
-import ./src/source { Request, Source, Standing, believes_only_answerers, who_is_believed }
+import ./src/source {
+  Request, Source, Standing, believes_only_answerers, have_sound_histories, most_are_right,
+  who_is_believed,
+}
 import ./src/timeline { Timeline }
-import ./src/units { Uptime, second }
+import ./src/truth { Truth }
+import ./src/units { Uptime, billion, second }
 import ./src/vote { believes_no_dissenter, hold_vote, is_fair_vote }
 
 // The four timestamps of an exchange with a source.
@@ -76,7 +80,8 @@ pub type Steerer { config: Config, timeline: Timeline, sources: List<Source>, es
   claim not @estimate.rests_on_outvoted(@sources)
   // **The aim is the believed sources'.**
   claim believes_only_answerers(@sources) and @estimate.follows_believed(@sources)
-  claim @estimate.was_made_by(@timeline.uptime)
+  claim @estimate.was_made_by(@timeline.uptime) and @timeline.speed <= @config.max_speed
+  claim have_sound_histories(@sources, @config.oscillator)
   // Nothing but a reply gives a new estimate, or changes the drift.
   claim every pub method except [report] {
     @has_no_news_since(old self) or @has_started_again_since(old self)
@@ -144,7 +149,15 @@ spec fn Steerer.aim(self, now: Int) -> Int? { @estimate.aim(try @uptime_at(now))
 // and call this again for the next.
 export fn Steerer.next_request(edit self, now: Int) -> Int? {
   claim @has_only_read(now, old self)
-  claim if result is some(source) { @awaits(source, now) }
+  claim if result is some(source) {
+    @awaits(source, now) and @sources[source].pending?.uptime == @timeline.uptime
+  }
+
+  claim @timeline.clock == now and @timeline.speed == old @timeline.speed
+  claim every index, source in @sources {
+    result == index or source.pending is none or source.pending == (old @sources)[index].pending
+  }
+
   claim every source: Int, sent: Int {
     if @awaits(source, sent) {
       (old self).awaits(source, sent) or (result == source and sent == now)
@@ -172,6 +185,32 @@ export fn Steerer.report(edit self, exchange: Exchange) -> Receipt {
   // reply from one of them always gives one.
   claim if result is :accepted { @has_taken_in(exchange.source, old @estimate) }
 
+  // **Within the uncertainty.** An honest reply is accepted, and keeps its source right. While most
+  // of the sources are right, any new estimate is too, even if the last one wasn't.
+  claim every truth: Truth, arrived: Uptime {
+    if truth.keeps_to(@config.oscillator) and (old self).is_honest(exchange, arrived, truth) {
+      result is :accepted
+        and (@sources[exchange.source].is_right(truth)
+          or not (old @sources)[exchange.source].is_right(truth))
+    }
+  }
+
+  claim every index, source in @sources {
+    index == exchange.source
+      or (source.history == (old @sources)[index].history
+        and source.pending == (old @sources)[index].pending)
+  }
+
+  claim every truth: Truth {
+    if truth.keeps_to(@config.oscillator) and most_are_right(@sources, truth) {
+      identical(@estimate, old @estimate) or @estimate.holds(truth)
+    }
+  }
+
+  claim if result is :accepted {
+    @timeline == (old @timeline).advanced_to(max(exchange.reply_received, old @timeline.clock))
+  }
+
   // **No drift from an outvoted source.** A reply can't pass a drift off as the carried one.
   claim @estimate.drift.carried == old @estimate.drift.carried
 
@@ -195,6 +234,34 @@ export fn Steerer.report(edit self, exchange: Exchange) -> Receipt {
   @timeline = timeline
   @take_in(exchange.source, sample)
   :accepted
+}
+
+// The reply answers an open request, the clock read `reply_received` at the uptime `arrived`, and
+// the source told the truth.
+spec fn Steerer.is_honest(self, exchange: Exchange, arrived: Uptime, truth: Truth) -> Bool {
+  answer = Answer {
+    received: exchange.request_received,
+    sent: exchange.reply_sent,
+    error: exchange.source_error_ns,
+  }
+
+  @awaits(exchange.source, exchange.request_sent)
+    and exchange.request_sent <= exchange.reply_received
+    and @timeline.advanced_to(max(exchange.reply_received, @timeline.clock)) is some(timeline)
+    and timeline.could_have_read(exchange.reply_received, arrived, @config.max_speed)
+    and @sources[exchange.source].pending is some(request)
+    and answer.is_honest(request.uptime, arrived, truth)
+}
+
+// How far the clock really is behind when it reads `now`, in billionths of a nanosecond.
+spec fn Steerer.true_error(self, now: Int, truth: Truth) -> Int? {
+  truth.time(try @uptime_at(now)) - now * billion
+}
+
+spec fn Steerer.is_certainly_wrong(self, now: Int) -> Bool {
+  @timeline.advanced_to(now) is some(timeline)
+    and @estimate.clock_error(timeline) is some(error)
+    and error.behind.abs() - error.margin > @config.step_threshold
 }
 
 spec fn Steerer.has_taken_in(self, replier: Size, before: Estimate) -> Bool {
@@ -242,10 +309,20 @@ export fn Steerer.steer(edit self, now: Int, survey: Survey) -> Advice {
   claim result.drift_ppb == old @estimate.drift.rate
 
   // Outside a survey, it's stepped just when the error is certain to be over the threshold.
+  claim if result.step_ns != 0 { (old self).is_certainly_wrong(now) }
   claim if survey is :idle
       and (old self).accuracy(now) is some(accuracy)
       and Int.min_value() <= aim <= Int.max_value() {
     (result.step_ns != 0) == (accuracy.offset_ns.abs() - accuracy.margin() > @config.step_threshold)
+  }
+
+  // No reply is timed across a step.
+  claim every index, source in @sources {
+    source.pending is none or source.pending == (old @sources)[index].pending
+  }
+
+  claim if result.step_ns != 0 {
+    every source in @sources { source.pending is none }
   }
 
   claim @has_only_read(now, old self)
@@ -286,6 +363,8 @@ export fn Steerer.steer(edit self, now: Int, survey: Survey) -> Advice {
 
 // A reply that's on its way might be stamped before the step or after it, so it can't be used.
 fn Steerer.step_to(edit self, clock: Int) {
+  claim every source in @sources { source.pending is none }
+
   @timeline.clock = clock
   for edit source in @sources { source.pending = none }
 }
@@ -303,6 +382,18 @@ export fn Steerer.accuracy(self, now: Int) -> Accuracy? {
     == (@timeline.advanced_to(now) is some(timeline)
       and @estimate.clock_error(timeline) is some(error)
       and error.behind.abs() + error.margin <= Int.max_value())
+
+  // **Within the uncertainty.**
+  claim every truth: Truth {
+    if truth.keeps_to(@config.oscillator) and @estimate.holds(truth) and result is some(accuracy) {
+      @true_error(now, truth) is some(wrong_by)
+        and wrong_by.abs() <= accuracy.uncertainty_ns * billion
+    }
+  } by {
+    if @timeline.advanced_to(now) is some(timeline) {
+      clock_error_holds(@estimate, timeline, truth)
+    }
+  }
 
   error = try @estimate.clock_error(try @timeline.advanced_to(now))
   Accuracy {
@@ -324,6 +415,8 @@ fn Steerer.request_answered_by(self, exchange: Exchange) -> Request? {
 // last reading.
 export fn Steerer.clock_was_disturbed(edit self, now: Int) {
   claim @has_started_again_since(old self)
+  claim @timeline.clock == now and @timeline.speed == old @timeline.speed
+  claim every source in @sources { source.pending is none }
 
   @timeline = Timeline { clock: now, speed: @timeline.speed }
   @sources = List.filled(@config.source_count, Source {})
@@ -356,5 +449,20 @@ pub proof fn uncertainty_grows(earlier: Steerer, then: Int, later: Steerer, now:
       and first.uptime <= last.uptime
       and earlier.aim(then) is not none {
     margin_grows(earlier.estimate, first, last)
+  }
+}
+
+// A clock that's right to within the threshold is never stepped, and no step goes the wrong way.
+pub proof fn a_step_is_really_needed(steerer: Steerer, now: Int, truth: Truth) {
+  require steerer.is_certainly_wrong(now)
+  require truth.keeps_to(steerer.config.oscillator), steerer.estimate.holds(truth)
+
+  spec threshold = steerer.config.step_threshold * billion
+  claim steerer.aim(now) is some(aim)
+    and steerer.true_error(now, truth) is some(behind)
+    and if aim > now { behind > threshold } else { behind < -threshold }
+
+  if steerer.timeline.advanced_to(now) is some(timeline) {
+    clock_error_holds(steerer.estimate, timeline, truth)
   }
 }

@@ -16,6 +16,8 @@ pub const slew_time = slew_seconds * second
 pub fn choose_step(error: ClockError, now: Int, survey: Survey, threshold: Threshold) -> Int {
   claim if survey is :recording { result == 0 }
 
+  claim result == 0 or (result == error.behind and error.behind.abs() - error.margin > threshold)
+
   // Wherever the truth is within the margin, a step is needed, and goes the right way.
   claim every truth: i128 {
     if result != 0 and error.behind - error.margin <= truth <= error.behind + error.margin {

@@ -16,6 +16,15 @@ pub data DriftRange { low: Rate, high: Rate } where low <= high
 // What a source said: when the request reached it, when it replied, and how wrong it may be.
 pub data Answer { received: Int, sent: Int, error: Int }
 
+// The source was as right as it said, and neither trip took less than no time.
+pub spec fn Answer.is_honest(self, asked: Uptime, arrived: Uptime, truth: Truth) -> Bool {
+  asked <= arrived
+    and @received <= @sent
+    and @error >= 0
+    and truth.time(asked) <= (@received + @error) * billion
+    and (@sent - @error) * billion <= truth.time(arrived)
+}
+
 // Allows for the grain of the timestamps, and for rounding.
 const reading_error = 1000
 
@@ -34,6 +43,19 @@ pub fn measure(sent: Uptime, answer: Answer, received: Uptime, max_drift: RateLi
         and answer.sent - answer.error <= received + offset {
       result is some(sample) and sample.at == received and sample.low <= offset <= sample.high
     }
+  }
+
+  // The same goes for a drift that varies, and a reply that arrived before `received`.
+  claim every truth: Truth, arrived: Uptime {
+    if truth.keeps_to_its_drifts()
+        and truth.drifts_between(-max_drift, max_drift)
+        and answer.is_honest(sent, arrived, truth)
+        and arrived <= received {
+      result is some(sample) and sample.holds(truth)
+    }
+  } by {
+    drift_limits_change(truth, sent, received, -max_drift, max_drift)
+    drift_limits_change(truth, arrived, received, -max_drift, max_drift)
   }
 
   if received < sent or answer.sent < answer.received or answer.error < 0 { return none }

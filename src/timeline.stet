@@ -36,9 +36,45 @@ pub fn Timeline.advanced_to(self, now: Int) -> Timeline? {
   Timeline { clock: now, uptime, speed: @speed, remainder: Remainder(scaled % (billion + @speed)) }
 }
 
+// The clock can have got from `reading`, at the uptime `at`, to where it is, within the speed
+// limit.
+pub spec fn Timeline.could_have_read(self, reading: Int, at: Uptime, max_speed: RateLimit) -> Bool {
+  at <= @uptime
+    and (@clock - reading) * billion - @remainder <= (@uptime - at) * (billion + max_speed)
+}
+
+// That's true of every reading since the last step, whatever speeds the clock has run at.
+pub proof fn readings_stay_possible(timeline: Timeline, now: Int, max_speed: RateLimit) {
+  require timeline.speed <= max_speed
+
+  claim if timeline.advanced_to(now) is some(later) {
+    every reading: Int {
+      if reading <= now and timeline.advanced_to(reading) is some(between) {
+        later.could_have_read(reading, between.uptime, max_speed)
+      }
+    }
+  }
+
+  claim if timeline.advanced_to(now) is some(later) {
+    every reading: Int, at: Uptime {
+      if timeline.could_have_read(reading, at, max_speed) {
+        later.could_have_read(reading, at, max_speed)
+      }
+    }
+  }
+}
+
 // Returns the latest that the uptime can have been at a reading that's no later than the last one.
 // The speed may have changed since then, so this supposes the fastest.
 pub fn Timeline.latest_uptime_at(self, reading: Int, max_speed: RateLimit) -> Uptime? {
+  claim every at: Uptime {
+    if reading <= @clock
+        and @remainder < billion + max_speed
+        and @could_have_read(reading, at, max_speed) {
+      result is some(latest) and at <= latest <= @uptime
+    }
+  }
+
   Uptime.of(@uptime - (i128(@clock) - reading) * billion / (billion + max_speed))
 }
 
