@@ -6,6 +6,8 @@
 // A panic would abort the daemon.
 must not panic
 
+part src/terms, src/laws
+
 import ./src/correction { Survey, choose_speed, choose_step, slew_time }
 import ./src/estimate { Estimate, clock_error_holds, margin_grows }
 import ./src/majority { Majority }
@@ -50,9 +52,6 @@ pub data Accuracy {
   uncertainty_ns: Int,
 }
 
-// The part of the uncertainty that steering can't work off.
-spec fn Accuracy.margin(self) -> Int { @uncertainty_ns - @offset_ns.abs() }
-
 // What to do to the clock. Later answers rely on its being done at once.
 pub data Advice {
   // Add this to the clock first, unless it's 0. The times below are by the clock after that.
@@ -80,6 +79,7 @@ pub type Steerer { config: Config, timeline: Timeline, sources: List<Source>, es
   claim not @estimate.rests_on_outvoted(@sources)
   // **The aim is the believed sources'.**
   claim believes_only_answerers(@sources) and @estimate.follows_believed(@sources)
+  // The proofs about the uncertainty rely on these.
   claim @estimate.was_made_by(@timeline.uptime) and @timeline.speed <= @config.max_speed
   claim have_sound_histories(@sources, @config.oscillator)
   // Nothing but a reply gives a new estimate, or changes the drift.
@@ -109,41 +109,6 @@ export fn Steerer.new(settings: Settings, now: Int) -> Steerer fails BadSetting 
     estimate: Estimate.new(),
   }
 }
-
-// Whether the request that was sent to `source` at `sent` may still be answered.
-spec fn Steerer.awaits(self, source: Int, sent: Int) -> Bool {
-  0 <= source < @sources.size
-    and @sources[source].pending is some(request)
-    and request.clock == sent
-}
-
-// It's none if the reading shows that the clock was disturbed.
-spec fn Steerer.uptime_at(self, now: Int) -> Uptime? { @timeline.advanced_to(now)?.uptime }
-
-spec fn Steerer.has_no_news_since(self, before: Steerer) -> Bool {
-  identical(@estimate, before.estimate)
-    and @timeline.uptime >= before.timeline.uptime
-    and @sources.size == before.sources.size
-    and every index, source in @sources {
-      source.history == before.sources[index].history
-        and source.standing == before.sources[index].standing
-        and source.outvoted_at == before.sources[index].outvoted_at
-    }
-}
-
-spec fn Steerer.has_started_again_since(self, before: Steerer) -> Bool {
-  identical(@estimate, before.estimate.after_disturbance())
-    and every source in @sources { source.history is none and source.standing is :unconfirmed }
-}
-
-// The clock has been read, and has either just run on, or been found to be disturbed.
-spec fn Steerer.has_only_read(self, now: Int, before: Steerer) -> Bool {
-  uptime = before.uptime_at(now) else return @has_started_again_since(before)
-  @timeline.uptime == uptime and @has_no_news_since(before)
-}
-
-// What the clock should read when it reads `now`, if that's known.
-spec fn Steerer.aim(self, now: Int) -> Int? { @estimate.aim(try @uptime_at(now)) }
 
 // Returns a source that's due to be asked, if there is one. Send it a request that carries `now`,
 // and call this again for the next.
@@ -177,7 +142,7 @@ export fn Steerer.report(edit self, exchange: Exchange) -> Receipt {
   claim if result is not :accepted { identical(self, old self) }
   claim if result is :accepted { @sources[exchange.source].pending is none }
 
-  // **Majority.**
+  // **Majority.** No source that disagrees with one is believed, and one that agrees is.
   claim if result is :accepted { believes_no_dissenter(@sources, @timeline.uptime) }
   claim if result is :accepted { is_fair_vote(old @sources, @sources, @timeline.uptime) }
 
@@ -236,42 +201,6 @@ export fn Steerer.report(edit self, exchange: Exchange) -> Receipt {
   :accepted
 }
 
-// The reply answers an open request, the clock read `reply_received` at the uptime `arrived`, and
-// the source told the truth.
-spec fn Steerer.is_honest(self, exchange: Exchange, arrived: Uptime, truth: Truth) -> Bool {
-  answer = Answer {
-    received: exchange.request_received,
-    sent: exchange.reply_sent,
-    error: exchange.source_error_ns,
-  }
-
-  @awaits(exchange.source, exchange.request_sent)
-    and exchange.request_sent <= exchange.reply_received
-    and @timeline.advanced_to(max(exchange.reply_received, @timeline.clock)) is some(timeline)
-    and timeline.could_have_read(exchange.reply_received, arrived, @config.max_speed)
-    and @sources[exchange.source].pending is some(request)
-    and answer.is_honest(request.uptime, arrived, truth)
-}
-
-// How far the clock really is behind when it reads `now`, in billionths of a nanosecond.
-spec fn Steerer.true_error(self, now: Int, truth: Truth) -> Int? {
-  truth.time(try @uptime_at(now)) - now * billion
-}
-
-spec fn Steerer.is_certainly_wrong(self, now: Int) -> Bool {
-  @timeline.advanced_to(now) is some(timeline)
-    and @estimate.clock_error(timeline) is some(error)
-    and error.behind.abs() - error.margin > @config.step_threshold
-}
-
-spec fn Steerer.has_taken_in(self, replier: Size, before: Estimate) -> Bool {
-  if identical(@estimate, before) and @standing(replier) != :believed { return true }
-
-  any majority: Majority {
-    identical(@estimate, before.revised(@sources, majority, @timeline, @config.oscillator))
-  }
-}
-
 // A reply from a source that isn't believed is only news if it changes who is, or outvotes a source
 // that had a part in the estimate. That source may have stopped being believed when a majority
 // broke up.
@@ -325,9 +254,8 @@ export fn Steerer.steer(edit self, now: Int, survey: Survey) -> Advice {
     every source in @sources { source.pending is none }
   }
 
-  claim @has_only_read(now, old self)
-
   // Later answers suppose that the clock was given this advice.
+  claim @has_only_read(now, old self)
   claim @timeline.clock == now + result.step_ns and @timeline.speed == result.speed_ppb
   claim result.accuracy == @accuracy(now + result.step_ns)
 
@@ -427,42 +355,5 @@ fn Steerer.advance_to(edit self, now: Int) {
   match @timeline.advanced_to(now) {
     some(timeline) => @timeline = timeline
     none => @clock_was_disturbed(now)
-  }
-}
-
-// **The uncertainty grows in an outage.** Whatever calls are made in between, as long as they bring
-// no news, it gains at least a nanosecond each second, apart from the change in the known offset.
-pub proof fn uncertainty_grows(earlier: Steerer, then: Int, later: Steerer, now: Int) {
-  require later.has_no_news_since(earlier)
-
-  claim if earlier.accuracy(then) is some(before)
-      and later.accuracy(now) is some(after)
-      and earlier.uptime_at(then) is some(from)
-      and later.uptime_at(now) is some(to)
-      and from <= to {
-    spec worked_off = before.offset_ns.abs() - after.offset_ns.abs()
-    after.uncertainty_ns >= before.uncertainty_ns - worked_off + (to - from) / second
-  }
-
-  if earlier.timeline.advanced_to(then) is some(first)
-      and later.timeline.advanced_to(now) is some(last)
-      and first.uptime <= last.uptime
-      and earlier.aim(then) is not none {
-    margin_grows(earlier.estimate, first, last)
-  }
-}
-
-// A clock that's right to within the threshold is never stepped, and no step goes the wrong way.
-pub proof fn a_step_is_really_needed(steerer: Steerer, now: Int, truth: Truth) {
-  require steerer.is_certainly_wrong(now)
-  require truth.keeps_to(steerer.config.oscillator), steerer.estimate.holds(truth)
-
-  spec threshold = steerer.config.step_threshold * billion
-  claim steerer.aim(now) is some(aim)
-    and steerer.true_error(now, truth) is some(behind)
-    and if aim > now { behind > threshold } else { behind < -threshold }
-
-  if steerer.timeline.advanced_to(now) is some(timeline) {
-    clock_error_holds(steerer.estimate, timeline, truth)
   }
 }

@@ -1,0 +1,82 @@
+// The terms that the claims about a Steerer use.
+
+part of steerer
+
+// The part of the uncertainty that steering can't work off.
+spec fn Accuracy.margin(self) -> Int { @uncertainty_ns - @offset_ns.abs() }
+
+// Whether the request that was sent to `source` at `sent` may still be answered.
+spec fn Steerer.awaits(self, source: Int, sent: Int) -> Bool {
+  0 <= source < @sources.size
+    and @sources[source].pending is some(request)
+    and request.clock == sent
+}
+
+// It's none if the reading shows that the clock was disturbed.
+spec fn Steerer.uptime_at(self, now: Int) -> Uptime? { @timeline.advanced_to(now)?.uptime }
+
+// Time may have passed, but the estimate, the samples and the standings are the same.
+spec fn Steerer.has_no_news_since(self, before: Steerer) -> Bool {
+  identical(@estimate, before.estimate)
+    and @timeline.uptime >= before.timeline.uptime
+    and @sources.size == before.sources.size
+    and every index, source in @sources {
+      source.history == before.sources[index].history
+        and source.standing == before.sources[index].standing
+        and source.outvoted_at == before.sources[index].outvoted_at
+    }
+}
+
+// Nothing is known but the drift.
+spec fn Steerer.has_started_again_since(self, before: Steerer) -> Bool {
+  identical(@estimate, before.estimate.after_disturbance())
+    and every source in @sources { source.history is none and source.standing is :unconfirmed }
+}
+
+// The clock has been read, and has either just run on, or been found to be disturbed.
+spec fn Steerer.has_only_read(self, now: Int, before: Steerer) -> Bool {
+  uptime = before.uptime_at(now) else return @has_started_again_since(before)
+  @timeline.uptime == uptime and @has_no_news_since(before)
+}
+
+// What the clock should read when it reads `now`, if that's known.
+spec fn Steerer.aim(self, now: Int) -> Int? { @estimate.aim(try @uptime_at(now)) }
+
+// The reply answers an open request, the clock read `reply_received` at the uptime `arrived`, and
+// the source told the truth.
+spec fn Steerer.is_honest(self, exchange: Exchange, arrived: Uptime, truth: Truth) -> Bool {
+  answer = Answer {
+    received: exchange.request_received,
+    sent: exchange.reply_sent,
+    error: exchange.source_error_ns,
+  }
+
+  @awaits(exchange.source, exchange.request_sent)
+    and exchange.request_sent <= exchange.reply_received
+    and @timeline.advanced_to(max(exchange.reply_received, @timeline.clock)) is some(timeline)
+    and timeline.could_have_read(exchange.reply_received, arrived, @config.max_speed)
+    and @sources[exchange.source].pending is some(request)
+    and answer.is_honest(request.uptime, arrived, truth)
+}
+
+// How far the clock really is behind when it reads `now`, in billionths of a nanosecond.
+spec fn Steerer.true_error(self, now: Int, truth: Truth) -> Int? {
+  truth.time(try @uptime_at(now)) - now * billion
+}
+
+// Even at the near end of the margin, the clock is out by more than the step threshold.
+spec fn Steerer.is_certainly_wrong(self, now: Int) -> Bool {
+  @timeline.advanced_to(now) is some(timeline)
+    and @estimate.clock_error(timeline) is some(error)
+    and error.behind.abs() - error.margin > @config.step_threshold
+}
+
+// The estimate is a revision of `before` by the sources as they now stand. It may be left as it was
+// only if the replier isn't believed.
+spec fn Steerer.has_taken_in(self, replier: Size, before: Estimate) -> Bool {
+  if identical(@estimate, before) and @standing(replier) != :believed { return true }
+
+  any majority: Majority {
+    identical(@estimate, before.revised(@sources, majority, @timeline, @config.oscillator))
+  }
+}
