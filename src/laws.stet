@@ -38,3 +38,71 @@ pub proof fn a_step_is_really_needed(steerer: Steerer, now: Int, truth: Truth) {
     clock_error_holds(steerer.estimate, timeline, truth)
   }
 }
+
+pub type Call = ask(Int) | reply(Exchange) | steer(Int, Survey) | disturb(Int)
+
+// **Within the uncertainty, from end to end.** Make any calls on a new steerer, and then ask for
+// the accuracy. If the oscillator keeps to the settings, most of the sources are good, and every
+// reply that a good one gave to an open request was honest, the clock is within the uncertainty.
+pub fn stays_within_uncertainty(
+  settings: Settings,
+  start: Int,
+  calls: [Call],
+  now: Int,
+  truth: ProofOnly<Truth>,
+  is_good: [Bool],
+) -> ProofOnly<Bool> {
+  claim result
+
+  var steerer = Steerer.new(settings, start) catch _ { return proof_only(true) }
+  spec var is_fair_run = truth.keeps_to(steerer.config.oscillator)
+    and is_good.size == steerer.sources.size
+    and 2 * is_good.count(good => good) > is_good.size
+  for call in calls {
+    invariant if is_fair_run { steerer.is_true_to(truth, is_good) }
+
+    match call {
+      :ask(time) => _ = steerer.next_request(time)
+      :steer(time, survey) => _ = steerer.steer(time, survey)
+      :disturb(time) => steerer.clock_was_disturbed(time)
+      :reply(exchange) => {
+        spec is_fair_run = is_fair_run and not steerer.is_deceived_by(exchange, truth, is_good)
+        _ = steerer.report(exchange)
+        proof good_majority_is_right(steerer.sources, truth, is_good)
+      }
+    }
+  }
+
+  accuracy = steerer.accuracy(now) else return proof_only(true)
+  proof_only(
+    not is_fair_run
+      or (steerer.true_error(now, truth) is some(behind)
+        and behind.abs() <= accuracy.uncertainty_ns * billion)
+  )
+}
+
+// A good source answers an open request, and isn't honest.
+spec fn Steerer.is_deceived_by(self, exchange: Exchange, truth: Truth, is_good: [Bool]) -> Bool {
+  is_good.get(exchange.source) == true
+    and @awaits(exchange.source, exchange.request_sent)
+    and not any arrived: Uptime { @is_honest(exchange, arrived, truth) }
+}
+
+spec fn Steerer.is_true_to(self, truth: Truth, is_good: [Bool]) -> Bool {
+  truth.keeps_to(@config.oscillator)
+    and 2 * is_good.count(good => good) > is_good.size
+    and good_ones_are_right(@sources, truth, is_good)
+    and @estimate.holds(truth)
+}
+
+spec fn good_ones_are_right(sources: [Source], truth: Truth, is_good: [Bool]) -> Bool {
+  is_good.size == sources.size and every index, source in sources {
+    if is_good[index] { source.is_right(truth) }
+  }
+}
+
+proof fn good_majority_is_right(sources: [Source], truth: Truth, is_good: [Bool]) {
+  claim if good_ones_are_right(sources, truth, is_good) {
+    sources.count(source => source.is_right(truth)) >= is_good.count(good => good)
+  }
+}
