@@ -245,6 +245,11 @@ export fn Steerer.steer(edit self, now: Int, survey: Survey) -> Advice {
     (result.step_ns != 0) == (accuracy.offset_ns.abs() - accuracy.margin() > @config.step_threshold)
   }
 
+  // A slew is ended in time.
+  claim result.speed_ppb == result.drift_ppb
+    or (result.wake_at - now - result.step_ns) <= 64 * (billion + result.speed_ppb)
+  claim now + result.step_ns <= result.wake_at <= result.next_poll_at
+
   // No reply is timed across a step.
   claim every index, source in @sources {
     source.pending is none or source.pending == (old @sources)[index].pending

@@ -106,3 +106,45 @@ proof fn good_majority_is_right(sources: [Source], truth: Truth, is_good: [Bool]
     sources.count(source => source.is_right(truth)) >= is_good.count(good => good)
   }
 }
+
+// **A slew doesn't overshoot.** If the speed limit can cancel the drift, then until it's time to
+// wake, the clock stays between where it was and the aim, give or take 5 ns of rounding.
+pub fn slews_toward_the_aim(
+  edit steerer: Steerer,
+  now: Int,
+  survey: Survey,
+  later: Int,
+) -> ProofOnly<Bool> {
+  claim result
+
+  spec aim = steerer.aim(now) else now
+  advice = steerer.steer(now, survey)
+  spec behind = aim - now - advice.step_ns
+  if later > advice.wake_at or advice.drift_ppb.abs() > steerer.config.max_speed {
+    return proof_only(true)
+  }
+
+  accuracy = steerer.accuracy(later) else return proof_only(true)
+  prove steerer.estimate.aim(steerer.timeline.uptime) == steerer.timeline.clock + behind
+  proof slew_stays_short(steerer.estimate, steerer.timeline, behind, later)
+  proof_only(min(behind, 0) - 5 <= accuracy.offset_ns <= max(behind, 0) + 5)
+}
+
+proof fn slew_stays_short(estimate: Estimate, timeline: Timeline, behind: Int, later: Int) {
+  spec slew = timeline.speed - estimate.drift.rate
+
+  require estimate.aim(timeline.uptime) == timeline.clock + behind
+  require min(behind / 64, 0) <= slew <= max(behind / 64, 0)
+  require slew == 0 or later - timeline.clock <= 64 * (billion + timeline.speed)
+
+  claim if timeline.advanced_to(later) is some(then) and estimate.aim(then.uptime) is some(aim) {
+    min(behind, 0) - 5 <= aim - later <= max(behind, 0) + 5
+  }
+
+  if timeline.advanced_to(later) is some(then) and estimate.aim(then.uptime) is some(aim) {
+    elapsed = then.uptime - timeline.uptime
+    prove ((aim - later - behind) * billion + elapsed * slew).abs() <= 4 * billion
+    prove slew == 0 or elapsed <= 64 * billion + 2
+    prove min(behind, 0) * billion - billion <= elapsed * slew <= max(behind, 0) * billion + billion
+  }
+}

@@ -80,6 +80,8 @@ pub fn Timeline.latest_uptime_at(self, reading: Int, max_speed: RateLimit) -> Up
 
 // Returns what the clock will read once `wait` more of uptime has passed.
 pub fn Timeline.clock_after(self, wait: Uptime) -> Int {
+  claim @clock <= result and (result - @clock - 1) * billion < wait * (billion + @speed)
+
   reading = @clock + (i128(wait) * (billion + @speed) + billion - 1) / billion
   Int.of(reading) else Int.max_value()  // That's in the year 2262, so it stands for never.
 }
