@@ -79,9 +79,10 @@ pub type Steerer { config: Config, timeline: Timeline, sources: List<Source>, es
   claim not @estimate.rests_on_outvoted(@sources)
   // **The aim is the believed sources'.**
   claim believes_only_answerers(@sources) and @estimate.follows_believed(@sources)
-  // The proofs about the uncertainty rely on these.
+  // The proofs about the uncertainty and the polls rely on these.
   claim @estimate.was_made_by(@timeline.uptime) and @timeline.speed <= @config.max_speed
   claim have_sound_histories(@sources, @config.oscillator)
+  claim @config.min_poll <= @config.max_poll
   // Nothing but a reply gives a new estimate, or changes the drift.
   claim every pub method except [report] {
     @has_no_news_since(old self) or @has_started_again_since(old self)
@@ -128,6 +129,21 @@ export fn Steerer.next_request(edit self, now: Int) -> Int? {
       (old self).awaits(source, sent) or (result == source and sent == now)
     }
   }
+
+  // No source is given up, and none is pestered.
+  claim if result is none {
+    every source in @sources {
+      source.last_asked is some(asked) and @timeline.uptime - asked < @config.max_poll
+    }
+  }
+
+  claim if result is some(index)
+      and (old self).uptime_at(now) is some(uptime)
+      and (old @sources)[index].last_asked is some(asked) {
+    uptime - asked >= @config.min_poll
+  }
+
+  claim if result is some(index) { @sources[index].last_asked == @timeline.uptime }
 
   @advance_to(now)
   index = try @sources.find_where(source => source.wait(@timeline.uptime, @config) == 0)

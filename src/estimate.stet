@@ -38,7 +38,13 @@ pub data ClockError { behind: i128, margin: i128 }
 pub fn Estimate.new() -> Estimate { Estimate { drift: Drift.new(0) } }
 
 // The drift belongs to the oscillator, so it outlasts a disturbance of the clock.
-pub fn Estimate.after_disturbance(self) -> Estimate { Estimate { drift: Drift.new(@drift.rate) } }
+pub fn Estimate.after_disturbance(self) -> Estimate {
+  claim result.drift.rate == @drift.rate
+    and result.drift.carried == @drift.rate
+    and result.fix is none
+
+  Estimate { drift: Drift.new(@drift.rate) }
+}
 
 pub fn Estimate.rests_on_outvoted(self, sources: [Source]) -> Bool {
   claim result

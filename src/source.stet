@@ -95,6 +95,8 @@ pub fn Source.wait(self, now: Uptime, config: Config) -> Uptime {
 // To spare the link, a source is asked less often as it gets better known, and while it's outvoted
 // or silent. The last also gives a very slow reply time to arrive before its request is replaced.
 fn Source.poll_interval(self, config: Config) -> Uptime {
+  claim min(config.min_poll, config.max_poll) <= result <= config.max_poll
+
   if @standing is :outvoted { return config.max_poll }
 
   sample_count = @history?.samples.size else 0
