@@ -1,6 +1,10 @@
 # Notes
 
 ## Open questions about the spec
+- **Should a source be outvoted while nobody replies?** A vote is only held when a reply is accepted.
+  If every source falls silent, a believed one's range can drift clear of the majority's, and the clock
+  keeps that source's rate until the next reply from anyone. The uncertainty still holds. Voting in
+  `steer` would end this, but the uncertainty could then shrink in an outage, against rule 6.
 - **Should the last estimate outlive the sources that gave it?** After a majority breaks up, a later
   vote can outvote them all and leave nobody believed. Rule 3 is taken to mean no, so the clock is
   then left where it is, even if it's certain to be wrong, until some source is believed again.

@@ -420,3 +420,28 @@ test "the drift that's carried over the last disturbance is kept, whoever gave i
   poll_gaining(edit steerer, 1, next, [90, none, none])
   expect drift_after_outvoting(edit steerer, 0, next) == 41_000
 }
+
+test "a source whose range drifts away in a total outage is outvoted by the next reply" {
+  var steerer = new_steerer(3)
+
+  // Source 0 is near, and gains 100 ppm from round 20. That's still within the others' ranges.
+  for round in 0..26 {
+    now = start + round * 1100 * second
+    for source in ask_all(edit steerer, now) {
+      ahead = if source == 0 { max(round - 19, 0) * 110 * millisecond } else { 0 }
+      trip = if source == 0 { millisecond } else { 900 * millisecond }
+      expect steerer.report(exchange(source, now, ahead, trip)) == :accepted
+    }
+  }
+
+  // A day later its range is clear of theirs, but there's been no vote.
+  later = start + 100 * 1100 * second
+  _ = ask_all(edit steerer, later)
+  advice = steerer.steer(later, :recording)
+  expect standings(steerer) == [:believed, :believed, :believed] and advice.drift_ppb == 100_000
+  expect advice.accuracy is some(accuracy) and accuracy.uncertainty_ns >= accuracy.offset_ns
+
+  expect steerer.report(exchange(1, later, 0, 900 * millisecond)) == :accepted
+  expect standings(steerer) == [:outvoted, :believed, :believed]
+  expect steerer.steer(later + 2 * second, :recording).drift_ppb.abs() < 100
+}
