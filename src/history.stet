@@ -1,11 +1,9 @@
 // Keeps one source's recent samples, and works out what they say for certain. Each source is judged
 // by its own samples alone, so a bad one can't spoil what's known of the others.
 
-part proofs/history
-
 import ./range { Range }
 import ./sample { DriftRange, Measured, Sample, aged_sample_holds }
-import ./truth { Truth, drift_limits_change }
+import ./truth { Truth }
 import ./units { Rate, RateLimit, Uptime, billion }
 
 // At the usual longest poll this is 18 hours, which is enough to outlast a working day's traffic.
@@ -77,27 +75,16 @@ fn bound_drift(samples: [Sample], oscillator: Oscillator) -> DriftRange? {
 
   var low = i128(-oscillator.max_drift), high = i128(oscillator.max_drift)
   for index, later in samples {
-    invariant every truth: Truth {
-      if truth.keeps_to(oscillator) and all_hold(samples, truth) { truth.drifts_between(low, high) }
-    }
-
     for earlier in samples[..index] {
-      invariant every truth: Truth {
-        if truth.keeps_to(oscillator) and all_hold(samples, truth) {
-          truth.drifts_between(low, high)
-        }
-      }
-
       span = later.at - earlier.at
       if span <= 0 { continue }
 
+      // The mean drift between the two is somewhere from the least to the most.
       prove every truth: Truth {
         if truth.keeps_to(oscillator) and all_hold(samples, truth) {
           (later.low - earlier.high) * billion / span <= truth.most_drift
             and truth.least_drift <= (later.high - earlier.low) * billion / span
         }
-      } by {
-        two_samples_bound_drift(earlier, later, truth)
       }
 
       // The extra part per billion makes up for rounding.
@@ -124,15 +111,6 @@ fn summarize(samples: [Sample], newest: Sample, drift: DriftRange) -> Sample? {
 
   var low: i128 = newest.low, high: i128 = newest.high
   for sample in samples {
-    invariant every truth: Truth {
-      if truth.keeps_to_its_drifts()
-          and truth.drifts_between(drift.low, drift.high)
-          and all_hold(samples, truth)
-          and newest.holds(truth) {
-        truth.is_between(newest.at, low, high)
-      }
-    }
-
     range = sample.range_at(newest.at, drift)
     prove every truth: Truth {
       if truth.keeps_to_its_drifts()

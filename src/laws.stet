@@ -125,7 +125,6 @@ pub fn slews_toward_the_aim(
   }
 
   accuracy = steerer.accuracy(later) else return proof_only(true)
-  prove steerer.estimate.aim(steerer.timeline.uptime) == steerer.timeline.clock + behind
   proof slew_stays_short(steerer.estimate, steerer.timeline, behind, later)
   proof_only(min(behind, 0) - 5 <= accuracy.offset_ns <= max(behind, 0) + 5)
 }

@@ -54,6 +54,7 @@ pub fn measure(sent: Uptime, answer: Answer, received: Uptime, max_drift: RateLi
       result is some(sample) and sample.holds(truth)
     }
   } by {
+    // The offset moves little after the request, and the true time never runs backward.
     drift_limits_change(truth, sent, received, -max_drift, max_drift)
     drift_limits_change(truth, arrived, received, -max_drift, max_drift)
   }

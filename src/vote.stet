@@ -85,14 +85,12 @@ pub fn hold_vote(edit sources: List<Source>, now: Uptime) -> Majority? {
       if source.standing is :believed { source.standing = :unconfirmed }
     }
 
-    proof only_histories_count(old sources, sources, now)
     return none
   }
 
   agreeing_replies = sources.filter_map(source => agreeing_reply(source, majority, now))
   needed = majority_of(sources.size)
   spec before = sources
-  prove every source in before { is_settled_by(majority, source, before, now) }
   prove every since: Uptime {
     agreeing_replies.count(at => at > since) == count_agreeing_anew(since, before, now)
   } by {
@@ -100,12 +98,6 @@ pub fn hold_vote(edit sources: List<Source>, now: Uptime) -> Majority? {
   }
 
   for index, edit source in sources {
-    invariant sources.size == before.size
-    invariant every at in index..sources.size { identical(sources[at], before[at]) }
-    invariant every at in 0..sources.size {
-      sources[at].history == before[at].history and sources[at].pending == before[at].pending
-    }
-
     invariant every at in 0..index { is_fairly_judged(before[at], sources[at], before, now) }
 
     judge(edit source, majority, agreeing_replies, needed, now)

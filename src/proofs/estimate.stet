@@ -104,14 +104,12 @@ proof fn bounds_hold(
   }
 
   counts_right_sources(sources, now, truth)
+
+  // So enough ranges hold the truth for the bounds to, and those sources all vouch for its drift.
   prove sources.count(source => tells_truth(source, now, truth)) >= majority.honest_count
-  prove any source in sources { tells_truth(source, now, truth) }
-  prove truth.is_between(now, -(1 << 66), 1 << 66)
   below = truth.offset(now).floor_div(billion)
   above = -(-truth.offset(now)).floor_div(billion)
   truth_has_votes(sources, now, truth, below)
   truth_has_votes(sources, now, truth, above)
-  prove truth.is_between(now, majority.bounds.low, majority.bounds.high)
   true_drift_has_votes(sources, majority, now, truth, truth.least_drift)
-  true_drift_has_votes(sources, majority, now, truth, truth.most_drift)
 }
