@@ -55,12 +55,17 @@ pub fn stays_within_uncertainty(
   claim result
 
   var steerer = Steerer.new(settings, start) catch _ { return proof_only(true) }
-  spec var is_fair_run = truth.keeps_to(steerer.config.oscillator)
+  spec is_fair_camp = truth.keeps_to(steerer.config.oscillator)
     and is_good.size == steerer.sources.size
     and 2 * is_good.count(good => good) > is_good.size
+  spec var is_fair_run = is_fair_camp
+  spec config = steerer.config
   for call in calls {
+    invariant steerer.config == config
     invariant if is_fair_run { steerer.is_true_to(truth, is_good) }
 
+    // The truth is the one since the last disturbance, so nothing is asked of earlier replies.
+    spec is_fair_run = is_fair_run or (is_fair_camp and steerer.is_disturbed_by(call))
     match call {
       :ask(time) => _ = steerer.next_request(time)
       :steer(time, survey) => _ = steerer.steer(time, survey)
@@ -79,6 +84,14 @@ pub fn stays_within_uncertainty(
       or (steerer.true_error(now, truth) is some(behind)
         and behind.abs() <= accuracy.uncertainty_ns * billion)
   )
+}
+
+spec fn Steerer.is_disturbed_by(self, call: Call) -> Bool {
+  match call {
+    :ask(time) | :steer(time, _) => @uptime_at(time) is none
+    :disturb(_) => true
+    :reply(_) => false
+  }
 }
 
 // A good source answers an open request, and isn't honest.
