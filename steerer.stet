@@ -94,10 +94,19 @@ pub type Steerer { config: Config, timeline: Timeline, sources: List<Source>, es
       if @awaits(source, sent) { (old self).awaits(source, sent) }
     }
   }
+  // Nor does anything else change when a source was last asked, short of starting again.
+  claim every pub method except [next_request] {
+    @has_started_again_since(old self)
+      or every index, source in @sources { source.last_asked == (old @sources)[index].last_asked }
+  }
 
 export fn Steerer.new(settings: Settings, now: Int) -> Steerer fails BadSetting {
   claim succeeds == settings.are_in_range()
   claim if succeeds { result.config.is_from(settings) }
+  claim if succeeds {
+    result.estimate.drift.rate == 0 and result.estimate.drift.carried == 0
+  }
+
   claim if succeeds {
     every source in result.sources { source.pending is none }
   }
@@ -143,7 +152,15 @@ export fn Steerer.next_request(edit self, now: Int) -> Int? {
     uptime - asked >= @config.min_poll
   }
 
-  claim if result is some(index) { @sources[index].last_asked == @timeline.uptime }
+  claim every index, source in @sources {
+    spec before = if (old self).uptime_at(now) is none {
+      none
+    } else {
+      (old @sources)[index].last_asked
+    }
+
+    source.last_asked == if result == index { some(@timeline.uptime) } else { before }
+  }
 
   @advance_to(now)
   index = try @sources.find_where(source => source.wait(@timeline.uptime, @config) == 0)
@@ -157,6 +174,18 @@ export fn Steerer.report(edit self, exchange: Exchange) -> Receipt {
   claim (result is :unrequested) == not (old self).awaits(exchange.source, exchange.request_sent)
   claim if result is not :accepted { identical(self, old self) }
   claim if result is :accepted { @sources[exchange.source].pending is none }
+
+  // An accepted reply becomes its source's newest sample.
+  claim if result is :accepted {
+    (old @sources)[exchange.source].pending is some(request)
+      and @sources[exchange.source].history is some(history)
+      and history.samples.last() == measure(
+        request.uptime,
+        exchange.answer(),
+        history.summary.at,
+        @config.oscillator.max_drift,
+      )
+  }
 
   // **Majority.** No source that disagrees with one is believed, and one that agrees is.
   claim if result is :accepted { believes_no_dissenter(@sources, @timeline.uptime) }

@@ -35,7 +35,7 @@ pub spec fn History.is_sound(self, oscillator: Oscillator) -> Bool {
 }
 
 pub fn History.new(first: Sample, oscillator: Oscillator) -> History {
-  claim result.is_sound(oscillator) and result.samples == [first]
+  claim result.is_sound(oscillator) and result.samples == [first] and result.summary == first
 
   History { samples: [first], summary: first, drift: any_drift(oscillator) }
 }

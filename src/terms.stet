@@ -42,21 +42,19 @@ spec fn Steerer.has_only_read(self, now: Int, before: Steerer) -> Bool {
 // What the clock should read when it reads `now`, if that's known.
 spec fn Steerer.aim(self, now: Int) -> Int? { @estimate.aim(try @uptime_at(now)) }
 
+spec fn Exchange.answer(self) -> Answer {
+  Answer { received: @request_received, sent: @reply_sent, error: @source_error_ns }
+}
+
 // The reply answers an open request, the clock read `reply_received` at the uptime `arrived`, and
 // the source told the truth.
 spec fn Steerer.is_honest(self, exchange: Exchange, arrived: Uptime, truth: Truth) -> Bool {
-  answer = Answer {
-    received: exchange.request_received,
-    sent: exchange.reply_sent,
-    error: exchange.source_error_ns,
-  }
-
   @awaits(exchange.source, exchange.request_sent)
     and exchange.request_sent <= exchange.reply_received
     and @timeline.advanced_to(max(exchange.reply_received, @timeline.clock)) is some(timeline)
     and timeline.could_have_read(exchange.reply_received, arrived, @config.max_speed)
     and @sources[exchange.source].pending is some(request)
-    and answer.is_honest(request.uptime, arrived, truth)
+    and exchange.answer().is_honest(request.uptime, arrived, truth)
 }
 
 // How far the clock really is behind when it reads `now`, in billionths of a nanosecond.

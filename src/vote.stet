@@ -78,6 +78,7 @@ pub fn hold_vote(edit sources: List<Source>, now: Uptime) -> Majority? {
   claim every index, source in sources {
     source.pending == (old sources)[index].pending
       and source.history == (old sources)[index].history
+      and source.last_asked == (old sources)[index].last_asked
   }
 
   majority = find_majority(ranges_at(sources, now), sources.size) else {
