@@ -72,6 +72,9 @@ pub data Advice {
 }
 
 // All that's known of the sources and the clock.
+//
+// A release's header lists the claims on `every method` as not proved. They are proved, on each
+// method in turn, and a release fails if one is broken.
 pub type Steerer { config: Config, timeline: Timeline, sources: List<Source>, estimate: Estimate }
   where sources.size == config.source_count
   claim every method { @config == old @config }
