@@ -59,9 +59,7 @@ pub fn stays_within_uncertainty(
     and is_good.size == steerer.sources.size
     and 2 * is_good.count(good => good) > is_good.size
   spec var is_fair_run = is_fair_camp
-  spec config = steerer.config
   for call in calls {
-    invariant steerer.config == config
     invariant if is_fair_run { steerer.is_true_to(truth, is_good) }
 
     // The truth is the one since the last disturbance, so nothing is asked of earlier replies.
