@@ -202,6 +202,23 @@ test "the offset comes from the majority, and the uncertainty adds half the roun
   expect is_near(accuracy.uncertainty_ns, 2 * second + 10 * millisecond)
 }
 
+test "a source that's as vague as can be has no say beside two precise ones" {
+  var steerer = new_steerer(3)
+  poll(edit steerer, start, [0, 0, none])
+
+  // After ten seconds, it says that it's 292 years ago, give or take as much. That just overlaps.
+  now = start + 10 * second
+  vague = Exchange {
+    ..exchange(2, start, -Int.max_value()),
+    reply_received: now,
+    source_error_ns: Int.max_value(),
+  }
+
+  expect steerer.report(vague) == :accepted
+  expect steerer.standing(2) == :believed
+  expect accuracy_at(steerer, now).offset_ns == 0
+}
+
 test "before the drift is learned, the uncertainty grows at the oscillator's worst" {
   var steerer = new_steerer(1)
   poll(edit steerer, start, [0])
