@@ -214,9 +214,10 @@ test "a source that's as vague as can be has no say beside two precise ones" {
     source_error_ns: Int.max_value(),
   }
 
+  before = accuracy_at(steerer, now)
   expect steerer.report(vague) == :accepted
   expect steerer.standing(2) == :believed
-  expect accuracy_at(steerer, now).offset_ns == 0
+  expect accuracy_at(steerer, now).offset_ns == before.offset_ns
 }
 
 test "before the drift is learned, the uncertainty grows at the oscillator's worst" {

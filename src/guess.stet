@@ -105,14 +105,17 @@ pub fn blend(guesses: [Guess]) -> Offset? {
   var total = 0.0
   for guess in sorted { total += guess.weight }
 
-  var below = 0.0, above_lowest = 0.0
+  // The mean is measured from the first guess that has a share in it. One that's lower may be
+  // centuries away, which a float can't span exactly.
+  var below = 0.0, base = lowest, above_base = 0.0
   for guess in sorted {
+    if below <= 1.0 / 3.0 { base = guess.value }
     above = below + guess.weight / total
     share = 3.0 * (above.clamp(1.0 / 3.0, 2.0 / 3.0) - below.clamp(1.0 / 3.0, 2.0 / 3.0))
-    above_lowest += share * F64(guess.value - lowest)
+    above_base += share * F64(guess.value - base)
     below = above
   }
 
   // Rounding mustn't take it past the highest guess.
-  min(lowest + above_lowest.round().to_int_clamped(0, Int.max_value()), highest)
+  min(base + above_base.round().to_int_clamped(0, Int.max_value()), highest)
 }
