@@ -173,6 +173,25 @@ test "nor does its own silence" {
   expect standings(steerer) == [:believed, :outvoted, :believed]
 }
 
+// Polls every 1,100 s, and has the same replies each time.
+fn poll_rounds(edit steerer: Steerer, from: Int, to: Int, ahead: [Int?]) {
+  for round in from..to { poll(edit steerer, start + round * 1100 * second, ahead) }
+}
+
+test "nor does its silence and then an outage, or the other way round" {
+  good_ones: List<Int?> = [0, none, 0]
+  bad_one: List<Int?> = [none, second, none]
+  (first, then) = each((good_ones, bad_one), (bad_one, good_ones))
+  var steerer = new_steerer(3)
+  poll_rounds(edit steerer, 0, 10, [0, second, 0])
+
+  // Each spell is long enough for the silent ones' ranges to take in what the others say.
+  poll_rounds(edit steerer, 10, 110, first)
+  poll_rounds(edit steerer, 110, 220, [none, none, none])
+  poll_rounds(edit steerer, 220, 221, then)
+  expect standings(steerer) == [:believed, :outvoted, :believed]
+}
+
 fn accuracy_at(steerer: Steerer, now: Int) -> Accuracy {
   steerer.accuracy(now) else panic("a majority has agreed")
 }
