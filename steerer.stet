@@ -20,7 +20,7 @@ import ./src/source {
 import ./src/timeline { Timeline }
 import ./src/truth { Truth }
 import ./src/units { Uptime, billion, second }
-import ./src/vote { believes_no_dissenter, hold_vote, is_fair_vote }
+import ./src/vote { believes_no_dissenter, clears_only_in_reach, hold_vote, is_fair_vote }
 
 // The four timestamps of an exchange with a source.
 pub data Exchange {
@@ -82,6 +82,8 @@ pub type Steerer { config: Config, timeline: Timeline, sources: List<Source>, es
   claim not @estimate.rests_on_outvoted(@sources)
   // **The aim is the believed sources'.**
   claim believes_only_answerers(@sources) and @estimate.follows_believed(@sources)
+  // **No clearing in an outage.**
+  claim every method { clears_only_in_reach(old @sources, @sources) }
   // The proofs about the uncertainty and the polls rely on these.
   claim @estimate.was_made_by(@timeline.uptime) and @timeline.speed <= @config.max_speed
   claim have_sound_histories(@sources, @config.oscillator)

@@ -17,6 +17,19 @@ pub spec fn believes_no_dissenter(sources: [Source], now: Uptime) -> Bool {
   }
 }
 
+// An outvoted source is only believed again while it and most of the sources are answering.
+pub spec fn clears_only_in_reach(before: [Source], after: [Source]) -> Bool {
+  before.size == after.size and every index, source in after {
+    if before[index].standing is :outvoted and source.standing is :believed {
+      is_answering(source) and 2 * after.count(other => is_answering(other)) > after.size
+    }
+  }
+}
+
+spec fn is_answering(source: Source) -> Bool {
+  source.history is not none and source.is_reachable()
+}
+
 pub spec fn has_majority(sources: [Source], now: Uptime) -> Bool {
   any point: i128 { 2 * votes(ranges_at(sources, now), point) > sources.size }
 }
