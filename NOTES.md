@@ -40,8 +40,8 @@
   range that widens, so one believed source can go on steering while the others are cut off.
 - If every believed source is out of reach when the vote changes, the clock is left where it is,
   unless their old ranges rule its time out.
-- An outvoted source is believed again only after it and a majority have replied anew and agree. So
-  it can't be cleared during an outage.
+- An outvoted source is believed again only after it and a majority have replied anew and agree, and
+  while they're all still in reach. So it can't be cleared once an outage has put them out of reach.
 - While no majority overlaps, the clock follows the last estimate. If a vote then outvotes the sources
   that gave it and leaves nobody believed, the clock is left where it is.
 - A source that contradicts its own earlier samples loses them, and starts again.

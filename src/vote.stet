@@ -42,6 +42,7 @@ spec fn dissents(source: Source, sources: [Source], now: Uptime) -> Bool {
 spec fn agrees_anew(source: Source, since: Uptime, sources: [Source], now: Uptime) -> Bool {
   source.history is some(history)
     and history.summary.at > since
+    and source.is_reachable()
     and not dissents(source, sources, now)
 }
 
@@ -82,6 +83,7 @@ pub spec fn is_fair_vote(before: [Source], after: [Source], now: Uptime) -> Bool
 pub fn hold_vote(edit sources: List<Source>, now: Uptime) -> Majority? {
   claim believes_no_dissenter(sources, now)
   claim is_fair_vote(old sources, sources, now)
+  claim clears_only_in_reach(old sources, sources)
   claim (result is not none) == has_majority(sources, now)
   claim if result is some(majority) {
     majority.allows_for_any_minority(ranges_at(sources, now), sources.size)
@@ -92,6 +94,7 @@ pub fn hold_vote(edit sources: List<Source>, now: Uptime) -> Majority? {
     source.pending == (old sources)[index].pending
       and source.history == (old sources)[index].history
       and source.last_asked == (old sources)[index].last_asked
+      and source.unanswered == (old sources)[index].unanswered
   }
 
   majority = find_majority(ranges_at(sources, now), sources.size) else {
@@ -117,7 +120,8 @@ pub fn hold_vote(edit sources: List<Source>, now: Uptime) -> Majority? {
     judge(edit source, majority, agreeing_replies, needed, now)
   }
 
-  proof only_histories_count(before, sources, now)
+  proof standings_dont_count(before, sources, now)
+  proof agreeing_anew_is_answering(sources, now)
   majority
 }
 
@@ -125,9 +129,10 @@ pub fn ranges_at(sources: [Source], now: Uptime) -> List<Range> {
   sources.filter_map(source => source.history?.range_at(now))
 }
 
-// Returns when the source last replied, if it agrees with the majority.
+// Returns when the source last replied, if it's in reach and agrees with the majority.
 fn agreeing_reply(source: Source, majority: Majority, now: Uptime) -> Uptime? {
   history = try source.history
+  if not source.is_reachable() { return none }
   if majority.agrees_with(history.range_at(now)) { history.summary.at } else { none }
 }
 
@@ -138,17 +143,18 @@ fn judge(
   needed: Int,
   now: Uptime,
 ) {
-  if source.history is none { return }
-
-  replied = agreeing_reply(source, majority, now) else {
+  history = source.history else return
+  if not majority.agrees_with(history.range_at(now)) {
     source.standing = :outvoted
     source.outvoted_at = now
     return
   }
 
   // In a long outage, the ranges widen until even a bad source overlaps the rest. So it's only
-  // cleared by new replies, both its own and a majority's.
+  // cleared by new replies, both its own and a majority's, while they're all still in reach.
   since = source.outvoted_at
-  is_cleared = replied > since and agreeing_replies.count(at => at > since) >= needed
+  is_cleared = agreeing_reply(source, majority, now) is some(replied)
+    and replied > since
+    and agreeing_replies.count(at => at > since) >= needed
   if source.standing is not :outvoted or is_cleared { source.standing = :believed }
 }

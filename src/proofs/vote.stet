@@ -25,12 +25,20 @@ proof fn counts_agreeing_replies(
     == some_sources.count(source => agrees_anew(source, since, sources, now))
 }
 
-proof fn only_histories_count(one: [Source], other: [Source], now: Uptime) {
+proof fn standings_dont_count(one: [Source], other: [Source], now: Uptime) {
   require one.size == other.size,
-    every index, source in one { source.history == other[index].history }
+    every index, source in one {
+      source.history == other[index].history and source.unanswered == other[index].unanswered
+    }
 
   claim identical(ranges_at(one, now), ranges_at(other, now))
   claim every since: Uptime {
     count_agreeing_anew(since, one, now) == count_agreeing_anew(since, other, now)
+  }
+}
+
+proof fn agreeing_anew_is_answering(sources: [Source], now: Uptime) {
+  claim every since: Uptime {
+    count_agreeing_anew(since, sources, now) <= sources.count(source => is_answering(source))
   }
 }
