@@ -482,3 +482,36 @@ test "a source whose range drifts away in a total outage is outvoted by the next
   expect standings(steerer) == [:outvoted, :believed, :believed]
   expect steerer.steer(later + 2 * second, :recording).drift_ppb.abs() < 100
 }
+
+// Sources 1 and 2 gain 40 ppm, and source 2 is 15 ms ahead, and only answers from round `first`.
+// Source 0 is far out.
+fn steerer_at_round_20(first: Int) -> Steerer {
+  var steerer = new_steerer(3)
+  for round in 0..20 {
+    ahead = round * 44 * millisecond
+    source_2 = if round >= first { some(ahead + 15 * millisecond) } else { none }
+    poll(edit steerer, start + round * 1100 * second, [-1000 * second, ahead, source_2])
+  }
+
+  expect standings(steerer) == [:outvoted, :believed, :believed]
+  steerer
+}
+
+// Has source 0 alone reply, wrong by so much, and returns the drift after that.
+fn drift_after_lie(edit steerer: Steerer, round: Int, wrong_by_ms: Int) -> Int {
+  ahead = (round * 44 + wrong_by_ms) * millisecond
+  poll(edit steerer, start + round * 1100 * second, [ahead, none, none])
+  steerer.estimate.drift.rate
+}
+
+test "an outvoted source that crosses the others' ranges in an outage doesn't cost the drift" {
+  var steerer = steerer_at_round_20(first: 0)
+
+  // It overlaps just source 1 on its way in, and just source 2 on its way out.
+  expect drift_after_lie(edit steerer, 20, -25) == 40_000
+  expect standings(steerer) == [:outvoted, :believed, :outvoted]
+  expect drift_after_lie(edit steerer, 21, 50) == 40_000
+  expect standings(steerer) == [:outvoted, :outvoted, :believed]
+  expect drift_after_lie(edit steerer, 22, 1000) == 40_000
+  expect standings(steerer) == [:outvoted, :believed, :believed]
+}
