@@ -1,5 +1,6 @@
 // Runs the library in a closed loop, against generated days in a camp.
 
+import random
 import /src/correction { Survey }
 import /src/settings { Settings, default_settings }
 import /src/units { billion, second }
@@ -170,6 +171,33 @@ test "while a bad source is outvoted, the drift is the true one or the carried o
       camp.wait(1100 * second)
       lie += 1100 * Int(spell.gains_ppm) * 1000
     }
+  }
+}
+
+// Asks the sources that are due, and then waits until they all are again. `trips` gives the
+// milliseconds out and back of those that answer, and source 0 is wrong by `lie`.
+fn Camp.poll(edit self, trips: [(Int, Int)], lie: Int) {
+  while @steerer.next_request(@clock) is some(source) {
+    (up_ms, down_ms) = trips.get(source) else continue
+    @exchange(source, up_ms, down_ms, if source == 0 { lie } else { 0 })
+  }
+
+  @wait(1100 * second)
+}
+
+// The good sources' ranges are uneven, so the bad one can overlap some of them and not the rest.
+test "whatever an outvoted source says in an outage, the drift stays the true one" (seed: u64) {
+  var rng = random.new(seed), camp = new_camp(0, each(3, 4, 5)), trips: List<(Int, Int)> = [(1, 1)]
+  camp.drift = 37_000
+  for _ in 0..4 { trips.push((rng.below(400), rng.below(400))) }
+  for _ in 0..8 { camp.poll(trips, 60 * second) }
+
+  // Until the others are out of reach, it could still be cleared.
+  for _ in 0..4 { camp.poll(trips[..1], 60 * second) }
+  for _ in 0..20 {
+    camp.poll(trips[..1], (rng.below(1600) - 800) * millisecond)
+    expect camp.steerer.standing(0) == :outvoted
+    expect (camp.advised_drift() - 37_000).abs() <= 10
   }
 }
 
