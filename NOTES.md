@@ -42,6 +42,9 @@
   unless their old ranges rule its time out.
 - An outvoted source is believed again only after it and a majority have replied anew and agree, and
   while they're all still in reach. So it can't be cleared once an outage has put them out of reach.
+  Such a source is *barred*.
+- A reply from a barred source can outvote another, but doesn't bar it. That one is believed again at
+  the first vote in which it agrees.
 - While no majority overlaps, the clock follows the last estimate. If a vote then outvotes the sources
   that gave it and leaves nobody believed, the clock is left where it is.
 - A source that contradicts its own earlier samples loses them, and starts again.
@@ -51,8 +54,8 @@
   believed sources in reach give a usable one again. It isn't kept across a restart of the daemon.
 - The drift is dropped by the reply that outvotes any source that had a part in it, however small. It
   then comes from the believed sources in reach, or else from those out of reach. If none gives a
-  usable one, it's the drift that was carried over the last disturbance, or 0 if there has been none.
-  Outvoting a source that had no part in the drift doesn't drop it.
+  usable one, it's the drift that was carried over the last disturbance, or 0 if there has been none,
+  until any believed source gives one. Outvoting a source that had no part in the drift doesn't drop it.
 - An outvoted source may be one of the right ones, so while it's close to the majority, it can still
   make the uncertainty larger or grow faster. Once it's believed again, it can give a drift again.
 - A clock reading that's earlier than the last one counts as a disturbance. If the clock is set in

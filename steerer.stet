@@ -194,7 +194,10 @@ export fn Steerer.report(edit self, exchange: Exchange) -> Receipt {
 
   // **Majority.** No source that disagrees with one is believed, and one that agrees is.
   claim if result is :accepted { believes_no_dissenter(@sources, @timeline.uptime) }
-  claim if result is :accepted { is_fair_vote(old @sources, @sources, @timeline.uptime) }
+  claim if result is :accepted {
+    spec can_bar = not (old @sources)[exchange.source].is_barred
+    is_fair_vote(old @sources, @sources, @timeline.uptime, can_bar)
+  }
 
   // **The aim is the believed sources'.** A new estimate comes from them as they now stand, and a
   // reply from one of them always gives one.
@@ -259,7 +262,11 @@ fn Steerer.take_in(edit self, replier: Size, sample: Sample) {
 
   @sources[replier].record(sample, @config.oscillator)
   were_believed = who_is_believed(@sources)
-  majority = hold_vote(edit @sources, @timeline.uptime) else return
+
+  // In an outage, a bad source could otherwise bar the good ones in turn, by overlapping each
+  // alone.
+  can_bar = not @sources[replier].is_barred
+  majority = hold_vote(edit @sources, @timeline.uptime, can_bar) else return
   are_believed = who_is_believed(@sources)
   if are_believed[replier]
       or are_believed != were_believed

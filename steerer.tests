@@ -515,3 +515,24 @@ test "an outvoted source that crosses the others' ranges in an outage doesn't co
   expect drift_after_lie(edit steerer, 22, 1000) == 40_000
   expect standings(steerer) == [:outvoted, :believed, :believed]
 }
+
+test "a drift that had to go back to 0 returns with the source that gave it" {
+  // Source 2 has answered only once, so it gives no drift, and its range widens quickly.
+  var steerer = steerer_at_round_20(first: 19)
+  expect drift_after_lie(edit steerer, 20, 100) == 0
+  expect standings(steerer) == [:outvoted, :outvoted, :believed]
+
+  poll_rounds(edit steerer, 21, 30, [none, none, none])
+  expect drift_after_lie(edit steerer, 30, 60_000) == 40_000
+}
+
+test "a source that an outvoted one has outvoted is barred if it goes on disagreeing" {
+  var steerer = steerer_at_round_20(first: 0)
+  _ = drift_after_lie(edit steerer, 20, -25)
+  poll_rounds(edit steerer, 21, 22, [none, (21 * 44 - 25) * millisecond, 60 * second])
+
+  // Three months on, the ranges are wide enough to take in its error.
+  poll_rounds(edit steerer, 22, 30, [none, none, none])
+  poll_rounds(edit steerer, 7000, 7001, [none, none, (7000 * 44 + 60_000) * millisecond])
+  expect steerer.standing(2) == :outvoted
+}

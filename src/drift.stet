@@ -11,6 +11,8 @@ pub type Drift {
   guesses: List<Guess?> = [],
   // What the rate was at the last disturbance.
   pub readonly carried: Rate = 0,
+  // Whether the rate went back to that because a learned one was dropped.
+  is_fallback: Bool = false,
 }
   // Nothing else has a part in the rate.
   claim @rate == (blend(@guesses.filter_map(guess => guess)) else @carried)
@@ -30,7 +32,8 @@ pub fn Drift.rests_on_outvoted(self, sources: [Source]) -> Bool {
   false
 }
 
-// Sources that are out of reach have only old news, so they count only if the rate can't be kept.
+// Sources that are out of reach have only old news, so they count only if the rate can't be kept,
+// or if it's a fallback.
 pub fn Drift.revised(self, sources: [Source], oscillator: Oscillator) -> Drift {
   claim not result.rests_on_outvoted(sources)
   claim result.carried == @carried
@@ -43,8 +46,9 @@ pub fn Drift.revised(self, sources: [Source], oscillator: Oscillator) -> Drift {
   }
 
   if @learned_from(sources, oscillator, is_reachable: true) is some(drift) { return drift }
-  if not @rests_on_outvoted(sources) { return self }
-  @learned_from(sources, oscillator, is_reachable: false) else Drift.new(@carried)
+  if not (@is_fallback or @rests_on_outvoted(sources)) { return self }
+  @learned_from(sources, oscillator, is_reachable: false)
+    else Drift { ..Drift.new(@carried), is_fallback: true }
 }
 
 // Blends the guesses of the believed sources that are in reach, or of those that aren't. Returns

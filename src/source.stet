@@ -24,7 +24,7 @@ pub type Standing =
   | unconfirmed
   // It agrees with every overlapping majority. Only these sources steer the clock.
   | believed
-  // It disagreed with an overlapping majority, and hasn't been cleared since.
+  // It disagreed with an overlapping majority, and hasn't been believed since.
   | outvoted
 
 pub data Source {
@@ -37,7 +37,9 @@ pub data Source {
   standing: Standing = :unconfirmed,
   // When it last disagreed with a majority.
   outvoted_at: Uptime = 0,
-}
+  // If so, it takes new replies to clear it. Otherwise it's only outvoted while it disagrees.
+  is_barred: Bool = false,
+} where not is_barred or standing is :outvoted
 
 // Every sample that's kept of it holds the true offset. That includes one that has never answered.
 pub spec fn Source.is_right(self, truth: Truth) -> Bool {

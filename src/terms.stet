@@ -24,6 +24,7 @@ spec fn Steerer.has_no_news_since(self, before: Steerer) -> Bool {
       source.history == before.sources[index].history
         and source.standing == before.sources[index].standing
         and source.outvoted_at == before.sources[index].outvoted_at
+        and source.is_barred == before.sources[index].is_barred
     }
 }
 

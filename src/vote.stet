@@ -17,10 +17,11 @@ pub spec fn believes_no_dissenter(sources: [Source], now: Uptime) -> Bool {
   }
 }
 
-// An outvoted source is only believed again while it and most of the sources are answering.
+// Short of being forgotten, a barred source is only cleared while it and most of the sources are
+// answering.
 pub spec fn clears_only_in_reach(before: [Source], after: [Source]) -> Bool {
   before.size == after.size and every index, source in after {
-    if before[index].standing is :outvoted and source.standing is :believed {
+    if before[index].is_barred and not source.is_barred and source.history is not none {
       is_answering(source) and 2 * after.count(other => is_answering(other)) > after.size
     }
   }
@@ -51,38 +52,49 @@ spec fn count_agreeing_anew(since: Uptime, sources: [Source], now: Uptime) -> In
 }
 
 // Whether a vote among `sources` that found a majority should have turned `before` into `after`.
-spec fn is_fairly_judged(before: Source, after: Source, sources: [Source], now: Uptime) -> Bool {
+spec fn is_fairly_judged(
+  before: Source,
+  after: Source,
+  sources: [Source],
+  now: Uptime,
+  can_bar: Bool,
+) -> Bool {
   if dissents(after, sources, now) {
-    return after.standing is :outvoted and after.outvoted_at == now
+    return after.standing is :outvoted
+      and after.outvoted_at == now
+      and after.is_barred == (can_bar or before.is_barred)
   }
 
   since = before.outvoted_at
   is_cleared = agrees_anew(after, since, sources, now)
     and 2 * count_agreeing_anew(since, sources, now) > sources.size
-  is_believed = after.history is not none and (before.standing is not :outvoted or is_cleared)
+  is_believed = after.history is not none and (not before.is_barred or is_cleared)
   after.outvoted_at == since
+    and after.is_barred == (before.is_barred and not is_cleared)
     and after.standing == if is_believed { :believed } else { before.standing }
 }
 
-// A source that agrees with every majority is believed, unless it's outvoted and not yet cleared.
+// A source that agrees with every majority is believed, unless it's barred and not yet cleared.
 // With no majority, nobody is believed, and nobody is outvoted or cleared.
-pub spec fn is_fair_vote(before: [Source], after: [Source], now: Uptime) -> Bool {
+pub spec fn is_fair_vote(before: [Source], after: [Source], now: Uptime, can_bar: Bool) -> Bool {
   before.size == after.size
     and if has_majority(after, now) {
-      every index, source in after { is_fairly_judged(before[index], source, after, now) }
+      every index, source in after { is_fairly_judged(before[index], source, after, now, can_bar) }
     } else {
       every index, source in after {
         source.outvoted_at == before[index].outvoted_at
+          and source.is_barred == before[index].is_barred
           and source.standing
             == if before[index].standing is :outvoted { :outvoted } else { :unconfirmed }
       }
     }
 }
 
-// Sets each source's standing, and returns the majority if there is one.
-pub fn hold_vote(edit sources: List<Source>, now: Uptime) -> Majority? {
+// Sets each source's standing, and returns the majority if there is one. `can_bar` says whether a
+// source that loses this vote is barred.
+pub fn hold_vote(edit sources: List<Source>, now: Uptime, can_bar: Bool) -> Majority? {
   claim believes_no_dissenter(sources, now)
-  claim is_fair_vote(old sources, sources, now)
+  claim is_fair_vote(old sources, sources, now, can_bar)
   claim clears_only_in_reach(old sources, sources)
   claim (result is not none) == has_majority(sources, now)
   claim if result is some(majority) {
@@ -115,9 +127,11 @@ pub fn hold_vote(edit sources: List<Source>, now: Uptime) -> Majority? {
   }
 
   for index, edit source in sources {
-    invariant every at in 0..index { is_fairly_judged(before[at], sources[at], before, now) }
+    invariant every at in 0..index {
+      is_fairly_judged(before[at], sources[at], before, now, can_bar)
+    }
 
-    judge(edit source, majority, agreeing_replies, needed, now)
+    judge(edit source, majority, agreeing_replies, needed, now, can_bar)
   }
 
   proof standings_dont_count(before, sources, now)
@@ -142,11 +156,13 @@ fn judge(
   agreeing_replies: [Uptime],
   needed: Int,
   now: Uptime,
+  can_bar: Bool,
 ) {
   history = source.history else return
   if not majority.agrees_with(history.range_at(now)) {
     source.standing = :outvoted
     source.outvoted_at = now
+    if can_bar { source.is_barred = true }
     return
   }
 
@@ -156,5 +172,6 @@ fn judge(
   is_cleared = agreeing_reply(source, majority, now) is some(replied)
     and replied > since
     and agreeing_replies.count(at => at > since) >= needed
-  if source.standing is not :outvoted or is_cleared { source.standing = :believed }
+  if is_cleared { source.is_barred = false }
+  if not source.is_barred { source.standing = :believed }
 }
