@@ -458,7 +458,7 @@ test "the drift that's carried over the last disturbance is kept, whoever gave i
   expect drift_after_outvoting(edit steerer, 0, next) == 41_000
 }
 
-test "a source whose range drifts away in a total outage is outvoted by the next reply" {
+test "a source whose range drifts away in a total outage is outvoted, and loses its rate" {
   var steerer = new_steerer(3)
 
   // Source 0 is near, and gains 100 ppm from round 20. That's still within the others' ranges.
@@ -471,12 +471,18 @@ test "a source whose range drifts away in a total outage is outvoted by the next
     }
   }
 
-  // A day later its range is clear of theirs, but there's been no vote.
+  expect standings(steerer) == [:believed, :believed, :believed]
+  expect steerer.estimate.drift.rate == 100_000
+
+  // A day later its range is clear of theirs, though nobody has replied.
   later = start + 100 * 1100 * second
   _ = ask_all(edit steerer, later)
+  before = accuracy_at(steerer, later)
   advice = steerer.steer(later, :recording)
-  expect standings(steerer) == [:believed, :believed, :believed] and advice.drift_ppb == 100_000
-  expect advice.accuracy is some(accuracy) and accuracy.uncertainty_ns >= accuracy.offset_ns
+  expect standings(steerer) == [:outvoted, :believed, :believed] and advice.drift_ppb.abs() < 100
+  expect advice.accuracy is some(after)
+    and after.uncertainty_ns - after.offset_ns.abs()
+      >= before.uncertainty_ns - before.offset_ns.abs()
 
   expect steerer.report(exchange(1, later, 0, 900 * millisecond)) == :accepted
   expect standings(steerer) == [:outvoted, :believed, :believed]

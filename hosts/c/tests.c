@@ -181,6 +181,20 @@ static void a_fast_receiver_loses_its_rate_when_outvoted(void) { the_receiver_ru
 static void a_slow_receiver_loses_its_rate_when_outvoted(void) { the_receiver_runs_off_in_the_outage(3, -100, 25); }
 static void two_silent_sources_are_enough_to_give_the_drift(void) { the_receiver_runs_off_in_the_outage(2, 50, 27); }
 
+static void a_receiver_that_runs_off_and_then_dies_loses_its_rate(void) {
+  Source *receiver = camp_with_receiver(3);
+  receiver->gains_ppm = 50;
+  receiver->gains_from_hour = 24;
+  start();
+  run_until(26);
+  EXPECT(standing(0) == steerer_Standing_believed);
+
+  receiver->is_in_camp = false;
+  run_until_the_receiver_is_outvoted(27);
+  expect_until(48, steerer_Standing_outvoted, 37000);
+  EXPECT(llabs(clock_error()) <= 600 * MILLISECOND);
+}
+
 static void the_receiver_stays_right_in_the_outage(bool is_answering) {
   camp_with_receiver(3)->is_in_camp = is_answering;
   start();
@@ -276,6 +290,7 @@ int main(void) {
   RUN(a_fast_receiver_loses_its_rate_when_outvoted, 1);
   RUN(a_slow_receiver_loses_its_rate_when_outvoted, 1);
   RUN(two_silent_sources_are_enough_to_give_the_drift, 1);
+  RUN(a_receiver_that_runs_off_and_then_dies_loses_its_rate, 1);
   RUN(with_no_other_drift_it_goes_back_to_zero, 1);
   RUN(with_no_other_drift_it_goes_back_to_the_one_carried_over_a_disturbance, 1);
   RUN(a_year_passes, 1);
