@@ -20,7 +20,9 @@ import ./src/source {
 import ./src/timeline { Timeline }
 import ./src/truth { Truth }
 import ./src/units { Uptime, billion, second }
-import ./src/vote { believes_no_dissenter, clears_only_in_reach, hold_vote, is_fair_vote }
+import ./src/vote {
+  believes_no_dissenter, clears_only_in_reach, hold_vote, is_fair_vote, outvotes_every_dissenter,
+}
 
 // The four timestamps of an exchange with a source.
 pub data Exchange {
@@ -283,6 +285,10 @@ export fn Steerer.steer(edit self, now: Int, survey: Survey) -> Advice {
 
   // **Speed limit.**
   claim -@config.max_speed <= result.speed_ppb <= @config.max_speed
+
+  // **Majority.** A source that disagrees with one by now is outvoted, so it has no part in this.
+  claim @estimate.aim(@timeline.uptime) is none
+    or outvotes_every_dissenter(@sources, @timeline.uptime)
 
   // **The clock goes to the aim, and nowhere else.** What a step leaves is worked off over 64 s, on
   // top of the drift.

@@ -30,6 +30,8 @@ pub type Estimate {
   // Whether each source was believed when the fix was made, and so had a part in its offset.
   aimed_by: List<Bool> = [],
 }
+  // Until there's a fix, no source has a part in the drift either.
+  claim @fix is not none or @drift.rate == @drift.carried
 
 // The clock seems to be `behind` by this much, give or take `margin`.
 pub data ClockError { behind: i128, margin: i128 }

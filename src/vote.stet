@@ -17,6 +17,13 @@ pub spec fn believes_no_dissenter(sources: [Source], now: Uptime) -> Bool {
   }
 }
 
+// Every source that disagrees with an overlapping majority is outvoted.
+pub spec fn outvotes_every_dissenter(sources: [Source], now: Uptime) -> Bool {
+  every source in sources {
+    if dissents(source, sources, now) { source.standing is :outvoted }
+  }
+}
+
 // Short of being forgotten, a barred source is only cleared while it and most of the sources are
 // answering.
 pub spec fn clears_only_in_reach(before: [Source], after: [Source]) -> Bool {
