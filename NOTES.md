@@ -1,10 +1,6 @@
 # Notes
 
 ## Open questions about the spec
-- **Should a source be outvoted while nobody replies?** A vote is only held when a reply is accepted.
-  If every source falls silent, a believed one's range can drift clear of the majority's, and the clock
-  keeps that source's rate until the next reply from anyone. The uncertainty still holds. Voting in
-  `steer` would end this, but the uncertainty could then shrink in an outage, against rule 6.
 - **Should the last estimate outlive the sources that gave it?** After a majority breaks up, a later
   vote can outvote them all and leave nobody believed. Rule 3 is taken to mean no, so the clock is
   then left where it is, even if it's certain to be wrong, until some source is believed again.
@@ -43,8 +39,10 @@
 - An outvoted source is believed again only after it and a majority have replied anew and agree, and
   while they're all still in reach. So it can't be cleared once an outage has put them out of reach.
   Such a source is *barred*.
-- A reply from a barred source can outvote another, but doesn't bar it. That one is believed again at
-  the first vote in which it agrees.
+- A reply from a barred source can outvote another, but doesn't bar it. That one is believed again as
+  soon as it agrees.
+- A vote is held on each accepted reply. Once the clock has an aim, `steer` holds one too if the ranges
+  have moved enough to change who's outvoted. That bars nobody, and never narrows the margin.
 - While no majority overlaps, the clock follows the last estimate. If a vote then outvotes the sources
   that gave it and leaves nobody believed, the clock is left where it is.
 - A source that contradicts its own earlier samples loses them, and starts again.
@@ -52,7 +50,7 @@
   delay that's always lopsided can't be seen either. Both are within the uncertainty.
 - The learned drift is kept through outages, disturbances and the lack of a majority, until the
   believed sources in reach give a usable one again. It isn't kept across a restart of the daemon.
-- The drift is dropped by the reply that outvotes any source that had a part in it, however small. It
+- The drift is dropped by the vote that outvotes any source that had a part in it, however small. It
   then comes from the believed sources in reach, or else from those out of reach. If none gives a
   usable one, it's the drift that was carried over the last disturbance, or 0 if there has been none,
   until any believed source gives one. Outvoting a source that had no part in the drift doesn't drop it.

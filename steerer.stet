@@ -21,7 +21,7 @@ import ./src/timeline { Timeline }
 import ./src/truth { Truth }
 import ./src/units { Uptime, billion, second }
 import ./src/vote {
-  believes_no_dissenter, clears_only_in_reach, hold_vote, is_fair_vote, outvotes_every_dissenter,
+  are_up_to_date, believes_no_dissenter, clears_only_in_reach, hold_vote, is_fair_vote, is_vote_due,
 }
 
 // The four timestamps of an exchange with a source.
@@ -90,11 +90,11 @@ pub type Steerer { config: Config, timeline: Timeline, sources: List<Source>, es
   claim @estimate.was_made_by(@timeline.uptime) and @timeline.speed <= @config.max_speed
   claim have_sound_histories(@sources, @config.oscillator)
   claim @config.min_poll <= @config.max_poll
-  // Nothing but a reply gives a new estimate, or changes the drift.
+  // Nothing but a reply makes the estimate surer, and nothing but a vote changes the drift.
   claim every pub method except [report] {
     @has_no_news_since(old self) or @has_started_again_since(old self)
   }
-  claim every pub method except [report] { @estimate.drift.rate == old @estimate.drift.rate }
+  claim every pub method except [report, steer] { @estimate.drift.rate == old @estimate.drift.rate }
   // **One reply to each request.** Nothing but `next_request` opens one.
   claim every method except [next_request] {
     every source: Int, sent: Int {
@@ -287,25 +287,40 @@ export fn Steerer.steer(edit self, now: Int, survey: Survey) -> Advice {
   claim -@config.max_speed <= result.speed_ppb <= @config.max_speed
 
   // **Majority.** A source that disagrees with one by now is outvoted, so it has no part in this.
-  claim @estimate.aim(@timeline.uptime) is none
-    or outvotes_every_dissenter(@sources, @timeline.uptime)
+  claim if @estimate.has_fix() { are_up_to_date(@sources, @timeline.uptime) }
+
+  // If that was so already, nothing is revised.
+  claim @timeline.uptime == ((old self).uptime_at(now) else 0)
+  claim if not @estimate.has_fix() or are_up_to_date(old @sources, @timeline.uptime) {
+    @has_only_read(now, old self)
+  }
+
+  claim if (old self).uptime_at(now) is not none {
+    @has_no_news_since(old self) and @estimate.drift.carried == old @estimate.drift.carried
+  }
+
+  // **Within the uncertainty.** While most of the sources are right, any new estimate is too.
+  claim every truth: Truth {
+    if truth.keeps_to(@config.oscillator) and most_are_right(@sources, truth) {
+      identical(@estimate, old @estimate) or @estimate.holds(truth)
+    }
+  }
 
   // **The clock goes to the aim, and nowhere else.** What a step leaves is worked off over 64 s, on
   // top of the drift.
-  spec aim = (old self).aim(now) else now
-  claim result.step_ns == 0 or now + result.step_ns == aim
-  claim result.speed_ppb == (result.drift_ppb + (aim - now - result.step_ns) / 64).clamp(
+  claim result.step_ns == 0 or result.step_ns == @was_behind(now)
+  claim result.speed_ppb == (result.drift_ppb + (@was_behind(now) - result.step_ns) / 64).clamp(
     -@config.max_speed,
     @config.max_speed,
   )
-  claim result.drift_ppb == old @estimate.drift.rate
+  claim result.drift_ppb == @estimate.drift.rate
 
   // Outside a survey, it's stepped just when the error is certain to be over the threshold.
-  claim if result.step_ns != 0 { (old self).is_certainly_wrong(now) }
+  claim if result.step_ns != 0 { @was_certainly_wrong(now) }
   claim if survey is :idle
-      and (old self).accuracy(now) is some(accuracy)
-      and Int.min_value() <= aim <= Int.max_value() {
-    (result.step_ns != 0) == (accuracy.offset_ns.abs() - accuracy.margin() > @config.step_threshold)
+      and @was_behind(now).abs() <= Int.max_value()
+      and Int.min_value() <= now + @was_behind(now) <= Int.max_value() {
+    (result.step_ns != 0) == @was_certainly_wrong(now)
   }
 
   // A slew is ended in time.
@@ -323,11 +338,11 @@ export fn Steerer.steer(edit self, now: Int, survey: Survey) -> Advice {
   }
 
   // Later answers suppose that the clock was given this advice.
-  claim @has_only_read(now, old self)
   claim @timeline.clock == now + result.step_ns and @timeline.speed == result.speed_ppb
   claim result.accuracy == @accuracy(now + result.step_ns)
 
   @advance_to(now)
+  @vote_if_due()
 
   var step = 0, behind: i128 = 0
   if @estimate.clock_error(@timeline) is some(error) {
@@ -346,6 +361,8 @@ export fn Steerer.steer(edit self, now: Int, survey: Survey) -> Advice {
     min(poll_wait, slew_time)
   }
 
+  proof a_slew_time_on_the_clock(@timeline, wake_wait)
+
   Advice {
     step_ns: step,
     speed_ppb: @timeline.speed,
@@ -355,6 +372,27 @@ export fn Steerer.steer(edit self, now: Int, survey: Survey) -> Advice {
     is_tracking: @sources.any(source => source.standing is :believed and source.is_reachable()),
     accuracy: @accuracy(@timeline.clock),
   }
+}
+
+// In an outage, a source's range can drift clear of the majority's with no reply to call a vote.
+// Such a vote has no news to go on, so it bars nobody.
+fn Steerer.vote_if_due(edit self) {
+  claim if @estimate.has_fix() { are_up_to_date(@sources, @timeline.uptime) }
+  claim @has_no_news_since(old self)
+  claim identical(self, old self) or @has_revised(old @estimate)
+  claim every truth: Truth {
+    if truth.keeps_to(@config.oscillator) and most_are_right(@sources, truth) {
+      identical(@estimate, old @estimate) or @estimate.holds(truth)
+    }
+  }
+
+  if not @estimate.has_fix() or not is_vote_due(@sources, @timeline.uptime) { return }
+
+  majority = hold_vote(edit @sources, @timeline.uptime, can_bar: false)
+    else panic("a due vote has a majority")
+  var estimate = @estimate.revised(@sources, majority, @timeline, @config.oscillator)
+  estimate.keep_margins_of(@estimate)
+  @estimate = estimate
 }
 
 // A reply that's on its way might be stamped before the step or after it, so it can't be used.
@@ -374,6 +412,10 @@ fn Steerer.time_to_next_poll(self) -> Uptime {
 // uncertainty is too large to state, at over 292 years.
 export fn Steerer.accuracy(self, now: Int) -> Accuracy? {
   claim if result is some(accuracy) { @aim(now) == now + accuracy.offset_ns }
+  claim if result is some(accuracy) and @timeline.advanced_to(now) is some(timeline) {
+    @estimate.clock_error(timeline)?.margin == accuracy.margin()
+  }
+
   claim (result is not none)
     == (@timeline.advanced_to(now) is some(timeline)
       and @estimate.clock_error(timeline) is some(error)

@@ -542,3 +542,17 @@ test "a source that an outvoted one has outvoted is barred if it goes on disagre
   poll_rounds(edit steerer, 7000, 7001, [none, none, (7000 * 44 + 60_000) * millisecond])
   expect steerer.standing(2) == :outvoted
 }
+
+test "a source that a barred one has outvoted is believed again with no reply, once it agrees" {
+  var steerer = steerer_at_round_20(first: 19)
+  expect drift_after_lie(edit steerer, 20, 100) == 0
+  expect steerer.steer(start + 30 * 1100 * second, :recording).drift_ppb == 40_000
+  expect standings(steerer) == [:outvoted, :believed, :believed]
+}
+
+test "sources that never agreed aren't believed just because their ranges have widened" {
+  var steerer = new_steerer(3)
+  poll(edit steerer, start, [0, second, 1000 * second])
+  expect steerer.steer(start + 86_400 * second, :idle).accuracy is none
+  expect standings(steerer) == [:unconfirmed, :unconfirmed, :unconfirmed]
+}

@@ -16,12 +16,13 @@ import ./vote { ranges_at }
 import ./timeline { Timeline }
 import ./units { Offset, Rate, Uptime, billion, gain, max_rate }
 
-type Margin = i128 where 0 <= it <= 1 << 67
+type Margin = i128 where 0 <= it <= 1 << 68
 type DriftMargin = Int where 1 <= it <= 2 * max_rate
 
 // At the uptime `at`, the true offset was within `margin` of `offset`. The true drift stays within
 // `drift_margin` of the one that's been learned.
 data Fix { at: Uptime, offset: Offset, margin: Margin, drift_margin: DriftMargin }
+  where margin <= (1 << 67) + at
 
 pub type Estimate {
   pub readonly drift: Drift,
@@ -79,6 +80,25 @@ pub spec fn Estimate.follows_believed(self, sources: [Source]) -> Bool {
 
 spec fn believed_range(source: Source, now: Uptime) -> Range? {
   if source.standing is :believed { source.history?.range_at(now) } else { none }
+}
+
+pub fn Estimate.has_fix(self) -> Bool { @fix is not none }
+
+// From its own fix on, its margin is never less than the earlier estimate's would have been.
+pub spec fn Estimate.is_no_surer_than(self, earlier: Estimate) -> Bool {
+  before = earlier.fix else return @fix is none
+  @fix is some(fix)
+    and fix.at >= before.at
+    and fix.drift_margin >= before.drift_margin
+    and (fix.margin - before.margin) * billion >= (fix.at - before.at) * before.drift_margin
+}
+
+// The two differ only in their margins.
+pub spec fn Estimate.steers_like(self, other: Estimate) -> Bool {
+  identical(@drift, other.drift)
+    and @aimed_by == other.aimed_by
+    and @fix?.at == other.fix?.at
+    and @fix?.offset == other.fix?.offset
 }
 
 pub spec fn Estimate.was_made_by(self, now: Uptime) -> Bool { (@fix?.at else now) <= now }
@@ -162,6 +182,26 @@ pub fn Estimate.revised(
   }
 }
 
+// Only a reply may lessen the uncertainty, so a revision that's made without one keeps the margins
+// that `earlier` has grown to, if those are wider.
+pub fn Estimate.keep_margins_of(edit self, earlier: Estimate) {
+  proved require @fix is some(fix) and earlier.has_fix() and earlier.was_made_by(fix.at)
+
+  claim @is_no_surer_than(earlier) and @steers_like(old self)
+  claim every truth: Truth {
+    if (old self).holds(truth) { @holds(truth) }
+  }
+
+  fix = @fix else panic("there's a fix")
+  before = earlier.fix else panic("there was a fix")
+  grown = before.margin + (i128(fix.at - before.at) * before.drift_margin + billion - 1) / billion
+  @fix = Fix {
+    ..fix,
+    margin: max(fix.margin, grown),
+    drift_margin: max(fix.drift_margin, before.drift_margin),
+  }
+}
+
 fn choose_offset(
   believed: [Source],
   drift: Rate,
@@ -240,12 +280,13 @@ pub proof fn clock_error_holds(estimate: Estimate, timeline: Timeline, truth: Tr
 }
 
 // With no news, the margin never shrinks, and gains at least a nanosecond each second.
-pub proof fn margin_grows(estimate: Estimate, earlier: Timeline, later: Timeline) {
-  require estimate.aim(earlier.uptime) is not none, estimate.was_made_by(earlier.uptime)
+pub proof fn margin_grows(first: Estimate, earlier: Timeline, last: Estimate, later: Timeline) {
+  require first.has_fix(), first.was_made_by(earlier.uptime)
+  require last.is_no_surer_than(first), last.was_made_by(later.uptime)
   require earlier.uptime <= later.uptime
 
-  claim estimate.clock_error(earlier) is some(before)
-    and estimate.clock_error(later) is some(after)
+  claim first.clock_error(earlier) is some(before)
+    and last.clock_error(later) is some(after)
     and after.margin >= before.margin + (later.uptime - earlier.uptime) / billion
 }
 

@@ -19,24 +19,28 @@ pub proof fn uncertainty_grows(earlier: Steerer, then: Int, later: Steerer, now:
   if earlier.timeline.advanced_to(then) is some(first)
       and later.timeline.advanced_to(now) is some(last)
       and first.uptime <= last.uptime
-      and earlier.aim(then) is not none {
-    margin_grows(earlier.estimate, first, last)
+      and earlier.estimate.has_fix() {
+    margin_grows(earlier.estimate, first, later.estimate, last)
   }
 }
 
+// What holds of each call holds of any series of them.
+pub proof fn no_news_adds_up(first: Steerer, middle: Steerer, last: Steerer) {
+  require middle.has_no_news_since(first), last.has_no_news_since(middle)
+
+  claim last.has_no_news_since(first)
+}
+
 // A clock that's right to within the threshold is never stepped, and no step goes the wrong way.
-pub proof fn a_step_is_really_needed(steerer: Steerer, now: Int, truth: Truth) {
-  require steerer.is_certainly_wrong(now)
+pub proof fn a_step_is_really_needed(steerer: Steerer, reading: Int, truth: Truth) {
+  require steerer.was_certainly_wrong(reading)
   require truth.keeps_to(steerer.config.oscillator), steerer.estimate.holds(truth)
 
   spec threshold = steerer.config.step_threshold * billion
-  claim steerer.aim(now) is some(aim)
-    and steerer.true_error(now, truth) is some(behind)
-    and if aim > now { behind > threshold } else { behind < -threshold }
+  spec behind = truth.time(steerer.timeline.uptime) - reading * billion
+  claim if steerer.was_behind(reading) > 0 { behind > threshold } else { behind < -threshold }
 
-  if steerer.timeline.advanced_to(now) is some(timeline) {
-    clock_error_holds(steerer.estimate, timeline, truth)
-  }
+  clock_error_holds(steerer.estimate, Timeline { ..steerer.timeline, clock: reading }, truth)
 }
 
 pub type Call = ask(Int) | reply(Exchange) | steer(Int, Survey) | disturb(Int)
@@ -66,7 +70,10 @@ pub fn stays_within_uncertainty(
     spec is_fair_run = is_fair_run or (is_fair_camp and steerer.is_disturbed_by(call))
     match call {
       :ask(time) => _ = steerer.next_request(time)
-      :steer(time, survey) => _ = steerer.steer(time, survey)
+      :steer(time, survey) => {
+        _ = steerer.steer(time, survey)
+        proof good_majority_is_right(steerer.sources, truth, is_good)
+      }
       :disturb(time) => steerer.clock_was_disturbed(time)
       :reply(exchange) => {
         spec is_fair_run = is_fair_run and not steerer.is_deceived_by(exchange, truth, is_good)
@@ -128,9 +135,8 @@ pub fn slews_toward_the_aim(
 ) -> ProofOnly<Bool> {
   claim result
 
-  spec aim = steerer.aim(now) else now
   advice = steerer.steer(now, survey)
-  spec behind = aim - now - advice.step_ns
+  spec behind = steerer.was_behind(now) - advice.step_ns
   if later > advice.wake_at or advice.drift_ppb.abs() > steerer.config.max_speed {
     return proof_only(true)
   }
@@ -138,6 +144,12 @@ pub fn slews_toward_the_aim(
   accuracy = steerer.accuracy(later) else return proof_only(true)
   proof slew_stays_short(steerer.estimate, steerer.timeline, behind, later)
   proof_only(min(behind, 0) - 5 <= accuracy.offset_ns <= max(behind, 0) + 5)
+}
+
+proof fn a_slew_time_on_the_clock(timeline: Timeline, wait: Uptime) {
+  claim if wait <= slew_time {
+    timeline.clock_after(wait) - timeline.clock <= 64 * (billion + timeline.speed)
+  }
 }
 
 proof fn slew_stays_short(estimate: Estimate, timeline: Timeline, behind: Int, later: Int) {

@@ -15,14 +15,20 @@ spec fn Steerer.awaits(self, source: Int, sent: Int) -> Bool {
 // It's none if the reading shows that the clock was disturbed.
 spec fn Steerer.uptime_at(self, now: Int) -> Uptime? { @timeline.advanced_to(now)?.uptime }
 
-// Time may have passed, but the estimate, the samples and the standings are the same.
+// Time may have passed, but the samples are the same, and the estimate has become no surer.
 spec fn Steerer.has_no_news_since(self, before: Steerer) -> Bool {
-  identical(@estimate, before.estimate)
+  @estimate.is_no_surer_than(before.estimate)
     and @timeline.uptime >= before.timeline.uptime
     and @sources.size == before.sources.size
+    and every index, source in @sources { source.history == before.sources[index].history }
+}
+
+// Nor have the estimate or the standings changed at all.
+spec fn Steerer.has_not_voted_since(self, before: Steerer) -> Bool {
+  @has_no_news_since(before)
+    and identical(@estimate, before.estimate)
     and every index, source in @sources {
-      source.history == before.sources[index].history
-        and source.standing == before.sources[index].standing
+      source.standing == before.sources[index].standing
         and source.outvoted_at == before.sources[index].outvoted_at
         and source.is_barred == before.sources[index].is_barred
     }
@@ -37,7 +43,7 @@ spec fn Steerer.has_started_again_since(self, before: Steerer) -> Bool {
 // The clock has been read, and has either just run on, or been found to be disturbed.
 spec fn Steerer.has_only_read(self, now: Int, before: Steerer) -> Bool {
   uptime = before.uptime_at(now) else return @has_started_again_since(before)
-  @timeline.uptime == uptime and @has_no_news_since(before)
+  @timeline.uptime == uptime and @has_not_voted_since(before)
 }
 
 // What the clock should read when it reads `now`, if that's known.
@@ -63,10 +69,15 @@ spec fn Steerer.true_error(self, now: Int, truth: Truth) -> Int? {
   truth.time(try @uptime_at(now)) - now * billion
 }
 
-// Even at the near end of the margin, the clock is out by more than the step threshold.
-spec fn Steerer.is_certainly_wrong(self, now: Int) -> Bool {
-  @timeline.advanced_to(now) is some(timeline)
-    and @estimate.clock_error(timeline) is some(error)
+// How far behind the aim a clock was that read `reading` at the last call. It's 0 with no aim.
+spec fn Steerer.was_behind(self, reading: Int) -> Int {
+  (@estimate.aim(@timeline.uptime) else reading) - reading
+}
+
+// Even at the near end of the margin, a clock that read `reading` at the last call was out by more
+// than the step threshold.
+spec fn Steerer.was_certainly_wrong(self, reading: Int) -> Bool {
+  @estimate.clock_error(Timeline { ..@timeline, clock: reading }) is some(error)
     and error.behind.abs() - error.margin > @config.step_threshold
 }
 
@@ -77,5 +88,13 @@ spec fn Steerer.has_taken_in(self, replier: Size, before: Estimate) -> Bool {
 
   any majority: Majority {
     identical(@estimate, before.revised(@sources, majority, @timeline, @config.oscillator))
+  }
+}
+
+// The aim and the drift are those of a revision of `before` by the sources as they now stand.
+spec fn Steerer.has_revised(self, before: Estimate) -> Bool {
+  opaque
+  any majority: Majority {
+    @estimate.steers_like(before.revised(@sources, majority, @timeline, @config.oscillator))
   }
 }

@@ -24,6 +24,15 @@ pub spec fn outvotes_every_dissenter(sources: [Source], now: Uptime) -> Bool {
   }
 }
 
+// Besides that, no source is still outvoted that a vote would believe without any new reply.
+pub spec fn are_up_to_date(sources: [Source], now: Uptime) -> Bool {
+  outvotes_every_dissenter(sources, now) and every source in sources {
+    if has_majority(sources, now) and source.history is not none and not source.is_barred {
+      source.standing is not :outvoted or dissents(source, sources, now)
+    }
+  }
+}
+
 // Short of being forgotten, a barred source is only cleared while it and most of the sources are
 // answering.
 pub spec fn clears_only_in_reach(before: [Source], after: [Source]) -> Bool {
@@ -97,12 +106,25 @@ pub spec fn is_fair_vote(before: [Source], after: [Source], now: Uptime, can_bar
     }
 }
 
+// The ranges move and widen with time, so a vote can come due without any reply.
+pub fn is_vote_due(sources: [Source], now: Uptime) -> Bool {
+  claim result == not are_up_to_date(sources, now)
+
+  majority = find_majority(ranges_at(sources, now), sources.size) else return false
+  sources.any(source => {
+    not source.is_barred
+      and source.history is some(history)
+      and majority.agrees_with(history.range_at(now)) == (source.standing is :outvoted)
+  })
+}
+
 // Sets each source's standing, and returns the majority if there is one. `can_bar` says whether a
 // source that loses this vote is barred.
 pub fn hold_vote(edit sources: List<Source>, now: Uptime, can_bar: Bool) -> Majority? {
   claim believes_no_dissenter(sources, now)
   claim is_fair_vote(old sources, sources, now, can_bar)
   claim clears_only_in_reach(old sources, sources)
+  claim are_up_to_date(sources, now)
   claim (result is not none) == has_majority(sources, now)
   claim if result is some(majority) {
     majority.allows_for_any_minority(ranges_at(sources, now), sources.size)
