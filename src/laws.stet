@@ -165,6 +165,8 @@ proof fn slew_stays_short(estimate: Estimate, timeline: Timeline, behind: Int, l
 
   if timeline.advanced_to(later) is some(then) and estimate.aim(then.uptime) is some(aim) {
     elapsed = then.uptime - timeline.uptime
+
+    // Apart from rounding, the offset has changed by just what the slew has worked off.
     prove ((aim - later - behind) * billion + elapsed * slew).abs() <= 4 * billion
     prove slew == 0 or elapsed <= 64 * billion + 2
     prove min(behind, 0) * billion - billion <= elapsed * slew <= max(behind, 0) * billion + billion
