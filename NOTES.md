@@ -1,6 +1,14 @@
 # Notes
 
 ## Open questions about the spec
+- **Should an outvoted source's vote count against the others?** It does, since any overlapping
+  majority counts. It's seldom asked, so its range widens until it overlaps some good sources and not
+  the rest. With three satellite sources, one of them 0.65 to 0.85 s out, the drift is then 0 for 4%
+  of the time, and can stay 0 through an outage that starts then. With four or five it's 1% or less.
+  Not counting that vote would let a source steer while it disagrees with a majority.
+- **Should a source's rate be voted on too?** Only its time is. If a precise source starts to run off,
+  and falls silent before it's left the others' ranges, their ranges may widen faster than it moves.
+  It then stays believed, and the clock keeps its rate for the whole outage, within the uncertainty.
 - **Should the last estimate outlive the sources that gave it?** After a majority breaks up, a later
   vote can outvote them all and leave nobody believed. Rule 3 is taken to mean no, so the clock is
   then left where it is, even if it's certain to be wrong, until some source is believed again.
@@ -29,6 +37,8 @@
 - A slew goes on until the next call of `steer`, so a daemon that misses `wake_at` overshoots.
 - If the speed limit is less than the drift, the limit wins, and the clock falls behind or runs ahead.
 - Only the latest request to a source can be answered, and a step cancels every open request.
+- A request is known by its clock reading alone. If the clock goes back, and a source is asked at the
+  very same reading again, a late copy of the old reply passes for the new one.
 - A source is asked every `min_poll_ns` at first. That doubles for each 8 samples that are kept, or
   each 2 requests in a row that go unanswered, whichever gives more, up to `max_poll_ns`. An outvoted
   source is asked every `max_poll_ns`. No source is ever given up for good.
@@ -36,13 +46,13 @@
   range that widens, so one believed source can go on steering while the others are cut off.
 - If every believed source is out of reach when the vote changes, the clock is left where it is,
   unless their old ranges rule its time out.
-- An outvoted source is believed again only after it and a majority have replied anew and agree, and
-  while they're all still in reach. So it can't be cleared once an outage has put them out of reach.
-  Such a source is *barred*.
-- A reply from a barred source can outvote another, but doesn't bar it. That one is believed again as
-  soon as it agrees.
 - A vote is held on each accepted reply. Once the clock has an aim, `steer` holds one too if the ranges
-  have moved enough to change who's outvoted. That bars nobody, and never narrows the margin.
+  have moved enough to change who's outvoted. That one never narrows the margin.
+- A source that loses a vote is *barred*. It's believed again only after it and a majority have replied
+  anew and agree, and while they're all still in reach. So an outage can clear it only until they're
+  out of reach, which takes about an hour at the usual longest poll.
+- A vote in `steer`, or on a barred source's reply, bars nobody new. A source that loses only those is
+  believed again as soon as it agrees.
 - While no majority overlaps, the clock follows the last estimate. If a vote then outvotes the sources
   that gave it and leaves nobody believed, the clock is left where it is.
 - A source that contradicts its own earlier samples loses them, and starts again.
@@ -53,8 +63,9 @@
 - The drift is dropped by the vote that outvotes any source that had a part in it, however small. It
   then comes from the believed sources in reach, or else from those out of reach. If none gives a
   usable one, it's the drift that was carried over the last disturbance, or 0 if there has been none,
-  until any believed source gives one. Outvoting a source that had no part in the drift doesn't drop it.
+  until any believed source gives one. Outvoting a source that had no part in it doesn't drop it.
 - An outvoted source may be one of the right ones, so while it's close to the majority, it can still
   make the uncertainty larger or grow faster. Once it's believed again, it can give a drift again.
 - A clock reading that's earlier than the last one counts as a disturbance. If the clock is set in
-  any other way without `clock_was_disturbed`, the uncertainty is wrong until most sources reply.
+  any other way without `clock_was_disturbed`, the uncertainty is wrong until most sources reply. If
+  it's set by less than a round trip, the old samples still count, and that can take hours longer.

@@ -278,7 +278,9 @@ fn Steerer.take_in(edit self, replier: Size, sample: Sample) {
 }
 
 // Says what to do to the clock. Call it at the start, after each accepted reply, when it's time to
-// wake, and when a survey ends. It can be called more often than that.
+// wake, and when a survey ends. It can be called more often than that. It may outvote a source
+// whose range has drifted clear of the majority's, and so change what `standing` and `accuracy`
+// say.
 export fn Steerer.steer(edit self, now: Int, survey: Survey) -> Advice {
   // **No step in a survey.**
   claim if survey is :recording { result.step_ns == 0 }

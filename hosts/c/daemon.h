@@ -17,7 +17,8 @@ int64_t read_clock(void);
 // adjtimex with ADJ_SETOFFSET
 void step_clock(int64_t nanoseconds);
 
-// adjtimex with ADJ_FREQUENCY, where freq is ppb * 65536 / 1000
+// adjtimex with ADJ_FREQUENCY, where freq is ppb * 65536 / 1000. Linux quietly limits that to
+// 500,000 ppb, so a higher max_speed_ppb needs ADJ_TICK too, or the uncertainty will be wrong.
 void set_clock_speed(int64_t ppb);
 
 // A survey mustn't start between this call and the step that may follow it.
