@@ -556,3 +556,83 @@ test "sources that never agreed aren't believed just because their ranges have w
   expect steerer.steer(start + 86_400 * second, :idle).accuracy is none
   expect standings(steerer) == [:unconfirmed, :unconfirmed, :unconfirmed]
 }
+
+// What a source says: how many milliseconds it's ahead of the clock, and its stated error.
+data Reply { source: Int, ahead_ms: Int, error_ms: Int }
+
+fn high(source: Int) -> Reply { Reply { source, ahead_ms: 400, error_ms: 500 } }
+fn low(source: Int) -> Reply { Reply { source, ahead_ms: -400, error_ms: 500 } }
+fn precise(source: Int, ahead_ms: Int) -> Reply { Reply { source, ahead_ms, error_ms: 50 } }
+
+// Asks every source if it's due, and has these ones answer at once, in order.
+fn hear(edit steerer: Steerer, seconds: Int, replies: [Reply]) {
+  now = start + seconds * second
+  _ = ask_all(edit steerer, now)
+  for reply in replies {
+    answer = Exchange {
+      ..exchange(reply.source, now, reply.ahead_ms * millisecond, trip: 0),
+      source_error_ns: reply.error_ms * millisecond,
+    }
+
+    expect steerer.report(answer) == :accepted
+  }
+}
+
+// Every source is due each 16 s, and these ones answer the first request.
+fn steerer_that_heard(source_count: Int, replies: [Reply]) -> Steerer {
+  settings = Settings { ..default_settings(source_count), max_poll_ns: 16 * second }
+  var steerer = Steerer.new(settings, start) catch _ { panic("the settings are valid") }
+  hear(edit steerer, 0, replies)
+  steerer
+}
+
+// The last source is bad. It overlaps just the high ones, so the low ones are barred along with it.
+fn split_three() -> Steerer {
+  steerer = steerer_that_heard(3, [high(0), low(1), precise(2, 700)])
+  expect standings(steerer) == [:believed, :outvoted, :outvoted]
+  steerer
+}
+
+fn split_five() -> Steerer {
+  steerer = steerer_that_heard(5, [high(0), high(1), low(2), low(3), precise(4, 700)])
+  expect standings(steerer) == [:believed, :believed, :outvoted, :outvoted, :outvoted]
+  steerer
+}
+
+test "a vote that outvotes the last believed source clears a barred one that agrees" {
+  var steerer = split_three()
+  hear(edit steerer, 16, [precise(2, -700)])
+  expect standings(steerer) == [:outvoted, :believed, :outvoted]
+  expect is_near(accuracy_at(steerer, start + 16 * second).offset_ns, -400 * millisecond)
+
+  for reply in [high(0), low(1), precise(2, -700)] {
+    hear(edit steerer, 32, [reply])
+    expect standings(steerer) == [:outvoted, :believed, :outvoted]
+  }
+}
+
+test "it clears every barred source that agrees" {
+  var steerer = split_five()
+  hear(edit steerer, 16, [precise(4, -700)])
+  expect standings(steerer) == [:outvoted, :outvoted, :believed, :believed, :outvoted]
+}
+
+test "nobody is cleared early while some source is still believed" {
+  var steerer = split_three()
+  hear(edit steerer, 16, [precise(2, 5000)])
+  expect standings(steerer) == [:believed, :outvoted, :outvoted]
+}
+
+test "a barred source that's out of reach isn't cleared, though nobody is left" {
+  var steerer = split_three()
+  for seconds in [16, 32, 48] { hear(edit steerer, seconds, [high(0), precise(2, 700)]) }
+  hear(edit steerer, 64, [precise(2, -700)])
+  expect standings(steerer) == [:outvoted, :outvoted, :outvoted]
+}
+
+test "nor is one in reach, while most of the sources aren't" {
+  var steerer = split_five()
+  for seconds in [16, 32, 48] { hear(edit steerer, seconds, [low(2), precise(4, 700)]) }
+  hear(edit steerer, 64, [precise(4, -700)])
+  expect standings(steerer) == [:outvoted, :outvoted, :outvoted, :outvoted, :outvoted]
+}

@@ -80,6 +80,7 @@ static void deliver(int64_t arrives, steerer_Exchange exchange) {
 void send_request(int64_t index, int64_t now) {
   const Source *source = &camp->sources[index];
   record.requests++;
+  if (camp_hours() < source->silent_until_hour) return;
 
   double up_ms = source->up_ms + random_delay(source->queue_ms);
   double down_ms = source->down_ms + random_delay(source->queue_ms);

@@ -14,6 +14,7 @@ typedef struct {
   double queue_ms;        // The mean of a random extra delay, each way.
   double wrong_by_ms;
   double gains_ppm, gains_from_hour;
+  double silent_until_hour;
   bool is_in_camp;        // If so, the link's troubles don't affect it.
 } Source;
 

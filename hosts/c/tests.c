@@ -234,6 +234,49 @@ static void with_no_other_drift_it_goes_back_to_the_one_carried_over_a_disturban
   the_receiver_alone_gives_a_drift_and_jumps(37000);
 }
 
+// The right sources' delays are lopsided opposite ways, so the bad one can overlap each of them alone.
+static void a_bad_source_that_changes_sides_before_an_outage_does_not_cost_the_drift(void) {
+  camp = (Camp){.source_count = 3, .slow_by_ppm = 37, .survey = {0, INFINITY}, .outage = {27, 51}};
+  camp.sources[0] = (Source){.up_ms = 900, .down_ms = 100};
+  camp.sources[1] = (Source){.up_ms = 100, .down_ms = 900};
+  camp.sources[2] = (Source){.up_ms = 1, .down_ms = 1, .wrong_by_ms = 700, .silent_until_hour = 24};
+  start();
+  run_until(25);
+  camp.sources[2].wrong_by_ms = -700;
+  run_until(27);
+  while (camp_hours() < 51) {
+    EXPECT(standing(0) == steerer_Standing_outvoted && standing(2) == steerer_Standing_outvoted);
+    EXPECT(standing(1) == steerer_Standing_believed);
+    EXPECT(llabs(advice.drift_ppb - 37000) <= 1000);
+    run_one_turn();
+  }
+
+  EXPECT(llabs(clock_error() + 400 * MILLISECOND) <= 20 * MILLISECOND);
+}
+
+// The bad source is about a round trip out, so it overlaps now one of the right ones and now the other.
+static bool is_lost_in_a_satellite_outage(int seed, int bad_source, double from_hour) {
+  camp = (Camp){.source_count = 3, .slow_by_ppm = 37, .loss = 0.2, .outage = {from_hour, from_hour + 24}, .seed = seed};
+  for (int source = 0; source < 3; source++) {
+    camp.sources[source] = (Source){.up_ms = 450 + 15 * source, .down_ms = 440 + 15 * source, .queue_ms = 30};
+  }
+
+  camp.sources[bad_source].wrong_by_ms = 1000;
+  start();
+  run_until(camp.outage.to);
+  return advice.drift_ppb == 0 || llabs(clock_error()) > SECOND;
+}
+
+static void one_bad_satellite_source_in_three_seldom_costs_the_drift(void) {
+  int bad_source = camp.seed % 3, runs = 300, lost = 0;
+  for (int seed = 1; seed <= runs; seed++) {
+    if (seed > 1) steerer_drop_Steerer(&steerer);
+    lost += is_lost_in_a_satellite_outage(seed, bad_source, 12 + 24.0 * seed / runs);
+  }
+
+  EXPECT(100 * lost < runs);
+}
+
 static void a_year_passes(void) {
   start();
   run_until(4);
@@ -293,6 +336,8 @@ int main(void) {
   RUN(a_receiver_that_runs_off_and_then_dies_loses_its_rate, 1);
   RUN(with_no_other_drift_it_goes_back_to_zero, 1);
   RUN(with_no_other_drift_it_goes_back_to_the_one_carried_over_a_disturbance, 1);
+  RUN(a_bad_source_that_changes_sides_before_an_outage_does_not_cost_the_drift, 1);
+  RUN(one_bad_satellite_source_in_three_seldom_costs_the_drift, 3);
   RUN(a_year_passes, 1);
   RUN(the_most_sources_are_nearly_half_bad, 1);
   RUN(a_bad_setting_is_reported, 1);
