@@ -22,6 +22,7 @@ import ./src/truth { Truth }
 import ./src/units { Uptime, billion, second }
 import ./src/vote {
   are_up_to_date, believes_no_dissenter, clears_only_in_reach, hold_vote, is_fair_vote, is_vote_due,
+  withstands_one_bad_source,
 }
 
 // The four timestamps of an exchange with a source.
@@ -86,6 +87,10 @@ pub type Steerer { config: Config, timeline: Timeline, sources: List<Source>, es
   claim believes_only_answerers(@sources) and @estimate.follows_believed(@sources)
   // **No clearing in an outage.**
   claim every method { clears_only_in_reach(old @sources, @sources) }
+  // **One bad source can't leave nobody believed.**
+  claim every method {
+    withstands_one_bad_source(old @sources, @sources, @config.oscillator)
+  }
   // The proofs about the uncertainty and the polls rely on these.
   claim @estimate.was_made_by(@timeline.uptime) and @timeline.speed <= @config.max_speed
   claim have_sound_histories(@sources, @config.oscillator)

@@ -3,9 +3,11 @@
 
 part proofs/vote
 
+import ./history { Oscillator }
 import ./majority { Majority, disagrees, find_majority, majority_of, votes }
 import ./range { Range }
 import ./source { Source }
+import ./truth { Truth }
 import ./units { Uptime }
 
 // No source that's believed disagrees with an overlapping majority.
@@ -41,6 +43,29 @@ pub spec fn clears_only_in_reach(before: [Source], after: [Source]) -> Bool {
       is_answering(source) and 2 * after.count(other => is_answering(other)) > after.size
     }
   }
+}
+
+// Of three or more sources, some source stays believed while all but one are right and answering.
+pub spec fn withstands_one_bad_source(
+  before: [Source],
+  after: [Source],
+  oscillator: Oscillator,
+) -> Bool {
+  every truth: Truth, bad: Int {
+    if after.size >= 3 and truth.keeps_to(oscillator) and are_right_but_for(bad, after, truth) {
+      believes_someone(after) or not believes_someone(before)
+    }
+  }
+}
+
+spec fn are_right_but_for(bad: Int, sources: [Source], truth: Truth) -> Bool {
+  every index, source in sources {
+    index == bad or (source.is_right(truth) and is_answering(source))
+  }
+}
+
+spec fn believes_someone(sources: [Source]) -> Bool {
+  any source in sources { source.standing is :believed }
 }
 
 spec fn is_answering(source: Source) -> Bool {
