@@ -25,6 +25,9 @@
 6. The uncertainty grows while no source can be reached, apart from what it loses as a known offset
    is worked off.
 7. Nothing that arrives from the network can crash the daemon.
+8. With three or more sources of which just one is bad, a vote never goes from believing some source
+   to believing none, while all the right ones have answered and are in reach.
+9. A barred source is only cleared while it and most of the sources are in reach.
 
 ## Other rules
 - A majority is more than half of the configured sources, and not of those that have answered. So a
@@ -48,9 +51,14 @@
   unless their old ranges rule its time out.
 - A vote is held on each accepted reply. Once the clock has an aim, `steer` holds one too if the ranges
   have moved enough to change who's outvoted. That one never narrows the margin.
-- A source that loses a vote is *barred*. It's believed again only after it and a majority have replied
-  anew and agree, and while they're all still in reach. So an outage can clear it only until they're
-  out of reach, which takes about an hour at the usual longest poll.
+- A source that loses a vote is *barred*. It's *cleared*, and believed again, once it and a majority
+  have replied anew and agree, while they're all still in reach.
+- The only other way to be cleared is the *last resort*. If any vote outvotes the last of the believed
+  sources, and would leave nobody believed, it clears every barred source that's in reach and agrees
+  with every overlapping majority. That takes no new replies, but more than half of the configured
+  sources must have answered and be in reach. A vote that began with nobody believed doesn't do this.
+- So an outage can clear a source only until most are out of reach, which takes about an hour at the
+  usual longest poll.
 - A vote in `steer`, or on a barred source's reply, bars nobody new. A source that loses only those is
   believed again as soon as it agrees.
 - While no majority overlaps, the clock follows the last estimate. If a vote then outvotes the sources

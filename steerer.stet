@@ -387,6 +387,8 @@ fn Steerer.vote_if_due(edit self) {
   claim if @estimate.has_fix() { are_up_to_date(@sources, @timeline.uptime) }
   claim @has_no_news_since(old self)
   claim identical(self, old self) or @has_revised(old @estimate)
+  claim identical(self, old self)
+    or is_fair_vote(old @sources, @sources, @timeline.uptime, can_bar: false)
   claim every truth: Truth {
     if truth.keeps_to(@config.oscillator) and most_are_right(@sources, truth) {
       identical(@estimate, old @estimate) or @estimate.holds(truth)

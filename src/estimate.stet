@@ -8,9 +8,9 @@ import ./history { History, Oscillator }
 import ./majority { Majority, shared_bounds, votes }
 import ./range { Range }
 import ./source {
-  Source, believes_only_answerers, have_sound_histories, most_are_right, who_is_believed,
+  Source, believes_only_answerers, have_sound_histories, most_are_right, right_source_tells_truth,
+  tells_truth, who_is_believed,
 }
-import ./sample { aged_sample_holds }
 import ./truth { Truth, drift_limits_change }
 import ./vote { ranges_at }
 import ./timeline { Timeline }

@@ -1,7 +1,7 @@
 // What's known of one source, and when to ask it next.
 
 import ./history { History, Oscillator, all_hold }
-import ./sample { Sample }
+import ./sample { Sample, aged_sample_holds }
 import ./settings { Config }
 import ./truth { Truth }
 import ./units { Uptime }
@@ -37,13 +37,37 @@ pub data Source {
   standing: Standing = :unconfirmed,
   // When it last disagreed with a majority.
   outvoted_at: Uptime = 0,
-  // If so, it takes new replies to clear it. Otherwise it's only outvoted while it disagrees.
+  // If so, it stays outvoted until a vote clears it. Otherwise it's only outvoted while it
+  // disagrees.
   is_barred: Bool = false,
 } where not is_barred or standing is :outvoted
 
 // Every sample that's kept of it holds the true offset. That includes one that has never answered.
 pub spec fn Source.is_right(self, truth: Truth) -> Bool {
   if @history is some(history) { all_hold(history.samples, truth) } else { true }
+}
+
+// What a source's history says at `now` is right.
+pub spec fn tells_truth(source: Source, now: Uptime, truth: Truth) -> Bool {
+  source.history is some(history)
+    and truth.is_between(now, history.range_at(now).low, history.range_at(now).high)
+    and truth.drifts_between(history.drift.low, history.drift.high)
+}
+
+pub proof fn right_source_tells_truth(
+  source: Source,
+  now: Uptime,
+  oscillator: Oscillator,
+  truth: Truth,
+) {
+  require truth.keeps_to(oscillator), source.is_right(truth)
+  require source.history is some(history) and history.is_sound(oscillator)
+
+  claim tells_truth(source, now, truth)
+
+  if source.history is some(history) {
+    aged_sample_holds(history.summary, now, history.drift, truth)
+  }
 }
 
 pub spec fn most_are_right(sources: [Source], truth: Truth) -> Bool {

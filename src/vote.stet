@@ -6,9 +6,9 @@ part proofs/vote
 import ./history { Oscillator }
 import ./majority { Majority, disagrees, find_majority, majority_of, votes }
 import ./range { Range }
-import ./source { Source }
+import ./source { Source, have_sound_histories, right_source_tells_truth }
 import ./truth { Truth }
-import ./units { Uptime }
+import ./units { Uptime, billion }
 
 // No source that's believed disagrees with an overlapping majority.
 pub spec fn believes_no_dissenter(sources: [Source], now: Uptime) -> Bool {
@@ -40,7 +40,7 @@ pub spec fn are_up_to_date(sources: [Source], now: Uptime) -> Bool {
 pub spec fn clears_only_in_reach(before: [Source], after: [Source]) -> Bool {
   before.size == after.size and every index, source in after {
     if before[index].is_barred and not source.is_barred and source.history is not none {
-      is_answering(source) and 2 * after.count(other => is_answering(other)) > after.size
+      is_answering(source) and most_are_answering(after)
     }
   }
 }
@@ -72,6 +72,10 @@ spec fn is_answering(source: Source) -> Bool {
   source.history is not none and source.is_reachable()
 }
 
+spec fn most_are_answering(sources: [Source]) -> Bool {
+  2 * sources.count(source => is_answering(source)) > sources.size
+}
+
 pub spec fn has_majority(sources: [Source], now: Uptime) -> Bool {
   any point: i128 { 2 * votes(ranges_at(sources, now), point) > sources.size }
 }
@@ -92,6 +96,28 @@ spec fn count_agreeing_anew(since: Uptime, sources: [Source], now: Uptime) -> In
   sources.count(source => agrees_anew(source, since, sources, now))
 }
 
+spec fn is_cleared_anew(source: Source, since: Uptime, sources: [Source], now: Uptime) -> Bool {
+  agrees_anew(source, since, sources, now)
+    and 2 * count_agreeing_anew(since, sources, now) > sources.size
+}
+
+// The vote outvotes every source that was believed, and every one that it could believe in their
+// place, while most of the sources are answering.
+spec fn needs_last_resort(before: [Source], after: [Source], now: Uptime) -> Bool {
+  before.size == after.size
+    and believes_someone(before)
+    and most_are_answering(after)
+    and every index, source in after {
+      if is_candidate(before[index], source, after, now) { dissents(source, after, now) }
+    }
+}
+
+spec fn is_candidate(before: Source, after: Source, sources: [Source], now: Uptime) -> Bool {
+  before.standing is :believed
+    or (after.history is not none and not before.is_barred)
+    or is_cleared_anew(after, before.outvoted_at, sources, now)
+}
+
 // Whether a vote among `sources` that found a majority should have turned `before` into `after`.
 spec fn is_fairly_judged(
   before: Source,
@@ -99,6 +125,7 @@ spec fn is_fairly_judged(
   sources: [Source],
   now: Uptime,
   can_bar: Bool,
+  is_last_resort: Bool,
 ) -> Bool {
   if dissents(after, sources, now) {
     return after.standing is :outvoted
@@ -107,20 +134,24 @@ spec fn is_fairly_judged(
   }
 
   since = before.outvoted_at
-  is_cleared = agrees_anew(after, since, sources, now)
-    and 2 * count_agreeing_anew(since, sources, now) > sources.size
+  is_cleared =
+    is_cleared_anew(after, since, sources, now) or (is_last_resort and is_answering(after))
   is_believed = after.history is not none and (not before.is_barred or is_cleared)
   after.outvoted_at == since
     and after.is_barred == (before.is_barred and not is_cleared)
     and after.standing == if is_believed { :believed } else { before.standing }
 }
 
-// A source that agrees with every majority is believed, unless it's barred and not yet cleared.
-// With no majority, nobody is believed, and nobody is outvoted or cleared.
+// A source that agrees with every majority is believed, unless it's barred and not yet cleared, by
+// new replies or as a last resort. With no majority, nobody is believed, and nobody is outvoted or
+// cleared.
 pub spec fn is_fair_vote(before: [Source], after: [Source], now: Uptime, can_bar: Bool) -> Bool {
   before.size == after.size
     and if has_majority(after, now) {
-      every index, source in after { is_fairly_judged(before[index], source, after, now, can_bar) }
+      is_last_resort = needs_last_resort(before, after, now)
+      every index, source in after {
+        is_fairly_judged(before[index], source, after, now, can_bar, is_last_resort)
+      }
     } else {
       every index, source in after {
         source.outvoted_at == before[index].outvoted_at
@@ -149,6 +180,14 @@ pub fn hold_vote(edit sources: List<Source>, now: Uptime, can_bar: Bool) -> Majo
   claim believes_no_dissenter(sources, now)
   claim is_fair_vote(old sources, sources, now, can_bar)
   claim clears_only_in_reach(old sources, sources)
+  claim every oscillator: Oscillator {
+    if have_sound_histories(sources, oscillator) {
+      withstands_one_bad_source(old sources, sources, oscillator)
+    }
+  } by {
+    fair_vote_withstands_one_bad_source(old sources, sources, now, can_bar, oscillator)
+  }
+
   claim are_up_to_date(sources, now)
   claim (result is not none) == has_majority(sources, now)
   claim if result is some(majority) {
@@ -171,6 +210,7 @@ pub fn hold_vote(edit sources: List<Source>, now: Uptime, can_bar: Bool) -> Majo
     return none
   }
 
+  had_believed = has_believed(sources)
   agreeing_replies = sources.filter_map(source => agreeing_reply(source, majority, now))
   needed = majority_of(sources.size)
   spec before = sources
@@ -182,13 +222,26 @@ pub fn hold_vote(edit sources: List<Source>, now: Uptime, can_bar: Bool) -> Majo
 
   for index, edit source in sources {
     invariant every at in 0..index {
-      is_fairly_judged(before[at], sources[at], before, now, can_bar)
+      is_fairly_judged(before[at], sources[at], before, now, can_bar, is_last_resort: false)
     }
 
     judge(edit source, majority, agreeing_replies, needed, now, can_bar)
   }
 
   proof standings_dont_count(before, sources, now)
+  spec is_last_resort = needs_last_resort(before, before, now)
+  prove is_last_resort
+    == (believes_someone(before) and not believes_someone(sources) and most_are_answering(sources))
+  if had_believed and not has_believed(sources) {
+    clear_as_last_resort(edit sources, majority, now)
+  }
+
+  prove every at in 0..sources.size {
+    is_fairly_judged(before[at], sources[at], before, now, can_bar, is_last_resort)
+  }
+
+  proof standings_dont_count(before, sources, now)
+  prove needs_last_resort(before, sources, now) == is_last_resort
   proof agreeing_anew_is_answering(sources, now)
   majority
 }
@@ -221,11 +274,28 @@ fn judge(
   }
 
   // In a long outage, the ranges widen until even a bad source overlaps the rest. So it's only
-  // cleared by new replies, both its own and a majority's, while they're all still in reach.
+  // cleared here by new replies, both its own and a majority's, while they're all still in reach.
   since = source.outvoted_at
   is_cleared = agreeing_reply(source, majority, now) is some(replied)
     and replied > since
     and agreeing_replies.count(at => at > since) >= needed
   if is_cleared { source.is_barred = false }
   if not source.is_barred { source.standing = :believed }
+}
+
+fn has_believed(sources: [Source]) -> Bool { sources.any(source => source.standing is :believed) }
+
+// A bad source can get the right ones outvoted in turn, by overlapping each alone. So that this
+// doesn't leave nobody believed, those that agree now needn't wait for new replies. In an outage
+// they still must, since old ranges are wide enough to agree with anything.
+fn clear_as_last_resort(edit sources: List<Source>, majority: Majority, now: Uptime) {
+  in_reach = sources.count(source => source.history is not none and source.is_reachable())
+  if in_reach < majority_of(sources.size) { return }
+
+  for edit source in sources {
+    if agreeing_reply(source, majority, now) is not none {
+      source.is_barred = false
+      source.standing = :believed
+    }
+  }
 }

@@ -26,29 +26,6 @@ proof fn counts_drift_votes(sources: [Source], drift: Int, majority: Majority, n
   claim votes(ranges, drift) == sources.count(source => vouches_for(source, drift, majority, now))
 }
 
-// What a source's history says at `now` is right.
-spec fn tells_truth(source: Source, now: Uptime, truth: Truth) -> Bool {
-  source.history is some(history)
-    and truth.is_between(now, history.range_at(now).low, history.range_at(now).high)
-    and truth.drifts_between(history.drift.low, history.drift.high)
-}
-
-proof fn right_source_tells_truth(
-  source: Source,
-  now: Uptime,
-  oscillator: Oscillator,
-  truth: Truth,
-) {
-  require truth.keeps_to(oscillator), source.is_right(truth)
-  require source.history is some(history) and history.is_sound(oscillator)
-
-  claim tells_truth(source, now, truth)
-
-  if source.history is some(history) {
-    aged_sample_holds(history.summary, now, history.drift, truth)
-  }
-}
-
 proof fn counts_right_sources(sources: [Source], now: Uptime, truth: Truth) {
   require every source in sources {
     if source.is_right(truth) { source.history is none or tells_truth(source, now, truth) }

@@ -32,6 +32,7 @@ proof fn standings_dont_count(one: [Source], other: [Source], now: Uptime) {
     }
 
   claim identical(ranges_at(one, now), ranges_at(other, now))
+  claim most_are_answering(one) == most_are_answering(other)
   claim every since: Uptime {
     count_agreeing_anew(since, one, now) == count_agreeing_anew(since, other, now)
   }
@@ -41,4 +42,91 @@ proof fn agreeing_anew_is_answering(sources: [Source], now: Uptime) {
   claim every since: Uptime {
     count_agreeing_anew(since, sources, now) <= sources.count(source => is_answering(source))
   }
+}
+
+// The right sources overlap, so they're a majority, and one of them agrees with every majority. If
+// nobody else is left, that one is cleared.
+proof fn fair_vote_withstands_one_bad_source(
+  before: [Source],
+  after: [Source],
+  now: Uptime,
+  can_bar: Bool,
+  oscillator: Oscillator,
+) {
+  require is_fair_vote(before, after, now, can_bar), have_sound_histories(after, oscillator)
+
+  claim withstands_one_bad_source(before, after, oscillator)
+
+  prove every truth: Truth, bad: Int {
+    if after.size >= 3 and truth.keeps_to(oscillator) and are_right_but_for(bad, after, truth) {
+      believes_someone(after) or not believes_someone(before)
+    }
+  } by {
+    point = truth.offset(now).floor_div(billion)
+    prove every index, source in after {
+      if index != bad { vouches_for(source, point, now) }
+    } by {
+      right_source_tells_truth(source, now, oscillator, truth)
+    }
+
+    some_right_source_agrees(after, bad, point, now)
+  }
+}
+
+spec fn vouches_for(source: Source, point: Int, now: Uptime) -> Bool {
+  source.history is some(history)
+    and history.range_at(now).low <= point <= history.range_at(now).high
+}
+
+// The right sources all share `point`, so only a majority that has the bad one can outvote any.
+proof fn some_right_source_agrees(sources: [Source], bad: Int, point: i128, now: Uptime) {
+  require sources.size >= 3
+  require every index, source in sources {
+    index == bad or (is_answering(source) and vouches_for(source, point, now))
+  }
+
+  claim has_majority(sources, now) and most_are_answering(sources)
+  claim any source in sources { is_answering(source) and not dissents(source, sources, now) }
+
+  counts_vouchers(sources, point, now)
+  counts_all_but_one(sources, bad, source => vouches_for(source, point, now))
+  counts_all_but_one(sources, bad, source => is_answering(source))
+  prove 2 * votes(ranges_at(sources, now), point) > sources.size
+
+  // Such a majority has a right source too, which then overlaps every range.
+  prove every shared: i128 {
+    if 0 <= bad < sources.size
+        and vouches_for(sources[bad], shared, now)
+        and 2 * votes(ranges_at(sources, now), shared) > sources.size {
+      any source in sources { is_answering(source) and not dissents(source, sources, now) }
+    }
+  } by {
+    counts_vouchers(sources, shared, now)
+    counts_overlap(
+      sources,
+      source => vouches_for(source, shared, now),
+      source => is_answering(source) and vouches_for(source, point, now),
+    )
+    counts_all_but_one(
+      sources,
+      bad,
+      source => is_answering(source) and vouches_for(source, point, now),
+    )
+  }
+
+  first = sources[if bad == 0 { 1 } else { 0 }]
+  prove is_answering(first) and vouches_for(first, point, now)
+}
+
+proof fn counts_all_but_one(sources: [Source], bad: Int, test: fn(Source) -> Bool) {
+  require every index, source in sources { index == bad or test(source) }
+
+  claim sources.count(test) >= sources.size - 1
+
+  if 0 <= bad < sources.size { count_differs_at(sources, bad, test, _ => true) }
+}
+
+proof fn counts_vouchers(sources: [Source], point: i128, now: Uptime) {
+  claim votes(ranges_at(sources, now), point)
+    == sources.count(source => vouches_for(source, point, now))
 }
