@@ -636,3 +636,51 @@ test "nor is one in reach, while most of the sources aren't" {
   hear(edit steerer, 64, [precise(4, -700)])
   expect standings(steerer) == [:outvoted, :outvoted, :outvoted, :outvoted, :outvoted]
 }
+
+test "of the barred sources that agree, just those in reach are cleared" {
+  var steerer = split_five()
+  for seconds in [16, 32, 48] {
+    hear(edit steerer, seconds, [high(0), low(2), precise(4, 700)])
+  }
+
+  hear(edit steerer, 64, [precise(4, -700)])
+  expect standings(steerer) == [:outvoted, :outvoted, :believed, :outvoted, :outvoted]
+}
+
+test "a vote in steer clears a barred source as a last resort too" {
+  var steerer = split_three()
+  hear(edit steerer, 16, [precise(2, -1000)])
+  expect standings(steerer) == [:believed, :outvoted, :outvoted]
+
+  // By now, the bad source's range has widened into the low one's.
+  later = start + 200 * second
+  before = accuracy_at(steerer, later)
+  expect steerer.steer(later, :recording).speed_ppb == -500_000
+  expect standings(steerer) == [:outvoted, :believed, :outvoted]
+
+  after = accuracy_at(steerer, later)
+  expect is_near(after.offset_ns, -400 * millisecond)
+  expect after.uncertainty_ns - after.offset_ns.abs()
+    >= before.uncertainty_ns - before.offset_ns.abs()
+}
+
+test "nobody is cleared early by a vote that believes some other source in the last one's place" {
+  less_high = Reply { ..high(1), ahead_ms: 300 }
+  var steerer = steerer_that_heard(5, [high(0), less_high, low(2), low(3), precise(4, -160)])
+  expect standings(steerer) == [:outvoted, :believed, :believed, :believed, :outvoted]
+
+  // A barred source's reply bars nobody, so source 1 comes back by itself.
+  hear(edit steerer, 16, [precise(4, -700)])
+  expect standings(steerer) == [:outvoted, :outvoted, :believed, :believed, :outvoted]
+  hear(edit steerer, 32, [precise(4, 700)])
+  expect standings(steerer) == [:outvoted, :believed, :outvoted, :outvoted, :outvoted]
+}
+
+test "nor by a vote that finds no majority, or one that began with nobody believed" {
+  var steerer = split_three()
+  hear(edit steerer, 16, [precise(0, 5000)])
+  expect standings(steerer) == [:unconfirmed, :outvoted, :outvoted]
+
+  hear(edit steerer, 16, [precise(2, -700)])
+  expect standings(steerer) == [:outvoted, :outvoted, :outvoted]
+}
