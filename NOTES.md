@@ -1,17 +1,7 @@
 # Notes
 
 ## Open questions about the spec
-- **Should an outvoted source's vote count against the others?** It does, since any overlapping
-  majority counts. It's seldom asked, so its range widens until it overlaps some good sources and not
-  the rest. With three satellite sources, one of them 0.65 to 0.85 s out, the drift is then 0 for 4%
-  of the time, and can stay 0 through an outage that starts then. With four or five it's 1% or less.
-  Not counting that vote would let a source steer while it disagrees with a majority.
-- **Should a source's rate be voted on too?** Only its time is. If a precise source starts to run off,
-  and falls silent before it's left the others' ranges, their ranges may widen faster than it moves.
-  It then stays believed, and the clock keeps its rate for the whole outage, within the uncertainty.
-- **Should the last estimate outlive the sources that gave it?** After a majority breaks up, a later
-  vote can outvote them all and leave nobody believed. Rule 3 is taken to mean no, so the clock is
-  then left where it is, even if it's certain to be wrong, until some source is believed again.
+None.
 
 ## Rules that must always hold
 1. The clock is never stepped while a survey is recording.
@@ -34,6 +24,8 @@
   camp that starts up with half its sources out of reach gets no steering until more of them answer.
 - A source that disagrees with any overlapping majority doesn't steer. A vague source can agree with
   two precise ones that contradict each other, and then neither of those steers, even if one is right.
+- An outvoted source's vote still counts, so it can get a right source outvoted.
+- Only a source's time is voted on, and not its rate. README.md gives the limit that follows.
 - Outside a survey, a step may go either way.
 - A step is only made if the clock is certain to be wrong by more than the threshold. A smaller or
   doubtful error is slewed away over 64 s, or as fast as the limit allows.
@@ -62,7 +54,8 @@
 - A vote in `steer`, or on a barred source's reply, bars nobody new. A source that loses only those is
   believed again as soon as it agrees.
 - While no majority overlaps, the clock follows the last estimate. If a vote then outvotes the sources
-  that gave it and leaves nobody believed, the clock is left where it is.
+  that gave it and still leaves nobody believed, the estimate goes with them. The clock is left where
+  it is, even if it's certain to be wrong, until some source is believed again.
 - A source that contradicts its own earlier samples loses them, and starts again.
 - A source that's wrong by less than the ranges are wide overlaps the majority, so it's believed. A
   delay that's always lopsided can't be seen either. Both are within the uncertainty.

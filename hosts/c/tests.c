@@ -195,6 +195,19 @@ static void a_receiver_that_runs_off_and_then_dies_loses_its_rate(void) {
   EXPECT(llabs(clock_error()) <= 600 * MILLISECOND);
 }
 
+// Rates aren't voted on, and the far sources' ranges widen as fast as this one moves.
+static void a_receiver_that_dies_while_it_still_overlaps_keeps_its_rate(void) {
+  Source *receiver = camp_with_receiver(3);
+  receiver->gains_ppm = 20;
+  receiver->gains_from_hour = 24;
+  start();
+  run_until(30);
+
+  receiver->is_in_camp = false;
+  expect_until(48, steerer_Standing_believed, 57000);
+  EXPECT(clock_error() > 1500 * MILLISECOND);
+}
+
 static void the_receiver_stays_right_in_the_outage(bool is_answering) {
   camp_with_receiver(3)->is_in_camp = is_answering;
   start();
@@ -334,6 +347,7 @@ int main(void) {
   RUN(a_slow_receiver_loses_its_rate_when_outvoted, 1);
   RUN(two_silent_sources_are_enough_to_give_the_drift, 1);
   RUN(a_receiver_that_runs_off_and_then_dies_loses_its_rate, 1);
+  RUN(a_receiver_that_dies_while_it_still_overlaps_keeps_its_rate, 1);
   RUN(with_no_other_drift_it_goes_back_to_zero, 1);
   RUN(with_no_other_drift_it_goes_back_to_the_one_carried_over_a_disturbance, 1);
   RUN(a_bad_source_that_changes_sides_before_an_outage_does_not_cost_the_drift, 1);
