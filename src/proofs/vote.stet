@@ -122,8 +122,6 @@ proof fn counts_all_but_one(sources: [Source], bad: Int, test: fn(Source) -> Boo
   require every index, source in sources { index == bad or test(source) }
 
   claim sources.count(test) >= sources.size - 1
-
-  if 0 <= bad < sources.size { count_differs_at(sources, bad, test, _ => true) }
 }
 
 proof fn counts_vouchers(sources: [Source], point: i128, now: Uptime) {
