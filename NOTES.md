@@ -1,7 +1,9 @@
 # Notes
 
 ## Open questions about the spec
-None.
+1. Should a restore bar a source that was outvoted at the save, but not barred? For now it does.
+   Otherwise the doubt alone could widen the ranges until it agreed, and it would steer, against rule
+   10. The cost is that a right source in that state stays outvoted until most sources answer again.
 
 ## Rules that must always hold
 1. The clock is never stepped while a survey is recording.
@@ -11,13 +13,17 @@ None.
    the last disturbance, even if no other source can be reached.
 4. A duplicate or unrequested reply changes nothing.
 5. The clock is never further from the true time than the uncertainty says, however lopsided the
-   delays are. This takes an honest majority, and an oscillator that's as good as the settings say.
+   delays are, and after any number of restarts. This takes an honest majority, an oscillator that's
+   as good as the settings say, and a true doubt at each restore.
 6. The uncertainty grows while no source can be reached, apart from what it loses as a known offset
    is worked off.
-7. Nothing that arrives from the network can crash the daemon.
+7. Nothing that arrives from the network can crash the daemon. Nor can any bytes that are given as a
+   save, in the restore or in any later call.
 8. With three or more sources of which just one is bad, a vote never goes from believing some source
    to believing none, while all the right ones have answered and are in reach.
 9. A barred source is only cleared while it and most of the sources are in reach.
+10. A restore that keeps everything clears no barred source, and never lets an outvoted one steer, by
+    its time or its rate.
 
 ## Other rules
 - A majority is more than half of the configured sources, and not of those that have answered. So a
@@ -52,15 +58,18 @@ None.
 - So an outage can clear a source only until most are out of reach, which takes about an hour at the
   usual longest poll.
 - A vote in `steer`, or on a barred source's reply, bars nobody new. A source that loses only those is
-  believed again as soon as it agrees.
+  believed again as soon as it agrees, unless a restore has barred it.
 - While no majority overlaps, the clock follows the last estimate. If a vote then outvotes the sources
   that gave it and still leaves nobody believed, the estimate goes with them. The clock is left where
   it is, even if it's certain to be wrong, until some source is believed again.
 - A source that contradicts its own earlier samples loses them, and starts again.
 - A source that's wrong by less than the ranges are wide overlaps the majority, so it's believed. A
   delay that's always lopsided can't be seen either. Both are within the uncertainty.
-- The learned drift is kept through outages, disturbances and the lack of a majority, until the
-  believed sources in reach give a usable one again. It isn't kept across a restart of the daemon.
+- The learned drift is kept through outages, disturbances, restores and the lack of a majority, until
+  the believed sources in reach give a usable one again.
+- After a disturbance or a restore, a drift other than 0 is only replaced from sources that have since
+  given accepted replies at least an hour apart. That's by the unadjusted clock, and counts replies
+  whose samples have been lost. Once the drift has been replaced or dropped, any source can give one.
 - The drift is dropped by the vote that outvotes any source that had a part in it, however small. It
   then comes from the believed sources in reach, or else from those out of reach. If none gives a
   usable one, it's the drift that was carried over the last disturbance, or 0 if there has been none,
@@ -70,3 +79,15 @@ None.
 - A clock reading that's earlier than the last one counts as a disturbance. If the clock is set in
   any other way without `clock_was_disturbed`, the uncertainty is wrong until most sources reply. If
   it's set by less than a round trip, the old samples still count, and that can take hours longer.
+- A restore that keeps only the drift counts as a disturbance, and a drift beyond the new limit becomes
+  0. That's what happens if the doubt is unknown or over 24 hours, the reading is earlier than the
+  save's, or the number of sources, the drift limit or the wander has changed.
+- It also happens if the save's own reading showed a disturbance, or if the saved times no longer fit
+  in their numbers, which takes centuries between the readings or of doubt.
+- Any other restore keeps everything, and isn't a disturbance. Each range and the uncertainty widen by
+  the doubt. The drift can still be dropped, and the saved samples can then give a new one.
+- After such a restore no request is open, every source is due, and polling starts over. A source is
+  out of reach until its first accepted reply, which replaces its saved samples.
+- If a restore has several faults, it names a bad setting first, then a negative doubt, then the bytes.
+- The small daemon saves on its first turn, every ten minutes, and after each step. It starts afresh
+  if there's no save, or if the restore is refused for any reason but a bad setting.
