@@ -1,5 +1,5 @@
 import ./src/settings { default_settings }
-import ./src/units { second }
+import ./src/units { hour, second }
 
 const millisecond = 1_000_000
 const start = 1_800_000_000 * second
@@ -683,4 +683,59 @@ test "nor by a vote that finds no majority, or one that began with nobody believ
 
   hear(edit steerer, 16, [precise(2, -700)])
   expect standings(steerer) == [:outvoted, :outvoted, :outvoted]
+}
+
+// Has each source that's due reply, as if it had gained its own parts per million since the start.
+// Returns the drift after that.
+fn drift_at(edit steerer: Steerer, elapsed: Int, gains_ppm: [Int?]) -> Int {
+  ahead = gains_ppm.map(ppm => ppm.map(rate => elapsed / 1_000_000 * rate))
+  poll(edit steerer, start + elapsed, ahead)
+  steerer.estimate.drift.rate
+}
+
+// Every source is due each 16 s, so its samples never span an hour. They all gain so much for a
+// while, and then the clock is set back to the start.
+fn disturbed_steerer(source_count: Int, gain_ppm: Int) -> Steerer {
+  settings = Settings { ..default_settings(source_count), max_poll_ns: 16 * second }
+  var steerer = Steerer.new(settings, start) catch _ { panic("the settings are valid") }
+  for round in 0..64 {
+    _ = drift_at(edit steerer, round * 16 * second, List.filled(source_count, some(gain_ppm)))
+  }
+
+  steerer.clock_was_disturbed(start)
+  steerer
+}
+
+test "a kept drift is only replaced once a source's replies are an hour apart" {
+  var steerer = disturbed_steerer(1, 40)
+  for round in 0..224 {
+    expect drift_at(edit steerer, round * 16 * second, [45]) == 40_000
+  }
+
+  (elapsed, drift) = each((hour - 1, 40_000), (hour, 45_000))
+  expect drift_at(edit steerer, elapsed, [45]) == drift
+}
+
+test "the hour is each source's own, and once the drift is replaced they all count" {
+  var steerer = disturbed_steerer(3, 40)
+  for round in 0..100 {
+    _ = drift_at(edit steerer, round * 16 * second, [none, none, none])
+  }
+
+  for round in 100..200 {
+    _ = drift_at(edit steerer, round * 16 * second, [41, none, none])
+  }
+
+  for round in 200..325 {
+    expect drift_at(edit steerer, round * 16 * second, [41, 42, 42]) == 40_000
+  }
+
+  (others, drift) = each((none, 41_000), (some(42), 42_000))
+  expect drift_at(edit steerer, 325 * 16 * second, [41, others, others]) == drift
+}
+
+test "a drift of 0 is replaced as soon as there's a usable one" {
+  var steerer = disturbed_steerer(1, 0)
+  for round in 0..20 { _ = drift_at(edit steerer, round * 16 * second, [45]) }
+  expect steerer.estimate.drift.rate == 45_000
 }

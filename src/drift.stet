@@ -3,7 +3,7 @@
 import ./guess { Guess, blend, guess_drift }
 import ./history { Oscillator }
 import ./source { Source }
-import ./units { Rate }
+import ./units { Rate, second }
 
 pub type Drift {
   pub readonly rate: Rate = 0,
@@ -13,12 +13,17 @@ pub type Drift {
   pub readonly carried: Rate = 0,
   // Whether the rate went back to that because a learned one was dropped.
   is_fallback: Bool = false,
+  // Whether it was kept from before a disturbance, and so mustn't be traded for a rough one.
+  pub readonly is_protected: Bool = false,
 }
   // Nothing else has a part in the rate.
   claim @rate == (blend(@guesses.filter_map(guess => guess)) else @carried)
 
 // A drift that no source has a part in.
 pub fn Drift.new(carried: Rate) -> Drift { Drift { rate: carried, carried } }
+
+// A rate of 0 is what there is before anything's been learned, so any guess is better.
+pub fn Drift.protected(self) -> Drift { Drift { ..self, is_protected: @rate != 0 } }
 
 pub fn Drift.rests_on_outvoted(self, sources: [Source]) -> Bool {
   claim result == any index, source in sources {
@@ -45,10 +50,27 @@ pub fn Drift.revised(self, sources: [Source], oscillator: Oscillator) -> Drift {
         and identical(guess, guess_drift(history, oscillator)))
   }
 
-  if @learned_from(sources, oscillator, is_reachable: true) is some(drift) { return drift }
-  if not (@is_fallback or @rests_on_outvoted(sources)) { return self }
-  @learned_from(sources, oscillator, is_reachable: false)
-    else Drift { ..Drift.new(@carried), is_fallback: true }
+  // **A kept drift isn't traded for a rough one,** though it can still be dropped.
+  claim if @is_protected and not @rests_on_outvoted(sources) and not identical(result, self) {
+    result.guesses.any(guess => guess is not none) and every index, guess in result.guesses {
+      guess is none
+        or (sources.get(index)?.history is some(history)
+          and history.summary.at - history.first_reply >= 3600 * second)
+    }
+  }
+
+  // Once it's been replaced or dropped, that's over.
+  claim identical(result, self) or not result.is_protected
+
+  is_dropped = @rests_on_outvoted(sources)
+  needs_an_hour = @is_protected and not is_dropped
+  if @learned_from(sources, oscillator, needs_an_hour, is_reachable: true) is some(drift) {
+    return drift
+  }
+
+  if not (@is_fallback or is_dropped) { return self }
+  @learned_from(sources, oscillator, needs_an_hour, is_reachable: false)
+    else if is_dropped { Drift { ..Drift.new(@carried), is_fallback: true } } else { self }
 }
 
 // Blends the guesses of the believed sources that are in reach, or of those that aren't. Returns
@@ -57,30 +79,38 @@ fn Drift.learned_from(
   self,
   sources: [Source],
   oscillator: Oscillator,
+  needs_an_hour: Bool,
   is_reachable: Bool,
 ) -> Drift? {
   claim result?.rate == blend(
     sources
       .filter(source => source.standing is :believed)
-      .filter_map(source => guess_of(source, oscillator, is_reachable))
+      .filter_map(source => guess_of(source, oscillator, needs_an_hour, is_reachable))
   )
 
-  guesses = sources.map(source => guess_of(source, oscillator, is_reachable))
+  guesses = sources.map(source => guess_of(source, oscillator, needs_an_hour, is_reachable))
   prove identical(
     guesses.filter_map(guess => guess),
-    sources.filter_map(source => guess_of(source, oscillator, is_reachable)),
+    sources.filter_map(source => guess_of(source, oscillator, needs_an_hour, is_reachable)),
   )
   prove identical(
     guesses.filter_map(guess => guess),
     sources
       .filter(source => source.standing is :believed)
-      .filter_map(source => guess_of(source, oscillator, is_reachable)),
+      .filter_map(source => guess_of(source, oscillator, needs_an_hour, is_reachable)),
   )
   rate = try blend(guesses.filter_map(guess => guess))
   Drift { rate: Rate(rate), guesses, carried: @carried }
 }
 
-fn guess_of(source: Source, oscillator: Oscillator, is_reachable: Bool) -> Guess? {
+fn guess_of(
+  source: Source,
+  oscillator: Oscillator,
+  needs_an_hour: Bool,
+  is_reachable: Bool,
+) -> Guess? {
   if source.standing is not :believed or source.is_reachable() != is_reachable { return none }
-  guess_drift(try source.history, oscillator)
+  history = try source.history
+  if needs_an_hour and not history.has_replies_an_hour_apart() { return none }
+  guess_drift(history, oscillator)
 }

@@ -45,8 +45,9 @@ pub fn Estimate.after_disturbance(self) -> Estimate {
   claim result.drift.rate == @drift.rate
     and result.drift.carried == @drift.rate
     and result.fix is none
+  claim result.drift.is_protected == (@drift.rate != 0)
 
-  Estimate { drift: Drift.new(@drift.rate) }
+  Estimate { drift: Drift.new(@drift.rate).protected() }
 }
 
 pub fn Estimate.rests_on_outvoted(self, sources: [Source]) -> Bool {

@@ -4,7 +4,7 @@
 import ./range { Range }
 import ./sample { DriftRange, Measured, Sample, aged_sample_holds }
 import ./truth { Truth }
-import ./units { Rate, RateLimit, Uptime, billion }
+import ./units { Rate, RateLimit, Uptime, billion, hour }
 
 // At the usual longest poll this is 18 hours, which is enough to outlast a working day's traffic.
 pub const window = 64
@@ -18,6 +18,8 @@ pub type History {
   // What they all say together, as of the newest.
   pub readonly summary: Sample,
   pub readonly drift: DriftRange,
+  // When the source first replied. This outlasts the samples, even if they start again.
+  pub readonly first_reply: Uptime,
 } where 1 <= samples.size <= window
 
 pub spec fn all_hold(samples: [Sample], truth: Truth) -> Bool {
@@ -36,8 +38,9 @@ pub spec fn History.is_sound(self, oscillator: Oscillator) -> Bool {
 
 pub fn History.new(first: Sample, oscillator: Oscillator) -> History {
   claim result.is_sound(oscillator) and result.samples == [first] and result.summary == first
+  claim result.first_reply == first.at
 
-  History { samples: [first], summary: first, drift: any_drift(oscillator) }
+  History { samples: [first], summary: first, drift: any_drift(oscillator), first_reply: first.at }
 }
 
 fn any_drift(oscillator: Oscillator) -> DriftRange {
@@ -50,17 +53,20 @@ pub fn History.with_sample(self, newest: Sample, oscillator: Oscillator) -> Hist
   claim result.is_sound(oscillator)
   claim every sample in result.samples { sample == newest or @samples.has(sample) }
   claim result.summary.at == newest.at and result.samples.last() == newest
+  claim result.first_reply == @first_reply
 
   var samples = copy @samples.last_items(window - 1)
   samples.push(newest)
 
   if bound_drift(samples, oscillator) is some(drift)
       and summarize(samples, newest, drift) is some(summary) {
-    History { samples, summary, drift }
+    History { samples, summary, drift, first_reply: @first_reply }
   } else {
-    History.new(newest, oscillator)
+    History { ..History.new(newest, oscillator), first_reply: @first_reply }
   }
 }
+
+pub fn History.has_replies_an_hour_apart(self) -> Bool { @summary.at - @first_reply >= hour }
 
 pub fn History.range_at(self, now: Uptime) -> Range { @summary.range_at(now, @drift) }
 

@@ -2,6 +2,7 @@
 
 pub const billion = 1_000_000_000
 pub const second = billion
+pub const hour = 3600 * second
 
 // Ten percent, which is as far as Linux can change a clock's speed.
 pub const max_rate = 100_000_000

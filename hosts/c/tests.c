@@ -219,24 +219,24 @@ static void the_receiver_stays_right_in_the_outage(bool is_answering) {
 static void a_good_receiver_keeps_the_drift_in_an_outage(void) { the_receiver_stays_right_in_the_outage(true); }
 static void the_drift_is_kept_when_the_receiver_is_silent_too(void) { the_receiver_stays_right_in_the_outage(false); }
 
-// The far sources answer just one more request. The receiver gains, and jumps after an hour.
-static void the_receiver_alone_gives_a_drift_and_jumps(int64_t drift_afterward_ppb) {
+// The far sources answer just one more request. The receiver gains, and jumps after so many hours.
+static void the_receiver_alone_gives_a_drift_and_jumps(double hours, int64_t drift_afterward_ppb) {
   double hour = camp_hours();
   camp.outage = (Hours){hour + 0.001, INFINITY};
   camp.sources[0].gains_ppm = 100;
   camp.sources[0].gains_from_hour = hour;
-  run_until(hour + 1);
+  run_until(hour + hours);
   EXPECT(llabs(advice.drift_ppb - 137000) <= 1000);
 
   camp.sources[0].wrong_by_ms = 60000;
-  run_until_the_receiver_is_outvoted(hour + 1);
+  run_until_the_receiver_is_outvoted(hour + hours);
   expect_until(hour + 3, steerer_Standing_outvoted, drift_afterward_ppb);
 }
 
 static void with_no_other_drift_it_goes_back_to_zero(void) {
   camp_with_receiver(3);
   start();
-  the_receiver_alone_gives_a_drift_and_jumps(0);
+  the_receiver_alone_gives_a_drift_and_jumps(1, 0);
 }
 
 static void with_no_other_drift_it_goes_back_to_the_one_carried_over_a_disturbance(void) {
@@ -244,7 +244,7 @@ static void with_no_other_drift_it_goes_back_to_the_one_carried_over_a_disturban
   start();
   run_until(24);
   steerer_Steerer_clock_was_disturbed(&steerer, read_clock());
-  the_receiver_alone_gives_a_drift_and_jumps(37000);
+  the_receiver_alone_gives_a_drift_and_jumps(1.1, 37000);  // Its replies have to be an hour apart.
 }
 
 // The right sources' delays are lopsided opposite ways, so the bad one can overlap each of them alone.
@@ -288,6 +288,43 @@ static void one_bad_satellite_source_in_three_seldom_costs_the_drift(void) {
   }
 
   EXPECT(100 * lost < runs);
+}
+
+// Three right sources behind a steady link, and a clock that starts right.
+static void steady_camp(void) {
+  camp = (Camp){.source_count = 3, .slow_by_ppm = 37};
+  for (int source = 0; source < 3; source++) camp.sources[source] = (Source){.up_ms = 300, .down_ms = 300};
+}
+
+static void the_kept_drift_waits_an_hour_for_the_new_one(void) {
+  int64_t kept_ppb = advice.drift_ppb;
+  double hour = camp_hours();
+  camp.slow_by_ppm = 40;
+  while (camp_hours() < hour + 1) {
+    run_one_turn();
+    EXPECT(advice.drift_ppb == kept_ppb);
+  }
+
+  run_until(hour + 1.5);
+  expect_until(hour + 24, steerer_Standing_believed, 40000);
+}
+
+static void a_drift_is_kept_for_an_hour_after_a_disturbance(void) {
+  steady_camp();
+  start();
+  run_until(24);
+  steerer_Steerer_clock_was_disturbed(&steerer, read_clock());
+  the_kept_drift_waits_an_hour_for_the_new_one();
+}
+
+static void a_short_spell_of_a_poor_link_does_not_spoil_a_kept_drift(void) {
+  start();
+  run_until(36);
+  int64_t kept_ppb = advice.drift_ppb;
+  steerer_Steerer_clock_was_disturbed(&steerer, read_clock());
+  camp.outage = (Hours){camp_hours() + 0.25, INFINITY};
+  run_until(60);
+  EXPECT(advice.drift_ppb == kept_ppb);
 }
 
 static void a_year_passes(void) {
@@ -352,6 +389,8 @@ int main(void) {
   RUN(with_no_other_drift_it_goes_back_to_the_one_carried_over_a_disturbance, 1);
   RUN(a_bad_source_that_changes_sides_before_an_outage_does_not_cost_the_drift, 1);
   RUN(one_bad_satellite_source_in_three_seldom_costs_the_drift, 3);
+  RUN(a_drift_is_kept_for_an_hour_after_a_disturbance, 1);
+  RUN(a_short_spell_of_a_poor_link_does_not_spoil_a_kept_drift, 50);
   RUN(a_year_passes, 1);
   RUN(the_most_sources_are_nearly_half_bad, 1);
   RUN(a_bad_setting_is_reported, 1);
