@@ -12,6 +12,7 @@ import ./src/correction { Survey, choose_speed, choose_step, slew_time }
 import ./src/estimate { Estimate, clock_error_holds, margin_grows }
 import ./src/majority { Majority }
 import ./src/sample { Answer, Sample, measure }
+import ./src/save { Refusal, Save }
 import ./src/settings { BadSetting, Config, Settings }
 import ./src/source {
   Request, Source, Standing, believes_only_answerers, have_sound_histories, most_are_right,
@@ -19,7 +20,7 @@ import ./src/source {
 }
 import ./src/timeline { Timeline }
 import ./src/truth { Truth }
-import ./src/units { Uptime, billion, second }
+import ./src/units { Rate, Uptime, billion, second }
 import ./src/vote {
   are_up_to_date, believes_no_dissenter, clears_only_in_reach, hold_vote, is_fair_vote, is_vote_due,
   withstands_one_bad_source,
@@ -123,12 +124,15 @@ export fn Steerer.new(settings: Settings, now: Int) -> Steerer fails BadSetting 
     every source in result.sources { source.pending is none }
   }
 
-  config = settings.checked()
+  Steerer.starting(settings.checked(), now, drift: 0)
+}
+
+fn Steerer.starting(config: Config, now: Int, drift: Rate) -> Steerer {
   Steerer {
     config,
     timeline: Timeline { clock: now },
     sources: List.filled(config.source_count, Source {}),
-    estimate: Estimate.new(),
+    estimate: Estimate.new(drift),
   }
 }
 
@@ -475,4 +479,18 @@ fn Steerer.advance_to(edit self, now: Int) {
     some(timeline) => @timeline = timeline
     none => @clock_was_disturbed(now)
   }
+}
+
+// Returns bytes for the daemon to store, and to give to `restore` when it next starts.
+export fn Steerer.save(self, _now: Int) -> List<u8> {
+  Save { drift: @estimate.drift.rate }.to_bytes()
+}
+
+// Carries on from the bytes of a save, which may hold anything. As after `new`, the clock has to
+// run unadjusted until the first advice.
+export fn Steerer.restore(settings: Settings, stored: [u8], now: Int) -> Steerer fails Refusal {
+  config = settings.checked() catch bad { fail :bad_setting(bad) }
+  save = Save.from_bytes(stored) else fail :not_a_save
+  drift = if save.drift.abs() <= config.oscillator.max_drift { save.drift } else { 0 }
+  Steerer.starting(config, now, drift)
 }

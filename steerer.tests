@@ -1,3 +1,4 @@
+import ./src/envelope
 import ./src/settings { default_settings }
 import ./src/units { hour, second }
 
@@ -738,4 +739,37 @@ test "a drift of 0 is replaced as soon as there's a usable one" {
   var steerer = disturbed_steerer(1, 0)
   for round in 0..20 { _ = drift_at(edit steerer, round * 16 * second, [45]) }
   expect steerer.estimate.drift.rate == 45_000
+}
+
+// Sources 0 and 1 are believed, and give a drift of 40,000 ppb. Source 2 is barred.
+fn settled_steerer() -> Steerer {
+  var steerer = new_steerer(3)
+  _ = learn_from_two_of_three(edit steerer)
+  steerer
+}
+
+const saved_at = start + 22_000 * second
+
+test "keeping only the drift is just like a disturbance" {
+  var steerer = settled_steerer()
+  restored = Steerer.restore(default_settings(3), steerer.save(saved_at), saved_at)
+  steerer.clock_was_disturbed(saved_at)
+  expect restored == steerer and restored.estimate.drift.rate == 40_000
+}
+
+test "a drift beyond the new limit becomes 0" {
+  (max_drift_ppb, drift) = each((40_000, 40_000), (39_999, 0))
+  settings = Settings { ..default_settings(3), max_drift_ppb }
+  var restored = Steerer.restore(settings, settled_steerer().save(saved_at), saved_at)
+  expect restored.steer(saved_at, :idle).drift_ppb == drift
+}
+
+test "a restore says why it's refused" {
+  bad_settings = Settings { ..default_settings(3), max_speed_ppb: 0 }
+  expect Steerer.restore(bad_settings, [], saved_at) fails :bad_setting(:max_speed)
+  expect Steerer.restore(default_settings(3), [], saved_at) fails :not_a_save
+
+  // These are whole, but hold something else.
+  other = envelope.wrap(each("", "not a save"))
+  expect Steerer.restore(default_settings(3), other, saved_at) fails :not_a_save
 }

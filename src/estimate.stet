@@ -38,7 +38,10 @@ pub type Estimate {
 pub data ClockError { behind: i128, margin: i128 }
   where -(1 << 68) <= behind <= 1 << 68 and 0 <= margin <= 1 << 68
 
-pub fn Estimate.new() -> Estimate { Estimate { drift: Drift.new(0) } }
+// Nothing is known but a drift that's carried over, or 0.
+pub fn Estimate.new(carried: Rate) -> Estimate {
+  Estimate { drift: Drift.new(carried).protected() }
+}
 
 // The drift belongs to the oscillator, so it outlasts a disturbance of the clock.
 pub fn Estimate.after_disturbance(self) -> Estimate {
@@ -47,7 +50,7 @@ pub fn Estimate.after_disturbance(self) -> Estimate {
     and result.fix is none
   claim result.drift.is_protected == (@drift.rate != 0)
 
-  Estimate { drift: Drift.new(@drift.rate).protected() }
+  Estimate.new(@drift.rate)
 }
 
 pub fn Estimate.rests_on_outvoted(self, sources: [Source]) -> Bool {
