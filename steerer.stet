@@ -9,10 +9,11 @@ must not panic
 part src/terms, src/laws
 
 import ./src/correction { Survey, choose_speed, choose_step, slew_time }
+import ./src/doubt { Doubt }
 import ./src/estimate { Estimate, clock_error_holds, margin_grows }
 import ./src/majority { Majority }
 import ./src/sample { Answer, Sample, measure }
-import ./src/save { Refusal, Save }
+import ./src/save { Kept, Refusal, Save }
 import ./src/settings { BadSetting, Config, Settings }
 import ./src/source {
   Request, Source, Standing, believes_only_answerers, have_sound_histories, most_are_right,
@@ -482,15 +483,44 @@ fn Steerer.advance_to(edit self, now: Int) {
 }
 
 // Returns bytes for the daemon to store, and to give to `restore` when it next starts.
-export fn Steerer.save(self, _now: Int) -> List<u8> {
-  Save { drift: @estimate.drift.rate }.to_bytes()
+export fn Steerer.save(self, now: Int) -> List<u8> {
+  Save.new(@config.oscillator, @timeline.advanced_to(now), @sources, @estimate).to_bytes()
 }
 
-// Carries on from the bytes of a save, which may hold anything. As after `new`, the clock has to
-// run unadjusted until the first advice.
-export fn Steerer.restore(settings: Settings, stored: [u8], now: Int) -> Steerer fails Refusal {
+pub data Restored { steerer: Steerer, kept: Kept }
+
+// Carries on from the bytes of a save, which may hold anything. Each source must have the number
+// that it had then. As after `new`, the clock has to run unadjusted until the first advice.
+export fn Steerer.restore(settings: Settings, stored: [u8], now: Int, doubt: Doubt) -> Restored
+    fails Refusal {
   config = settings.checked() catch bad { fail :bad_setting(bad) }
+  if doubt.is_negative() { fail :negative_doubt }
   save = Save.from_bytes(stored) else fail :not_a_save
-  drift = if save.drift.abs() <= config.oscillator.max_drift { save.drift } else { 0 }
-  Steerer.starting(config, now, drift)
+  if Steerer.resuming(config, save, now, doubt) is some(steerer) {
+    return Restored { steerer, kept: :everything }
+  }
+
+  saved_drift = save.estimate.drift.rate
+  drift = if saved_drift.abs() <= config.oscillator.max_drift { saved_drift } else { 0 }
+  Restored { steerer: Steerer.starting(config, now, drift), kept: :only_drift }
+}
+
+// Returns none unless everything in the save can be kept.
+fn Steerer.resuming(config: Config, save: Save, now: Int, doubt: Doubt) -> Steerer? {
+  proved require not doubt.is_negative()
+
+  if save.sources.size != config.source_count or save.oscillator != config.oscillator {
+    return none
+  }
+
+  saved = try save.timeline
+  gap = try doubt.gap(saved.clock, now)
+  var sources = List<Source>()
+  for source in save.sources { sources.push(try source.restored(gap)) }
+  Steerer {
+    config,
+    timeline: Timeline { clock: now, uptime: saved.uptime },
+    sources,
+    estimate: try save.estimate.restored(gap),
+  }
 }

@@ -1,5 +1,6 @@
 // The drift that's been learned, and which sources it was learned from.
 
+import bytes { Bytes }
 import ./guess { Guess, blend, guess_drift }
 import ./history { Oscillator }
 import ./source { Source }
@@ -13,11 +14,14 @@ pub type Drift {
   pub readonly carried: Rate = 0,
   // Whether the rate went back to that because a learned one was dropped.
   is_fallback: Bool = false,
-  // Whether it was kept from before a disturbance, and so mustn't be traded for a rough one.
+  // Whether it was kept from before a disturbance or a restart, and so mustn't be traded for a
+  // rough one.
   pub readonly is_protected: Bool = false,
 }
   // Nothing else has a part in the rate.
   claim @rate == (blend(@guesses.filter_map(guess => guess)) else @carried)
+
+pub Drift is Bytes
 
 // A drift that no source has a part in.
 pub fn Drift.new(carried: Rate) -> Drift { Drift { rate: carried, carried } }
@@ -55,6 +59,7 @@ pub fn Drift.revised(self, sources: [Source], oscillator: Oscillator) -> Drift {
     result.guesses.any(guess => guess is not none) and every index, guess in result.guesses {
       guess is none
         or (sources.get(index)?.history is some(history)
+          and not history.is_restored
           and history.summary.at - history.first_reply >= 3600 * second)
     }
   }

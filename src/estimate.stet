@@ -2,6 +2,8 @@
 
 part proofs/estimate
 
+import bytes { Bytes }
+import ./doubt { Gap }
 import ./drift { Drift }
 import ./guess { Guess, blend, guess_offset }
 import ./history { History, Oscillator }
@@ -34,6 +36,8 @@ pub type Estimate {
   // Until there's a fix, no source has a part in the drift either.
   claim @fix is not none or @drift.rate == @drift.carried
 
+pub Estimate is Bytes
+
 // The clock seems to be `behind` by this much, give or take `margin`.
 pub data ClockError { behind: i128, margin: i128 }
   where -(1 << 68) <= behind <= 1 << 68 and 0 <= margin <= 1 << 68
@@ -51,6 +55,18 @@ pub fn Estimate.after_disturbance(self) -> Estimate {
   claim result.drift.is_protected == (@drift.rate != 0)
 
   Estimate.new(@drift.rate)
+}
+
+// Returns none if the fix no longer fits.
+pub fn Estimate.restored(self, gap: Gap) -> Estimate? {
+  var estimate = Estimate { ..self, drift: @drift.protected() }
+  if @fix is some(fix) {
+    margin = fix.margin + gap.doubt
+    if margin > (1 << 67) + i128(fix.at) { return none }
+    estimate.fix = Fix { ..fix, offset: try Offset.of(fix.offset + gap.span), margin }
+  }
+
+  estimate
 }
 
 pub fn Estimate.rests_on_outvoted(self, sources: [Source]) -> Bool {

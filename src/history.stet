@@ -1,6 +1,8 @@
 // Keeps one source's recent samples, and works out what they say for certain. Each source is judged
 // by its own samples alone, so a bad one can't spoil what's known of the others.
 
+import bytes { Bytes }
+import ./doubt { Gap }
 import ./range { Range }
 import ./sample { DriftRange, Measured, Sample, aged_sample_holds }
 import ./truth { Truth }
@@ -20,25 +22,36 @@ pub type History {
   pub readonly drift: DriftRange,
   // When the source first replied. This outlasts the samples, even if they start again.
   pub readonly first_reply: Uptime,
+  // Whether it's from before a restart. If so, just the summary and the drift are certain, and the
+  // samples are only good for guesses.
+  pub readonly is_restored: Bool = false,
 } where 1 <= samples.size <= window
+
+pub History is Bytes
 
 pub spec fn all_hold(samples: [Sample], truth: Truth) -> Bool {
   every sample in samples { sample.holds(truth) }
+}
+
+pub spec fn History.is_right(self, truth: Truth) -> Bool {
+  if @is_restored { @conclusions_hold(truth) } else { all_hold(@samples, truth) }
+}
+
+spec fn History.conclusions_hold(self, truth: Truth) -> Bool {
+  @summary.holds(truth) and truth.drifts_between(@drift.low, @drift.high)
 }
 
 // If its samples are right, so are the summary and the drift that were worked out from them.
 pub spec fn History.is_sound(self, oscillator: Oscillator) -> Bool {
   opaque
   every truth: Truth {
-    if truth.keeps_to(oscillator) and all_hold(@samples, truth) {
-      @summary.holds(truth) and truth.drifts_between(@drift.low, @drift.high)
-    }
+    if truth.keeps_to(oscillator) and @is_right(truth) { @conclusions_hold(truth) }
   }
 }
 
 pub fn History.new(first: Sample, oscillator: Oscillator) -> History {
   claim result.is_sound(oscillator) and result.samples == [first] and result.summary == first
-  claim result.first_reply == first.at
+  claim result.first_reply == first.at and not result.is_restored
 
   History { samples: [first], summary: first, drift: any_drift(oscillator), first_reply: first.at }
 }
@@ -53,7 +66,12 @@ pub fn History.with_sample(self, newest: Sample, oscillator: Oscillator) -> Hist
   claim result.is_sound(oscillator)
   claim every sample in result.samples { sample == newest or @samples.has(sample) }
   claim result.summary.at == newest.at and result.samples.last() == newest
-  claim result.first_reply == @first_reply
+  claim result.first_reply == if @is_restored { newest.at } else { @first_reply }
+
+  // No drift is measured across a restart.
+  claim not result.is_restored and (not @is_restored or result.samples == [newest])
+
+  if @is_restored { return History.new(newest, oscillator) }
 
   var samples = copy @samples.last_items(window - 1)
   samples.push(newest)
@@ -66,7 +84,18 @@ pub fn History.with_sample(self, newest: Sample, oscillator: Oscillator) -> Hist
   }
 }
 
-pub fn History.has_replies_an_hour_apart(self) -> Bool { @summary.at - @first_reply >= hour }
+// The doubt is the same for every sample, so it says nothing about the drift between them. That's
+// why just the summary widens. Returns none if the offsets no longer fit.
+pub fn History.restored(self, gap: Gap) -> History? {
+  var samples = copy @samples
+  for edit sample in samples { sample = try sample.moved(Gap { ..gap, doubt: 0 }) }
+  History { ..self, samples, summary: try @summary.moved(gap), is_restored: true }
+}
+
+// Replies from before a restart don't count.
+pub fn History.has_replies_an_hour_apart(self) -> Bool {
+  not @is_restored and @summary.at - @first_reply >= hour
+}
 
 pub fn History.range_at(self, now: Uptime) -> Range { @summary.range_at(now, @drift) }
 

@@ -1,5 +1,6 @@
 // Turns one exchange with a source into a range of offsets.
 
+import ./doubt { Gap }
 import ./range { Range }
 import ./truth { Truth, drift_limits_change }
 import ./units { Offset, Rate, RateLimit, Uptime, billion, gain }
@@ -79,6 +80,15 @@ pub proof fn aged_sample_holds(sample: Sample, now: Uptime, drift: DriftRange, t
   claim truth.is_between(now, range.low, range.high)
 
   drift_limits_change(truth, sample.at, now, drift.low, drift.high)
+}
+
+// Returns none if the offsets no longer fit.
+pub fn Sample.moved(self, gap: Gap) -> Sample? {
+  Sample {
+    at: @at,
+    low: try Measured.of(@low + gap.span - gap.doubt),
+    high: try Measured.of(@high + gap.span + gap.doubt),
+  }
 }
 
 pub fn Sample.width(self) -> i128 { @high - @low }

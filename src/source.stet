@@ -1,6 +1,7 @@
 // What's known of one source, and when to ask it next.
 
-import ./history { History, Oscillator, all_hold }
+import ./doubt { Gap }
+import ./history { History, Oscillator }
 import ./sample { Sample, aged_sample_holds }
 import ./settings { Config }
 import ./truth { Truth }
@@ -42,9 +43,9 @@ pub data Source {
   is_barred: Bool = false,
 } where not is_barred or standing is :outvoted
 
-// Every sample that's kept of it holds the true offset. That includes one that has never answered.
+// What's kept of its replies holds the true offset. That includes one that has never answered.
 pub spec fn Source.is_right(self, truth: Truth) -> Bool {
-  if @history is some(history) { all_hold(history.samples, truth) } else { true }
+  if @history is some(history) { history.is_right(truth) } else { true }
 }
 
 // What a source's history says at `now` is right.
@@ -93,8 +94,24 @@ pub fn who_is_believed(sources: [Source]) -> List<Bool> {
   sources.map(source => source.standing is :believed)
 }
 
-// A poor link often loses a request or two, so this only turns false at the fourth.
-pub fn Source.is_reachable(self) -> Bool { @unanswered < 4 }
+// A poor link often loses a request or two, so this only turns false at the fourth. After a
+// restore, it's false until the source replies.
+pub fn Source.is_reachable(self) -> Bool { @unanswered < 4 and not @is_restored() }
+
+fn Source.is_restored(self) -> Bool { @history is some(history) and history.is_restored }
+
+// Returns none if its offsets no longer fit.
+pub fn Source.restored(self, gap: Gap) -> Source? {
+  // An outvoted source is barred, or the doubt alone could widen the ranges until it agreed.
+  var source = Source {
+    standing: @standing,
+    outvoted_at: @outvoted_at,
+    is_barred: @standing is :outvoted,
+  }
+
+  if @history is some(history) { source.history = try history.restored(gap) }
+  source
+}
 
 pub fn Source.ask(edit self, request: Request) {
   @pending = request
@@ -125,7 +142,7 @@ fn Source.poll_interval(self, config: Config) -> Uptime {
 
   if @standing is :outvoted { return config.max_poll }
 
-  sample_count = @history?.samples.size else 0
+  sample_count = if @is_restored() { 0 } else { @history?.samples.size else 0 }
   doublings = max(sample_count / samples_per_doubling, (@unanswered - 1) / misses_per_doubling)
   Uptime(min(i128(config.min_poll) << doublings, config.max_poll))
 }

@@ -1,0 +1,30 @@
+// How far the clock may have moved between a save and a restore.
+
+import ./units { billion, hour }
+
+// The most that the clock can have gained or lost on the true time since the save.
+pub type Doubt =
+  // This comes first, so that C's zero is the safe value.
+  | unknown
+  // A fixed time, plus a rate over the span between the two readings. Neither can be negative.
+  | at_most(fixed_ns: Int, rate_ppb: Int)
+
+const max_doubt = 24 * hour
+
+type Span = i128 where 0 <= it < 1 << 64
+type Total = Int where 0 <= it <= max_doubt
+
+// The clock ran on by `span` between the two readings, and so did the true time, give or take
+// `doubt`. No uptime passes in the gap, so that's how far every offset moves.
+pub data Gap { span: Span, doubt: Total }
+
+pub fn Doubt.is_negative(self) -> Bool { self is :at_most(fixed, rate) and (fixed < 0 or rate < 0) }
+
+// Returns none if the doubt is unknown or too large, or the clock has gone back.
+pub fn Doubt.gap(self, saved_at: Int, now: Int) -> Gap? {
+  proved require not @is_negative()
+
+  :at_most(fixed, rate) = self else return none
+  span = try Span.of(i128(now) - saved_at)
+  Gap { span, doubt: try Total.of(fixed + (span * rate + billion - 1) / billion) }
+}
