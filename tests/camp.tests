@@ -2,6 +2,8 @@
 
 import random
 import /src/correction { Survey }
+import /src/doubt { Doubt }
+import /src/envelope
 import /src/settings { Settings, default_settings }
 import /src/units { billion, second }
 import /steerer { Accuracy, Advice, Exchange, Steerer }
@@ -210,6 +212,9 @@ type Call =
   | disturb(Time)
   | reply(Time, Time, Time, Time)
   | stray(Exchange)
+  | restart(Time, Time, Doubt)
+  // A restart from a save that has a byte changed, and a checksum to match.
+  | forge(u16, u8)
 
 fn Time.from(self, base: Int) -> Int {
   match self {
@@ -259,6 +264,30 @@ test "no calls, however wild, cause a panic or break the limits" (calls: List<Ca
         }
       }
       :stray(exchange) => _ = steerer.report(exchange)
+      :restart(saved, restored, doubt) => {
+        stored = steerer.save(saved.from(now))
+        now = restored.from(saved.from(now))
+        if doubt.is_negative() {
+          expect Steerer.restore(settings, stored, now, doubt) fails :negative_doubt
+        } else {
+          steerer = Steerer.restore(settings, stored, now, doubt).steerer
+        }
+      }
+      :forge(at, byte) => {
+        stored = steerer.save(now)
+        var contents = copy (envelope.unwrap(stored) else panic("the save is sound"))
+        contents[at % contents.size] = byte
+        restored = Steerer.restore(
+          settings,
+          envelope.wrap(contents),
+          now,
+          :at_most(0, 0),
+        ) catch :not_a_save {
+          continue
+        }
+
+        steerer = restored.steerer
+      }
     }
   }
 }

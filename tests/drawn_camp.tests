@@ -3,6 +3,7 @@
 
 import random
 import /src/correction { Survey }
+import /src/doubt { Doubt }
 import /src/settings { Settings }
 import /src/units { billion, second }
 import /steerer { Accuracy, Advice, Exchange, Steerer }
@@ -248,6 +249,49 @@ fn Camp.set_clock_by_hand(edit self) {
   @without_news = none
 }
 
+// The daemon saves and stops. By the time that it's back, the clock has moved by up to the doubt.
+fn Camp.restart(edit self) {
+  saved_at = @clock()
+  stored = @steerer.save(saved_at)
+  before = copy @steerer
+
+  @speed = 0
+  off_for = pick(edit @rng, [0, second, 30_000 * second])
+  fixed = pick(edit @rng, [0, millisecond, second, 3600 * second])
+  rate = pick(edit @rng, [0, 20_000])
+  most = fixed + off_for / billion * rate
+  gained = up_to(edit @rng, 2 * most) - most
+  @fine_clock += i128(off_for) * billion
+  @fine_truth += i128(off_for - gained) * billion
+
+  is_known = @rng.below(8) != 0
+  doubt = if is_known { Doubt.at_most(fixed, rate) } else { :unknown }
+  restored = Steerer.restore(@settings, stored, @clock(), doubt) catch _ {
+    panic("the save is sound")
+  }
+
+  @steerer = restored.steerer
+  @on_the_way.clear()
+  @open = List.filled(@open.size, none)
+  @without_news = none
+  @check_accuracy()
+
+  expect (restored.kept is :everything) == is_known
+  if not is_known { return }
+
+  expect @steerer.accuracy(@clock()) == before.accuracy(saved_at).map(saved => {
+    Accuracy { ..saved, uncertainty_ns: saved.uncertainty_ns + most }
+  })
+
+  for source in 0..@open.size { expect @steerer.standing(source) == before.standing(source) }
+
+  // However much the ranges have widened, that brings no outvoted source back.
+  @steer()
+  for source in 0..@open.size {
+    if before.standing(source) == :outvoted { expect @steerer.standing(source) == :outvoted }
+  }
+}
+
 // Has every source answer at once, one time.
 fn Camp.hear_from_all(edit self) {
   @delay = 0
@@ -271,11 +315,13 @@ const far = 100_000_000 * second
 test "the rules hold in a drawn camp, and the good sources are believed once it's calm" (
   seed: u64,
 ) {
+  has_restarts = each(false, true)
   var camp = new_camp(seed)
   for _ in 0..250 {
     camp.change_conditions()
     if camp.rng.below(20) == 0 { camp.change_lies() }
     if camp.rng.below(200) == 0 { camp.set_clock_by_hand() }
+    if has_restarts and camp.rng.below(20) == 0 { camp.restart() }
     camp.take_turn()
   }
 
