@@ -9,6 +9,8 @@ pub type Doubt =
   // A fixed time, plus a rate over the span between the two readings. Neither can be negative.
   | at_most(fixed_ns: Int, rate_ppb: Int)
 
+export fn known_doubt(fixed_ns: Int, rate_ppb: Int) -> Doubt { :at_most(fixed_ns, rate_ppb) }
+
 const max_doubt = 24 * hour
 
 type Span = i128 where 0 <= it < 1 << 64

@@ -2,6 +2,7 @@
 
 #include <math.h>
 #include <stdlib.h>
+#include <string.h>
 
 #define START (1800000000 * SECOND)
 
@@ -17,6 +18,8 @@ static double error_fraction;
 static uint64_t random_state;
 static Packet packets[MAX_PACKETS];
 static int packet_count;
+static uint8_t disk[1 << 20];
+static size_t disk_size;
 
 Camp usual_camp(void) {
   return (Camp){
@@ -42,9 +45,27 @@ void open_camp(const Camp *chosen) {
   record = (Record){0};
   true_time = START;
   error = llround(camp->clock_error_ms * MILLISECOND);
-  error_fraction = speed_ppb = packet_count = 0;
+  error_fraction = speed_ppb = packet_count = disk_size = 0;
   random_state = camp->seed;
 }
+
+static int64_t time_at(double hour) { return START + llround(hour * 3600 * SECOND); }
+
+void pass_the_night(void) {
+  if (true_time < time_at(camp->night.to)) true_time = time_at(camp->night.to);
+  error += llround(camp->night_gain_ms * MILLISECOND);
+  packet_count = 0;
+}
+
+void store_save(steerer_Bytes save) {
+  if (save.size > sizeof disk) abort();
+  memmove(disk, save.data, save.size);
+  disk_size = save.size;
+  record.saves++;
+  record.saved_at_hour = camp_hours();
+}
+
+steerer_Bytes load_save(void) { return (steerer_Bytes){disk, disk_size}; }
 
 double camp_hours(void) { return (double)(true_time - START) / (3600 * SECOND); }
 int64_t clock_error(void) { return error; }
@@ -117,7 +138,11 @@ bool wait_for_reply(int64_t deadline, steerer_Exchange *reply) {
     if (span <= 0) return false;
     if (span > 10 * SECOND) span = 10 * SECOND;
     if (next && span > next->arrives - true_time) span = next->arrives - true_time;
-    pass_time(span);
+
+    int64_t until_night = time_at(camp->night.from) - true_time;
+    bool is_nightfall = 0 < until_night && until_night <= span;
+    pass_time(is_nightfall ? until_night : span);
+    if (is_nightfall) return false;
   }
 
   *reply = next->exchange;

@@ -1,4 +1,4 @@
-// A simulated camp, which stands in for the daemon's clock and sockets.
+// A simulated camp, which stands in for the daemon's clock, sockets and disk.
 #ifndef CAMP_H
 #define CAMP_H
 
@@ -26,11 +26,13 @@ typedef struct {
   double loss, duplication;          // The chances for each exchange.
   double upload_queue_ms;            // The mean extra delay on the way out, every evening.
   Hours outage, survey;
+  Hours night;                       // The computer is off. Any wait ends when this begins.
+  double night_gain_ms;              // How much further ahead the clock then comes up.
   uint64_t seed;
 } Camp;
 
 // What the daemon has done since the camp was opened.
-typedef struct { int steps, steps_in_survey, requests; int64_t top_speed_ppb; } Record;
+typedef struct { int steps, steps_in_survey, requests, saves; int64_t top_speed_ppb; double saved_at_hour; } Record;
 extern Record record;
 
 // Three servers behind a poor satellite link, and a fourth that's two seconds out.
@@ -38,6 +40,9 @@ Camp usual_camp(void);
 
 // There's one camp at a time, and it has to outlast the run.
 void open_camp(const Camp *camp);
+
+// Moves on to the end of the night. Replies on their way are lost, and the stored save isn't.
+void pass_the_night(void);
 
 double camp_hours(void);
 

@@ -4,9 +4,18 @@
 
 #include "steerer.h"
 
-// Asks the sources that are due, corrects the clock, and waits for a reply or the next deadline.
-// Returns the advice that it followed. Call it in a loop.
+typedef enum { BAD_SETTING, STARTED_AFRESH, KEPT_ONLY_DRIFT, KEPT_EVERYTHING } Start;
+
+// Restores the stored save, or starts afresh if it's missing or refused. That makes the steerer,
+// unless a setting is bad. README.md says how to choose the doubt.
+Start start_daemon(steerer_Steerer *steerer, const steerer_Settings *settings, steerer_Doubt doubt);
+
+// Asks the sources that are due, corrects the clock, saves if it's time to, and waits for a reply or
+// the next deadline. Returns the advice that it followed. Call it in a loop.
 steerer_Advice keep_time(steerer_Steerer *steerer);
+
+// keep_time does this every ten minutes, and after each step. Do it at a clean shutdown too.
+void save_steerer(const steerer_Steerer *steerer);
 
 // The daemon needs these from its platform. camp.c simulates them, and the comments say what they
 // would be under Linux.
@@ -29,5 +38,12 @@ void send_request(int64_t source, int64_t now);
 
 // Returns true with the next reply, or false once the clock reads `deadline`.
 bool wait_for_reply(int64_t deadline, steerer_Exchange *reply);
+
+// Writes a new file, syncs it and renames it over the old one. If that fails, it has to remove the
+// old one, since the doubt only covers what the daemon does in ten minutes.
+void store_save(steerer_Bytes save);
+
+// Returns the stored save, or no bytes if there isn't one. They're only read until the next call.
+steerer_Bytes load_save(void);
 
 #endif

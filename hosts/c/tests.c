@@ -13,6 +13,8 @@ static steerer_Advice advice;
 
 #define EXPECT(condition) ((condition) ? (void)0 : fail(__LINE__, #condition))
 
+#define UNKNOWN_DOUBT ((steerer_Doubt){.kind = steerer_Doubt_unknown})
+
 static void fail(int line, const char *condition) {
   printf("FAILED at tests.c:%d, in %s with seed %d, at hour %.3f: %s\n", line, test_name, (int)camp.seed,
          camp_hours(), condition);
@@ -22,9 +24,7 @@ static void fail(int line, const char *condition) {
 static void start(void) {
   open_camp(&camp);
   settings.source_count = camp.source_count;
-  steerer_SteererOrBadSetting made = steerer_Steerer_new(&settings, read_clock());
-  EXPECT(made.kind == steerer_SteererOrBadSetting_ok);
-  steerer = made.ok;
+  EXPECT(start_daemon(&steerer, &settings, UNKNOWN_DOUBT) == STARTED_AFRESH);
 }
 
 // Checks the rules at every turn, and returns the clock's worst error in milliseconds.
@@ -327,6 +327,50 @@ static void a_short_spell_of_a_poor_link_does_not_spoil_a_kept_drift(void) {
   EXPECT(advice.drift_ppb == kept_ppb);
 }
 
+static Start restart(steerer_Doubt doubt) {
+  steerer_drop_Steerer(&steerer);
+  pass_the_night();
+  return start_daemon(&steerer, &settings, doubt);
+}
+
+static void the_daemon_saves_every_ten_minutes_and_after_each_step(void) {
+  camp.outage = (Hours){10, 20};
+  start();
+  while (camp_hours() < 24) {
+    int saves = record.saves;
+    run_one_turn();
+    EXPECT(advice.step_ns == 0 || record.saves == saves + 1);
+    EXPECT((camp_hours() - record.saved_at_hour) * 3600 < 601);
+  }
+
+  EXPECT(record.steps == 1 && record.saves <= 24 * 6 + 2);
+}
+
+// The save is up to ten minutes old, and the doubt allows for a slew at the limit since then.
+static void the_daemon_carries_on_after_a_power_cut_each_night(void) {
+  start();
+  for (int day = 0; day < 5; day++) {
+    camp.night = (Hours){24 * day + 0.1 * camp.seed, 24 * day + 13};
+    camp.night_gain_ms = day % 2 ? 500 : -500;
+    run_until(camp.night.from);
+    EXPECT(restart(steerer_known_doubt(SECOND, 20000)) == KEPT_EVERYTHING);
+    EXPECT(standing(3) == steerer_Standing_outvoted);
+  }
+
+  run_until(24 * 5);
+  EXPECT(run_until(24 * 5 + 4) < 80);
+}
+
+static void the_daemon_starts_afresh_if_the_save_is_refused(void) {
+  start();
+  run_until(6);
+  steerer_Bytes save = load_save();
+  store_save((steerer_Bytes){save.data, save.size - 1});
+  EXPECT(restart(UNKNOWN_DOUBT) == STARTED_AFRESH);
+  run_one_turn();
+  EXPECT(advice.drift_ppb == 0 && restart(UNKNOWN_DOUBT) == KEPT_ONLY_DRIFT);
+}
+
 static void a_year_passes(void) {
   start();
   run_until(4);
@@ -350,6 +394,7 @@ static void a_bad_setting_is_reported(void) {
   settings.max_speed_ppb = -1;
   steerer_SteererOrBadSetting made = steerer_Steerer_new(&settings, read_clock());
   EXPECT(made.kind == steerer_SteererOrBadSetting_failed && made.failed == steerer_BadSetting_max_speed);
+  EXPECT(start_daemon(&steerer, &settings, UNKNOWN_DOUBT) == BAD_SETTING);
 }
 
 #define RUN(test, seeds) run(#test, test, seeds)
@@ -391,6 +436,9 @@ int main(void) {
   RUN(one_bad_satellite_source_in_three_seldom_costs_the_drift, 3);
   RUN(a_drift_is_kept_for_an_hour_after_a_disturbance, 1);
   RUN(a_short_spell_of_a_poor_link_does_not_spoil_a_kept_drift, 50);
+  RUN(the_daemon_saves_every_ten_minutes_and_after_each_step, 10);
+  RUN(the_daemon_carries_on_after_a_power_cut_each_night, 50);
+  RUN(the_daemon_starts_afresh_if_the_save_is_refused, 1);
   RUN(a_year_passes, 1);
   RUN(the_most_sources_are_nearly_half_bad, 1);
   RUN(a_bad_setting_is_reported, 1);
