@@ -93,6 +93,12 @@ pub type Steerer { config: Config, timeline: Timeline, sources: List<Source>, es
   claim every method {
     withstands_one_bad_source(old @sources, @sources, @config.oscillator)
   }
+  // **A kept drift isn't traded for a rough one.**
+  claim every method {
+    if (old @estimate.drift).has_to_be_kept(@sources) {
+      @estimate.drift.rate == old @estimate.drift.rate and @estimate.drift.is_protected
+    }
+  }
   // The proofs about the uncertainty and the polls rely on these.
   claim @estimate.was_made_by(@timeline.uptime) and @timeline.speed <= @config.max_speed
   claim have_sound_histories(@sources, @config.oscillator)
@@ -129,6 +135,8 @@ export fn Steerer.new(settings: Settings, now: Int) -> Steerer fails BadSetting 
 }
 
 fn Steerer.starting(config: Config, now: Int, drift: Rate) -> Steerer {
+  proved require config.min_poll <= config.max_poll
+
   Steerer {
     config,
     timeline: Timeline { clock: now },
@@ -484,6 +492,8 @@ fn Steerer.advance_to(edit self, now: Int) {
 
 // Returns bytes for the daemon to store, and to give to `restore` when it next starts.
 export fn Steerer.save(self, now: Int) -> List<u8> {
+  claim Save.from_bytes(result) is some(save) and @is_held_by(save, now)
+
   Save.new(@config.oscillator, @timeline.advanced_to(now), @sources, @estimate).to_bytes()
 }
 
@@ -493,6 +503,16 @@ pub data Restored { steerer: Steerer, kept: Kept }
 // that it had then. As after `new`, the clock has to run unadjusted until the first advice.
 export fn Steerer.restore(settings: Settings, stored: [u8], now: Int, doubt: Doubt) -> Restored
     fails Refusal {
+  claim succeeds
+    == (settings.are_in_range() and not doubt.is_negative() and Save.from_bytes(stored) is not none)
+  claim if succeeds { result.steerer.has_just_started(settings, now) }
+  claim if succeeds {
+    Save.from_bytes(stored) is some(save) and match result.kept {
+      :everything => result.steerer.has_resumed(save, doubt)
+      :only_drift => result.steerer.has_only_drift_of(save)
+    }
+  }
+
   config = settings.checked() catch bad { fail :bad_setting(bad) }
   if doubt.is_negative() { fail :negative_doubt }
   save = Save.from_bytes(stored) else fail :not_a_save
@@ -507,7 +527,7 @@ export fn Steerer.restore(settings: Settings, stored: [u8], now: Int, doubt: Dou
 
 // Returns none unless everything in the save can be kept.
 fn Steerer.resuming(config: Config, save: Save, now: Int, doubt: Doubt) -> Steerer? {
-  proved require not doubt.is_negative()
+  proved require not doubt.is_negative() and config.min_poll <= config.max_poll
 
   if save.sources.size != config.source_count or save.oscillator != config.oscillator {
     return none
@@ -516,7 +536,13 @@ fn Steerer.resuming(config: Config, save: Save, now: Int, doubt: Doubt) -> Steer
   saved = try save.timeline
   gap = try doubt.gap(saved.clock, now)
   var sources = List<Source>()
-  for source in save.sources { sources.push(try source.restored(gap)) }
+  for index, source in save.sources {
+    invariant sources.size == index
+      and every at in 0..index { sources[at].is_restored_from(save.sources[at], gap) }
+
+    sources.push(try source.restored(gap))
+  }
+
   Steerer {
     config,
     timeline: Timeline { clock: now, uptime: saved.uptime },

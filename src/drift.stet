@@ -27,7 +27,12 @@ pub Drift is Bytes
 pub fn Drift.new(carried: Rate) -> Drift { Drift { rate: carried, carried } }
 
 // A rate of 0 is what there is before anything's been learned, so any guess is better.
-pub fn Drift.protected(self) -> Drift { Drift { ..self, is_protected: @rate != 0 } }
+pub fn Drift.protected(self) -> Drift {
+  claim result.rate == @rate and result.carried == @carried and identical(result.guesses, @guesses)
+  claim result.is_protected == (@rate != 0)
+
+  Drift { ..self, is_protected: @rate != 0 }
+}
 
 pub fn Drift.rests_on_outvoted(self, sources: [Source]) -> Bool {
   claim result == any index, source in sources {
@@ -39,6 +44,20 @@ pub fn Drift.rests_on_outvoted(self, sources: [Source]) -> Bool {
   }
 
   false
+}
+
+// It was kept over a disturbance or a restart, it needn't be dropped, and no believed source has
+// replies an hour apart since then.
+pub spec fn Drift.has_to_be_kept(self, sources: [Source]) -> Bool {
+  @is_protected and @rate != 0 and not @rests_on_outvoted(sources) and every source in sources {
+    source.standing is not :believed or not has_answered_for_an_hour(source)
+  }
+}
+
+spec fn has_answered_for_an_hour(source: Source) -> Bool {
+  source.history is some(history)
+    and not history.is_restored
+    and history.summary.at - history.first_reply >= 3600 * second
 }
 
 // Sources that are out of reach have only old news, so they count only if the rate can't be kept,
@@ -55,12 +74,10 @@ pub fn Drift.revised(self, sources: [Source], oscillator: Oscillator) -> Drift {
   }
 
   // **A kept drift isn't traded for a rough one,** though it can still be dropped.
+  claim if @has_to_be_kept(sources) { identical(result, self) }
   claim if @is_protected and not @rests_on_outvoted(sources) and not identical(result, self) {
     result.guesses.any(guess => guess is not none) and every index, guess in result.guesses {
-      guess is none
-        or (sources.get(index)?.history is some(history)
-          and not history.is_restored
-          and history.summary.at - history.first_reply >= 3600 * second)
+      guess is none or (index < sources.size and has_answered_for_an_hour(sources[index]))
     }
   }
 

@@ -57,8 +57,26 @@ pub fn Estimate.after_disturbance(self) -> Estimate {
   Estimate.new(@drift.rate)
 }
 
+// The same sources have a part in it, the fix has moved with the clock, and its margin has gained
+// the doubt.
+pub spec fn Estimate.is_restored_from(self, saved: Estimate, gap: Gap) -> Bool {
+  identical(@drift, saved.drift.protected())
+    and @aimed_by == saved.aimed_by
+    and if saved.fix is some(before) {
+      @fix is some(fix)
+        and fix.at == before.at
+        and fix.offset == before.offset + gap.span
+        and fix.margin == before.margin + gap.doubt
+        and fix.drift_margin == before.drift_margin
+    } else {
+      @fix is none
+    }
+}
+
 // Returns none if the fix no longer fits.
 pub fn Estimate.restored(self, gap: Gap) -> Estimate? {
+  claim if result is some(estimate) { estimate.is_restored_from(self, gap) }
+
   var estimate = Estimate { ..self, drift: @drift.protected() }
   if @fix is some(fix) {
     margin = fix.margin + gap.doubt
@@ -173,6 +191,7 @@ pub fn Estimate.revised(
   oscillator: Oscillator,
 ) -> Estimate {
   claim not result.rests_on_outvoted(sources)
+  claim if @drift.has_to_be_kept(sources) { identical(result.drift, @drift) }
   claim if believes_only_answerers(sources) { result.follows_believed(sources) }
   claim if not sources.any(source => source.standing is :believed) {
     result.aim(timeline.uptime) == timeline.clock

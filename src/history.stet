@@ -84,9 +84,19 @@ pub fn History.with_sample(self, newest: Sample, oscillator: Oscillator) -> Hist
   }
 }
 
+pub spec fn History.is_widened_from(self, saved: History, gap: Gap) -> Bool {
+  @is_restored
+    and @drift == saved.drift
+    and @summary.at == saved.summary.at
+    and @summary.low == saved.summary.low + gap.span - gap.doubt
+    and @summary.high == saved.summary.high + gap.span + gap.doubt
+}
+
 // The doubt is the same for every sample, so it says nothing about the drift between them. That's
 // why just the summary widens. Returns none if the offsets no longer fit.
 pub fn History.restored(self, gap: Gap) -> History? {
+  claim if result is some(history) { history.is_widened_from(self, gap) }
+
   var samples = copy @samples
   for edit sample in samples { sample = try sample.moved(Gap { ..gap, doubt: 0 }) }
   History { ..self, samples, summary: try @summary.moved(gap), is_restored: true }

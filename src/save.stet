@@ -44,7 +44,11 @@ pub fn Save.new(
   Save { oscillator, timeline, sources, estimate }
 }
 
-pub fn Save.to_bytes(self) -> List<u8> { envelope.wrap(bytes.encode(self)) }
+pub fn Save.to_bytes(self) -> List<u8> {
+  claim Save.from_bytes(result) is some(save) and identical(save, self)
+
+  envelope.wrap(bytes.encode(self))
+}
 
 pub fn Save.from_bytes(stored: [u8]) -> Save? {
   bytes.try_decode<Save>(try envelope.unwrap(stored))

@@ -100,8 +100,23 @@ pub fn Source.is_reachable(self) -> Bool { @unanswered < 4 and not @is_restored(
 
 fn Source.is_restored(self) -> Bool { @history is some(history) and history.is_restored }
 
+// It has the same standing and a wider range. It's out of reach, and barred if it's outvoted.
+pub spec fn Source.is_restored_from(self, saved: Source, gap: Gap) -> Bool {
+  @standing == saved.standing
+    and @is_barred == (saved.standing is :outvoted)
+    and @pending is none
+    and @last_asked is none
+    and if saved.history is some(before) {
+      @history is some(history) and history.is_widened_from(before, gap) and not @is_reachable()
+    } else {
+      @history is none
+    }
+}
+
 // Returns none if its offsets no longer fit.
 pub fn Source.restored(self, gap: Gap) -> Source? {
+  claim if result is some(source) { source.is_restored_from(self, gap) }
+
   // An outvoted source is barred, or the doubt alone could widen the ranges until it agreed.
   var source = Source {
     standing: @standing,

@@ -98,3 +98,36 @@ spec fn Steerer.has_revised(self, before: Estimate) -> Bool {
     @estimate.steers_like(before.revised(@sources, majority, @timeline, @config.oscillator))
   }
 }
+
+spec fn Steerer.is_held_by(self, save: Save, now: Int) -> Bool {
+  save.oscillator == @config.oscillator
+    and save.timeline == @timeline.advanced_to(now)
+    and identical(save.sources, @sources)
+    and identical(save.estimate, @estimate)
+}
+
+// The settings apply, the clock is unadjusted, no request is open, and every source is due.
+spec fn Steerer.has_just_started(self, settings: Settings, now: Int) -> Bool {
+  @config.is_from(settings)
+    and @timeline == Timeline { clock: now, uptime: @timeline.uptime }
+    and every source in @sources { source.pending is none and source.last_asked is none }
+}
+
+// It's as after a disturbance, unless the drift is beyond the limit.
+spec fn Steerer.has_only_drift_of(self, save: Save) -> Bool {
+  is_allowed = save.estimate.drift.rate.abs() <= @config.oscillator.max_drift
+  identical(@estimate, if is_allowed { save.estimate.after_disturbance() } else { Estimate.new(0) })
+    and every source in @sources { source.history is none and source.standing is :unconfirmed }
+}
+
+// Nothing rules out keeping everything, and it's all been kept.
+spec fn Steerer.has_resumed(self, save: Save, doubt: Doubt) -> Bool {
+  not doubt.is_negative()
+    and save.timeline is some(saved)
+    and doubt.gap(saved.clock, @timeline.clock) is some(gap)
+    and @config.oscillator == save.oscillator
+    and @timeline.uptime == saved.uptime
+    and @estimate.is_restored_from(save.estimate, gap)
+    and @sources.size == save.sources.size
+    and every index, source in @sources { source.is_restored_from(save.sources[index], gap) }
+}

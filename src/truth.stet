@@ -38,6 +38,21 @@ pub spec fn Truth.drifts_between(self, low: Int, high: Int) -> Bool {
   low <= @least_drift <= @most_drift <= high
 }
 
+// A restart moves every offset by the same amount, since no uptime passes in it. Before the save,
+// the moved truth is only make-believe, and after it, so is the first.
+pub spec fn Truth.is_moved_from(self, before: Truth, by: Int) -> Bool {
+  @least_drift == before.least_drift
+    and @most_drift == before.most_drift
+    and every at: Uptime { @offset(at) == before.offset(at) + by }
+}
+
+pub spec fn Truth.moved(self, by: Int) -> Truth {
+  claim result.is_moved_from(self, by)
+  claim if @keeps_to_its_drifts() { result.keeps_to_its_drifts() }
+
+  Truth { ..self, offsets: range_list(0, 1 << 63).map(at => (@offsets.get(at) else 0) + by) }
+}
+
 // How far the offset can move, forward or backward in time.
 pub proof fn drift_limits_change(truth: Truth, from: Uptime, to: Uptime, low: Int, high: Int) {
   require truth.keeps_to_its_drifts(), truth.drifts_between(low, high)

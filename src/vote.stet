@@ -289,6 +289,16 @@ fn has_believed(sources: [Source]) -> Bool { sources.any(source => source.standi
 // doesn't leave nobody believed, those that agree now needn't wait for new replies. In an outage
 // they still must, since old ranges are wide enough to agree with anything.
 fn clear_as_last_resort(edit sources: List<Source>, majority: Majority, now: Uptime) {
+  claim sources.size == old sources.size and every index, source in sources {
+    spec before = (old sources)[index]
+    source
+      == if most_are_answering(old sources) and agreeing_reply(before, majority, now) is not none {
+        Source { ..before, is_barred: false, standing: :believed }
+      } else {
+        before
+      }
+  }
+
   in_reach = sources.count(source => source.history is not none and source.is_reachable())
   if in_reach < majority_of(sources.size) { return }
 
