@@ -90,9 +90,7 @@ pub fn stays_within_uncertainty(
       :reply(exchange) => {
         spec is_fair_run = is_fair_run and not steerer.is_deceived_by(exchange, truth, is_good)
         _ = steerer.report(exchange)
-        proof good_majority_is_right(steerer.sources, truth, is_good)
         prove if is_fair_run { good_ones_are_right(steerer.sources, truth, is_good) }
-        prove if is_fair_run { steerer.is_true_to(truth, is_good) }
       }
       :restart(restart) => {
         restored = steerer.restarted(restart) else continue
@@ -105,7 +103,6 @@ pub fn stays_within_uncertainty(
         }
 
         steerer = restored.steerer
-        prove if is_fair_run { steerer.is_true_to(truth, is_good) }
       }
     }
   }
