@@ -212,6 +212,15 @@ export fn Steerer.report(edit self, exchange: Exchange) -> Receipt {
       )
   }
 
+  // Its first since a start, a disturbance or a restore is its only one, and its hour begins there.
+  claim if result is :accepted and @sources[exchange.source].history is some(history) {
+    if (old @sources)[exchange.source].history is some(before) and not before.is_restored {
+      history.first_reply == before.first_reply
+    } else {
+      history.samples.size == 1 and history.first_reply == history.summary.at
+    }
+  }
+
   // **Majority.** No source that disagrees with one is believed, and one that agrees is.
   claim if result is :accepted { believes_no_dissenter(@sources, @timeline.uptime) }
   claim if result is :accepted {

@@ -51,5 +51,7 @@ pub fn Save.to_bytes(self) -> List<u8> {
 }
 
 pub fn Save.from_bytes(stored: [u8]) -> Save? {
+  claim if envelope.unwrap(stored) is none { result is none }
+
   bytes.try_decode<Save>(try envelope.unwrap(stored))
 }
