@@ -493,6 +493,19 @@ static void a_receiver_that_is_outvoted_after_a_night_off_loses_its_rate(void) {
   }
 }
 
+static void a_false_doubt_gets_a_good_receiver_outvoted_until_the_link_is_back(void) {
+  camp_with_a_night_off();
+  camp.outage.to = 36;
+  start();
+  run_and_save_at_nightfall();
+  EXPECT(restart(steerer_known_doubt(0, 0)) == KEPT_EVERYTHING);
+
+  while (camp_hours() < 36) keep_time(&steerer);
+  EXPECT(standing(3) == steerer_Standing_outvoted && clock_error() > uncertainty_ns());
+  while (camp_hours() < 38) keep_time(&steerer);
+  EXPECT(standing(3) == steerer_Standing_believed && run_until(40) <= 5);
+}
+
 // Restores the stored save in place of the steerer, and takes its first advice.
 static steerer_Kept restore_with(steerer_Settings changed, int64_t now, int64_t doubt_ns) {
   steerer_Doubt doubt = steerer_known_doubt(doubt_ns, 0);
@@ -635,7 +648,7 @@ static void run(const char *name, void (*test)(void), int seeds) {
 }
 
 int main(int argc, char **argv) {
-  if (argc > 1 && strcmp(argv[1], "slow") == 0) {
+  if (argc > 1 && strcmp(argv[1], "largest") == 0) {
     RUN(the_largest_save_is_made_and_restored_in_under_a_second, 1);
     return 0;
   }
@@ -673,6 +686,7 @@ int main(int argc, char **argv) {
   RUN(with_no_save_nobody_is_believed_and_the_clock_loses_its_drift, 1);
   RUN(a_barred_receiver_stays_outvoted_after_a_night_off, 1);
   RUN(a_receiver_that_is_outvoted_after_a_night_off_loses_its_rate, 1);
+  RUN(a_false_doubt_gets_a_good_receiver_outvoted_until_the_link_is_back, 1);
   RUN(one_change_decides_what_a_restore_keeps, 1);
   RUN(a_damaged_save_is_refused, 1);
   RUN(a_year_passes, 1);
