@@ -79,15 +79,12 @@
 - A clock reading that's earlier than the last one counts as a disturbance. If the clock is set in
   any other way without `clock_was_disturbed`, the uncertainty is wrong until most sources reply. If
   it's set by less than a round trip, the old samples still count, and that can take hours longer.
-- A restore that keeps only the drift counts as a disturbance, and a drift beyond the new limit becomes
-  0. That's what happens if the doubt is unknown or over 24 hours, the reading is earlier than the
-  save's, or the number of sources, the drift limit or the wander has changed.
-- It also happens if the save's own reading showed a disturbance, or if the saved times no longer fit
-  in their numbers, which takes centuries between the readings or of doubt.
-- Any other restore keeps everything, and isn't a disturbance. Each range and the uncertainty widen by
-  the doubt. The drift can still be dropped, and the saved samples can then give a new one.
+- Besides the cases in README.md, a restore keeps only the drift if the save's own reading showed a
+  disturbance, or if the saved times no longer fit in their numbers, which takes centuries between the
+  readings or of doubt.
+- A restore that keeps everything isn't a disturbance, so the carried drift stays as it was. If the
+  drift is dropped later, the saved samples can give a new one.
 - After such a restore no request is open, every source is due, and polling starts over. A source is
   out of reach until its first accepted reply, which replaces its saved samples.
 - If a restore has several faults, it names a bad setting first, then a negative doubt, then the bytes.
-- The small daemon saves on its first turn, every ten minutes, and after each step. It starts afresh
-  if there's no save, or if the restore is refused for any reason but a bad setting.
+- The small daemon starts afresh on a negative doubt too, and its first save replaces the stored one.
