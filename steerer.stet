@@ -372,6 +372,12 @@ export fn Steerer.steer(edit self, now: Int, survey: Survey) -> Advice {
 
   @advance_to(now)
   @vote_if_due()
+  spec voters = @sources
+  prove every truth: Truth {
+    if truth.keeps_to(@config.oscillator) and most_are_right(voters, truth) {
+      identical(@estimate, old @estimate) or @estimate.holds(truth)
+    }
+  }
 
   var step = 0, behind: i128 = 0
   if @estimate.clock_error(@timeline) is some(error) {
@@ -380,6 +386,13 @@ export fn Steerer.steer(edit self, now: Int, survey: Survey) -> Advice {
   }
 
   if step != 0 { @step_to(now + step) }
+
+  // A step leaves the samples alone. Without this, the proof takes a long search.
+  prove every truth: Truth {
+    @sources.count(source => source.is_right(truth))
+      == voters.count(source => source.is_right(truth))
+  }
+
   @timeline.speed = choose_speed(behind, @estimate.drift.rate, @config.max_speed)
 
   // A slew has to be ended, or it would overshoot.
