@@ -1,9 +1,11 @@
 # Notes
 
 ## Open questions about the spec
-1. Should a restore bar a source that was outvoted at the save, but not barred? For now it does.
-   Otherwise the doubt alone could widen the ranges until it agreed, and it would steer, against rule
-   10. The cost is that a right source in that state stays outvoted until most sources answer again.
+1. When the link comes up, are a source's unanswered requests forgotten for its *reach* too? For now
+   they're only forgotten for its polling, so a source that's out of reach stays so until it replies.
+   Otherwise the call alone would put long-silent sources back in reach, and their old, wide ranges
+   could clear a barred source in an outage, against rule 9. The cost is that after a call that no
+   replies follow, a source that was in reach is out of it in about a minute, and not an hour.
 
 ## Rules that must always hold
 1. The clock is never stepped while a survey is recording.
@@ -24,6 +26,9 @@
 9. A barred source is only cleared while it and most of the sources are in reach.
 10. A restore that keeps everything clears no barred source, and never lets an outvoted one steer, by
     its time or its rate.
+11. However often the daemon says that the link is up, that never gets a source asked twice within the
+    shortest poll.
+12. A daemon that never says that the link is up gets the same answers as before there was such a call.
 
 ## Other rules
 - A majority is more than half of the configured sources, and not of those that have answered. So a
@@ -43,8 +48,12 @@
 - A source is asked every `min_poll_ns` at first. That doubles for each 8 samples that are kept, or
   each 2 requests in a row that go unanswered, whichever gives more, up to `max_poll_ns`. An outvoted
   source is asked every `max_poll_ns`. No source is ever given up for good.
-- A source is out of reach from the fourth request after its last reply. It keeps its vote, with a
-  range that widens, so one believed source can go on steering while the others are cut off.
+- Once the link is said to be up, only the requests since then count toward a source's polling,
+  whatever its samples or its standing. Its next accepted reply ends that, even if it answers a request
+  from before the call. So does a disturbance or a restart, and a save holds nothing of it.
+- A source is out of reach from the fourth request after its last reply, whether or not the link has
+  come up in between. It keeps its vote, with a range that widens, so one believed source can go on
+  steering while the others are cut off.
 - If every believed source is out of reach when the vote changes, the clock is left where it is,
   unless their old ranges rule its time out.
 - A vote is held on each accepted reply. Once the clock has an aim, `steer` holds one too if the ranges
@@ -59,6 +68,8 @@
   usual longest poll.
 - A vote in `steer`, or on a barred source's reply, bars nobody new. A source that loses only those is
   believed again as soon as it agrees, unless a restore has barred it.
+- A restore bars every source that was outvoted at the save, so even a right one stays outvoted until
+  most sources answer again.
 - While no majority overlaps, the clock follows the last estimate. If a vote then outvotes the sources
   that gave it and still leaves nobody believed, the estimate goes with them. The clock is left where
   it is, even if it's certain to be wrong, until some source is believed again.
