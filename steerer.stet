@@ -16,8 +16,8 @@ import ./src/sample { Answer, Sample, measure }
 import ./src/save { Kept, Refusal, Save }
 import ./src/settings { BadSetting, Config, Settings }
 import ./src/source {
-  Request, Source, Standing, believes_only_answerers, have_sound_histories, most_are_right,
-  who_is_believed,
+  Request, Source, Standing, Unanswered, believes_only_answerers, have_sound_histories,
+  most_are_right, one_more, who_is_believed,
 }
 import ./src/timeline { Timeline }
 import ./src/truth { Truth }
@@ -80,8 +80,15 @@ pub data Advice {
 //
 // A release's header lists the claims on `every method` as not proved. They are proved, on each
 // method in turn, and a release fails if one is broken.
-pub type Steerer { config: Config, timeline: Timeline, sources: List<Source>, estimate: Estimate }
-  where sources.size == config.source_count
+pub type Steerer {
+  config: Config,
+  timeline: Timeline,
+  sources: List<Source>,
+  estimate: Estimate,
+  // For each source that hasn't replied since the link came up, how often it's been asked since.
+  // It's kept apart from the sources, since it has no part in a vote or a save.
+  since_link_up: List<Unanswered?>,
+} where sources.size == config.source_count and since_link_up.size == config.source_count
   claim every method { @config == old @config }
   // **No time or drift from an outvoted source.**
   claim not @estimate.rests_on_outvoted(@sources)
@@ -142,6 +149,7 @@ fn Steerer.starting(config: Config, now: Int, drift: Rate) -> Steerer {
     timeline: Timeline { clock: now },
     sources: List.filled(config.source_count, Source {}),
     estimate: Estimate.new(drift),
+    since_link_up: List.filled(config.source_count, none),
   }
 }
 
@@ -188,9 +196,31 @@ export fn Steerer.next_request(edit self, now: Int) -> Int? {
   }
 
   @advance_to(now)
-  index = try @sources.find_where(source => source.wait(@timeline.uptime, @config) == 0)
+  index = try @first_due()
   @sources[index].ask(Request { clock: now, uptime: @timeline.uptime })
+  @since_link_up[index] = @since_link_up[index].map(one_more)
   index
+}
+
+fn Steerer.first_due(self) -> Size? {
+  for index in 0..@sources.size {
+    if @wait_for(index) == 0 { return index }
+  }
+
+  none
+}
+
+fn Steerer.wait_for(self, source: Size) -> Uptime {
+  require source < @sources.size
+
+  @sources[source].wait(@timeline.uptime, @config, @since_link_up[source])
+}
+
+// Call this when the link comes up, and then call `next_request` and `steer`. Each source is due as
+// soon as the shortest poll allows, and is polled as a new one is until its next accepted reply.
+export fn Steerer.link_came_up(edit self) {
+  // Only a reply brings a source back in reach. If this did, old ranges could clear a barred one.
+  @since_link_up = List.filled(@config.source_count, some(0))
 }
 
 // Takes in a reply, whose fields may hold anything. Unless it's accepted, nothing changes.
@@ -290,6 +320,7 @@ fn Steerer.take_in(edit self, replier: Size, sample: Sample) {
   require replier < @sources.size
 
   @sources[replier].record(sample, @config.oscillator)
+  @since_link_up[replier] = none
   were_believed = who_is_believed(@sources)
 
   // In an outage, a bad source could otherwise bar the good ones in turn, by overlapping each
@@ -448,8 +479,7 @@ fn Steerer.step_to(edit self, clock: Int) {
 }
 
 fn Steerer.time_to_next_poll(self) -> Uptime {
-  @sources.map(source => source.wait(@timeline.uptime, @config)).min()
-    else panic("there's a source")
+  List.filled_by(@sources.size, source => @wait_for(source)).min() else panic("there's a source")
 }
 
 // Returns none if no majority has agreed since the start or the last disturbance, or if the
@@ -503,6 +533,7 @@ export fn Steerer.clock_was_disturbed(edit self, now: Int) {
   @timeline = Timeline { clock: now, speed: @timeline.speed }
   @sources = List.filled(@config.source_count, Source {})
   @estimate = @estimate.after_disturbance()
+  @since_link_up = List.filled(@config.source_count, none)
 }
 
 fn Steerer.advance_to(edit self, now: Int) {
@@ -570,5 +601,6 @@ fn Steerer.resuming(config: Config, save: Save, now: Int, doubt: Doubt) -> Steer
     timeline: Timeline { clock: now, uptime: saved.uptime },
     sources,
     estimate: try save.estimate.restored(gap),
+    since_link_up: List.filled(config.source_count, none),
   }
 }

@@ -13,7 +13,9 @@ pub data Request { clock: Int, uptime: Uptime }
 // Counting further would change nothing, since no interval can be doubled this often.
 const max_unanswered = 128
 
-type Unanswered = Int where 0 <= it <= max_unanswered
+pub type Unanswered = Int where 0 <= it <= max_unanswered
+
+pub fn one_more(count: Unanswered) -> Unanswered { min(count + 1, max_unanswered) }
 
 // The interval doubles each time that a source has given this many more samples, or has left this
 // many more requests unanswered.
@@ -131,7 +133,7 @@ pub fn Source.restored(self, gap: Gap) -> Source? {
 pub fn Source.ask(edit self, request: Request) {
   @pending = request
   @last_asked = request.uptime
-  @unanswered = min(@unanswered + 1, max_unanswered)
+  @unanswered = one_more(@unanswered)
 }
 
 pub fn Source.record(edit self, sample: Sample, oscillator: Oscillator) {
@@ -144,20 +146,23 @@ pub fn Source.record(edit self, sample: Sample, oscillator: Oscillator) {
 }
 
 // Returns how long it is until the source should be asked, which is 0 if it's due.
-pub fn Source.wait(self, now: Uptime, config: Config) -> Uptime {
+// `since_link_up` counts its requests since the link came up, unless it has replied since then.
+pub fn Source.wait(self, now: Uptime, config: Config, since_link_up: Unanswered?) -> Uptime {
   asked = @last_asked else return 0
-  interval = @poll_interval(config)
+  interval = @poll_interval(config, since_link_up)
   interval - (now - asked).clamp(0, interval)
 }
 
 // To spare the link, a source is asked less often as it gets better known, and while it's outvoted
 // or silent. The last also gives a very slow reply time to arrive before its request is replaced.
-fn Source.poll_interval(self, config: Config) -> Uptime {
+fn Source.poll_interval(self, config: Config, since_link_up: Unanswered?) -> Uptime {
   claim min(config.min_poll, config.max_poll) <= result <= config.max_poll
 
-  if @standing is :outvoted { return config.max_poll }
+  has_clean_slate = since_link_up is not none
+  if @standing is :outvoted and not has_clean_slate { return config.max_poll }
 
-  sample_count = if @is_restored() { 0 } else { @history?.samples.size else 0 }
-  doublings = max(sample_count / samples_per_doubling, (@unanswered - 1) / misses_per_doubling)
+  sample_count = if has_clean_slate or @is_restored() { 0 } else { @history?.samples.size else 0 }
+  unanswered = since_link_up else @unanswered
+  doublings = max(sample_count / samples_per_doubling, (unanswered - 1) / misses_per_doubling)
   Uptime(min(i128(config.min_poll) << doublings, config.max_poll))
 }
