@@ -101,12 +101,13 @@ static void deliver(int64_t arrives, steerer_Exchange exchange) {
 void send_request(int64_t index, int64_t now) {
   const Source *source = &camp->sources[index];
   record.requests++;
+  record.asked_at_hour[index] = camp_hours();
   if (camp_hours() < source->silent_until_hour) return;
 
   double up_ms = source->up_ms + random_delay(source->queue_ms);
   double down_ms = source->down_ms + random_delay(source->queue_ms);
   if (!source->is_in_camp) {
-    if (is_during(camp->outage) || random_fraction() < camp->loss) return;
+    if ((is_during(camp->outage) && !is_during(camp->connection)) || random_fraction() < camp->loss) return;
     if (fmod(camp_hours(), 24) >= 19) up_ms += random_delay(camp->upload_queue_ms);
   }
 
@@ -127,26 +128,33 @@ static void pass_time(int64_t span) {
   true_time += span;
 }
 
-bool wait_for_reply(int64_t deadline, steerer_Exchange *reply) {
+Event wait_for_event(int64_t deadline, steerer_Exchange *reply) {
   Packet *next = NULL;
   for (Packet *packet = packets; packet < packets + packet_count; packet++) {
     if (!next || packet->arrives < next->arrives) next = packet;
   }
 
   while (!next || next->arrives > true_time) {
+    int64_t until_connection = time_at(camp->connection.from) - true_time;
+    if (camp->connection.to > 0 && until_connection <= 0 && !record.knows_of_connection) {
+      record.knows_of_connection = true;
+      return LINK_CAME_UP;
+    }
+
     int64_t span = deadline - read_clock();
-    if (span <= 0) return false;
+    if (span <= 0) return DEADLINE_PASSED;
     if (span > 10 * SECOND) span = 10 * SECOND;
     if (next && span > next->arrives - true_time) span = next->arrives - true_time;
+    if (0 < until_connection && until_connection < span) span = until_connection;
 
     int64_t until_night = time_at(camp->night.from) - true_time;
     bool is_nightfall = 0 < until_night && until_night <= span;
     pass_time(is_nightfall ? until_night : span);
-    if (is_nightfall) return false;
+    if (is_nightfall) return DEADLINE_PASSED;
   }
 
   *reply = next->exchange;
   reply->reply_received = read_clock();
   *next = packets[--packet_count];
-  return true;
+  return REPLY_ARRIVED;
 }

@@ -26,13 +26,20 @@ typedef struct {
   double loss, duplication;          // The chances for each exchange.
   double upload_queue_ms;            // The mean extra delay on the way out, every evening.
   Hours outage, survey;
+  Hours connection;                  // The link works despite the outage. The daemon is told when this begins.
   Hours night;                       // The computer is off. Any wait ends when this begins.
   double night_gain_ms;              // How much further ahead the clock then comes up.
   uint64_t seed;
 } Camp;
 
 // What the daemon has done since the camp was opened.
-typedef struct { int steps, steps_in_survey, requests, saves; int64_t top_speed_ppb; double saved_at_hour; } Record;
+typedef struct {
+  int steps, steps_in_survey, requests, saves;
+  int64_t top_speed_ppb;
+  double saved_at_hour, asked_at_hour[steerer_max_sources];
+  bool knows_of_connection;
+} Record;
+
 extern Record record;
 
 // Three servers behind a poor satellite link, and a fourth that's two seconds out.

@@ -58,6 +58,11 @@ steerer_Advice keep_time(steerer_Steerer *steerer) {
 
   int64_t deadline = advice.wake_at < next_save_at() ? advice.wake_at : next_save_at();
   steerer_Exchange reply;
-  if (wait_for_reply(deadline, &reply)) steerer_Steerer_report(steerer, &reply);
+  switch (wait_for_event(deadline, &reply)) {
+    case REPLY_ARRIVED: steerer_Steerer_report(steerer, &reply); break;
+    case LINK_CAME_UP: steerer_Steerer_link_came_up(steerer); break;
+    case DEADLINE_PASSED: break;
+  }
+
   return advice;
 }

@@ -10,8 +10,8 @@ typedef enum { BAD_SETTING, STARTED_AFRESH, KEPT_ONLY_DRIFT, KEPT_EVERYTHING } S
 // unless a setting is bad. README.md says how to choose the doubt.
 Start start_daemon(steerer_Steerer *steerer, const steerer_Settings *settings, steerer_Doubt doubt);
 
-// Asks the sources that are due, corrects the clock, saves if it's time to, and waits for a reply or
-// the next deadline. Returns the advice that it followed. Call it in a loop.
+// Asks the sources that are due, corrects the clock, saves if it's time to, and waits for a reply, the
+// link to come up or the next deadline. Returns the advice that it followed. Call it in a loop.
 steerer_Advice keep_time(steerer_Steerer *steerer);
 
 // keep_time does this every ten minutes, and after each step. Do it at a clean shutdown too.
@@ -36,8 +36,11 @@ bool is_survey_recording(void);
 // Sends an NTP request whose transmit timestamp is `now`.
 void send_request(int64_t source, int64_t now);
 
-// Returns true with the next reply, or false once the clock reads `deadline`.
-bool wait_for_reply(int64_t deadline, steerer_Exchange *reply);
+typedef enum { DEADLINE_PASSED, REPLY_ARRIVED, LINK_CAME_UP } Event;
+
+// Returns as soon as there's a reply, which it puts in `reply`, or the terminal connects, or the clock
+// reads `deadline`. Each connection is told once, even if it was made between two waits.
+Event wait_for_event(int64_t deadline, steerer_Exchange *reply);
 
 // Writes a new file, syncs it and renames it over the old one. If that fails, it has to remove the
 // old one, since the doubt only covers what the daemon does in ten minutes.

@@ -29,16 +29,21 @@ static void start(void) {
   EXPECT(start_daemon(&steerer, &settings, UNKNOWN_DOUBT) == STARTED_AFRESH);
 }
 
-// Checks the rules at every turn, and returns the clock's worst error in milliseconds.
+// Has the daemon go once round its loop, which may take no time, and checks the rules.
+static void take_turn(void) {
+  advice = keep_time(&steerer);
+  EXPECT(record.steps_in_survey == 0);
+  EXPECT(record.top_speed_ppb <= settings.max_speed_ppb);
+
+  steerer_AccuracyOrNone accuracy = steerer_Steerer_accuracy(&steerer, read_clock());
+  EXPECT(!accuracy.is_some || llabs(clock_error()) <= accuracy.value.uncertainty_ns);
+}
+
+// Returns the clock's worst error in milliseconds.
 static double run_until(double hour) {
   double worst_ms = 0;
   while (camp_hours() < hour) {
-    advice = keep_time(&steerer);
-    EXPECT(record.steps_in_survey == 0);
-    EXPECT(record.top_speed_ppb <= settings.max_speed_ppb);
-
-    steerer_AccuracyOrNone accuracy = steerer_Steerer_accuracy(&steerer, read_clock());
-    EXPECT(!accuracy.is_some || llabs(clock_error()) <= accuracy.value.uncertainty_ns);
+    take_turn();
     worst_ms = fmax(worst_ms, fabs((double)clock_error()) / MILLISECOND);
   }
 
@@ -602,6 +607,129 @@ static void the_largest_save_is_made_and_restored_in_under_a_second(void) {
   steerer_drop_U8List(&save);
 }
 
+#define MINUTE (1.0 / 60)
+
+// A night of no length ends the daemon's wait, before any other news.
+static void run_until_exactly(double hour) {
+  camp.night = (Hours){hour, hour};
+  run_until(hour - 1e-9);  // The camp rounds it to a nanosecond.
+}
+
+// The link is down from hour 24, and the terminal connects for so long at `hour`.
+static void camp_with_a_connection(double hour, double hours) {
+  steady_camp();
+  camp.outage = (Hours){24, INFINITY};
+  camp.connection = (Hours){hour, hour + hours};
+}
+
+static void run_until_the_daemon_is_told(void) {
+  while (!record.knows_of_connection) take_turn();
+  EXPECT(camp_hours() == camp.connection.from);
+  for (int source = 0; source < camp.source_count; source++) {
+    EXPECT((camp_hours() - record.asked_at_hour[source]) * 3600 > 16);
+  }
+}
+
+// Expects the source's next requests at just these seconds from the start of the connection.
+#define EXPECT_REQUESTS(source, ...) \
+  expect_requests(source, (int[]){__VA_ARGS__}, sizeof (int[]){__VA_ARGS__} / sizeof(int))
+
+static void expect_requests(int source, const int *seconds, int count) {
+  for (int request = 0; request < count; request++) {
+    double last = record.asked_at_hour[source];
+    while (record.asked_at_hour[source] == last) take_turn();
+    EXPECT(lround((record.asked_at_hour[source] - camp.connection.from) * 3600) == seconds[request]);
+  }
+}
+
+// These tests each watch one source, and are run once for each.
+static int watched_source(void) { return camp.seed - 1; }
+
+static void run_with_a_colder_second_day(void) {
+  camp.survey = (Hours){0, INFINITY};
+  start();
+  run_until_exactly(24);
+  camp.slow_by_ppm = 42;
+}
+
+static void ten_minutes_of_the_link_set_the_clock_right(void) {
+  int source = watched_source();
+  camp_with_a_connection(48, 10 * MINUTE);
+  run_with_a_colder_second_day();
+  run_until_exactly(48);
+  steerer_Accuracy before = steerer_Steerer_accuracy(&steerer, read_clock()).value;
+  EXPECT(llabs(clock_error() + 430 * MILLISECOND) < 10 * MILLISECOND);
+  EXPECT(llabs(before.uncertainty_ns - 2 * SECOND) < 200 * MILLISECOND);
+
+  run_until_the_daemon_is_told();
+  steerer_Accuracy after = steerer_Steerer_accuracy(&steerer, read_clock()).value;
+  EXPECT(after.offset_ns == before.offset_ns && after.uncertainty_ns == before.uncertainty_ns);
+
+  EXPECT_REQUESTS(source, 0, 1024);
+  run_until_exactly(48.5);
+  EXPECT(llabs(clock_error()) <= 50 * MILLISECOND && uncertainty_ns() < 400 * MILLISECOND);
+}
+
+static void sources_that_stay_silent_are_asked_less_and_less_often(void) {
+  int source = watched_source();
+  camp_with_a_connection(48, 0);
+  start();
+  run_until_the_daemon_is_told();
+  EXPECT_REQUESTS(source, 0, 16, 32, 64, 96, 160, 224, 352, 480, 736, 992, 1504, 2016, 3040, 4064);
+}
+
+static void only_a_source_whose_requests_are_lost_is_asked_again_soon(void) {
+  int source = watched_source();
+  camp_with_a_connection(48, INFINITY);
+  start();
+  run_until_the_daemon_is_told();
+  camp.sources[1].silent_until_hour = 48 + 0.4 * MINUTE;
+  if (source == 1) EXPECT_REQUESTS(source, 0, 16, 32, 1056);
+  else EXPECT_REQUESTS(source, 0, 1024);
+}
+
+// The link never fails, and the daemon is told at hour 24 that it's up. Source 3 is 2 s ahead.
+static void camp_with_a_bad_source_and_a_connection(void) {
+  steady_camp();
+  camp.source_count = 4;
+  camp.sources[3] = (Source){.up_ms = 300, .down_ms = 300, .wrong_by_ms = 2000};
+  camp.connection = (Hours){24, INFINITY};
+}
+
+static void an_outvoted_source_is_asked_at_once_too(void) {
+  int source = watched_source();
+  camp_with_a_bad_source_and_a_connection();
+  start();
+  run_until_the_daemon_is_told();
+  EXPECT_REQUESTS(source, 0, 1024);
+}
+
+static void an_outvoted_source_stays_outvoted_when_the_link_comes_up(void) {
+  camp_with_a_bad_source_and_a_connection();
+  start();
+  run_until(1);
+  while (camp_hours() < 26) {
+    take_turn();
+    EXPECT(standing(3) == steerer_Standing_outvoted);
+  }
+}
+
+static void ten_minutes_of_a_poor_link_nearly_always_bring_the_uncertainty_down(void) {
+  int runs = 300, missed = 0;
+  for (int seed = 1; seed <= runs; seed++) {
+    if (seed > 1) steerer_drop_Steerer(&steerer);
+    camp_with_a_connection(48 + (double)seed / runs, 10 * MINUTE);
+    for (int source = 0; source < 3; source++) camp.sources[source].queue_ms = 30;
+    camp.loss = 0.2;
+    camp.seed = seed;
+    run_with_a_colder_second_day();
+    run_until_exactly(camp.connection.from + 0.5);
+    missed += uncertainty_ns() >= 600 * MILLISECOND;
+  }
+
+  EXPECT(100 * missed <= runs);
+}
+
 static void a_year_passes(void) {
   start();
   run_until(4);
@@ -689,6 +817,12 @@ int main(int argc, char **argv) {
   RUN(a_false_doubt_gets_a_good_receiver_outvoted_until_the_link_is_back, 1);
   RUN(one_change_decides_what_a_restore_keeps, 1);
   RUN(a_damaged_save_is_refused, 1);
+  RUN(ten_minutes_of_the_link_set_the_clock_right, 3);
+  RUN(sources_that_stay_silent_are_asked_less_and_less_often, 3);
+  RUN(only_a_source_whose_requests_are_lost_is_asked_again_soon, 3);
+  RUN(an_outvoted_source_is_asked_at_once_too, 4);
+  RUN(an_outvoted_source_stays_outvoted_when_the_link_comes_up, 1);
+  RUN(ten_minutes_of_a_poor_link_nearly_always_bring_the_uncertainty_down, 1);
   RUN(a_year_passes, 1);
   RUN(the_most_sources_are_nearly_half_bad, 1);
   RUN(a_bad_setting_is_reported, 1);
