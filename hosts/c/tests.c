@@ -714,6 +714,24 @@ static void an_outvoted_source_stays_outvoted_when_the_link_comes_up(void) {
   }
 }
 
+// A restore goes by nothing of the steerer but these bytes, so it makes no difference which is stored.
+static void the_saves_just_before_and_after_the_link_comes_up_are_the_same(void) {
+  camp_with_a_bad_source_and_a_connection();
+  start();
+  run_until_exactly(24);
+  steerer_U8List before = steerer_Steerer_save(&steerer, read_clock());
+  steerer_Steerer_link_came_up(&steerer);
+  save_steerer(&steerer);
+  EXPECT(load_save().size == before.size && memcmp(load_save().data, before.data, before.size) == 0);
+  steerer_drop_U8List(&before);
+
+  // The restart ends the quick polling, so the outvoted source waits for the longest poll again.
+  camp.connection.to = 0;
+  camp.outage = (Hours){24, INFINITY};
+  EXPECT(restart(steerer_known_doubt(SECOND, 0)) == KEPT_EVERYTHING);
+  EXPECT_REQUESTS(3, 0, 1024);
+}
+
 static void ten_minutes_of_a_poor_link_nearly_always_bring_the_uncertainty_down(void) {
   int runs = 300, missed = 0;
   for (int seed = 1; seed <= runs; seed++) {
@@ -822,6 +840,7 @@ int main(int argc, char **argv) {
   RUN(only_a_source_whose_requests_are_lost_is_asked_again_soon, 3);
   RUN(an_outvoted_source_is_asked_at_once_too, 4);
   RUN(an_outvoted_source_stays_outvoted_when_the_link_comes_up, 1);
+  RUN(the_saves_just_before_and_after_the_link_comes_up_are_the_same, 1);
   RUN(ten_minutes_of_a_poor_link_nearly_always_bring_the_uncertainty_down, 1);
   RUN(a_year_passes, 1);
   RUN(the_most_sources_are_nearly_half_bad, 1);
