@@ -210,6 +210,7 @@ type Call =
   | ask(Time)
   | steer(Time, Survey)
   | disturb(Time)
+  | link_up
   | reply(Time, Time, Time, Time)
   | stray(Exchange)
   | restart(Time, Time, Doubt)
@@ -247,6 +248,7 @@ test "no calls, however wild, cause a panic or break the limits" (calls: List<Ca
         now += advice.step_ns
       }
       :disturb(time) => steerer.clock_was_disturbed(time.from(now))
+      :link_up => steerer.link_came_up()
       :reply(there, held, back, error) => {
         (source, request_sent) = asked.pop() else continue
         exchange = Exchange {

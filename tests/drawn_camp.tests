@@ -315,13 +315,14 @@ const far = 100_000_000 * second
 test "the rules hold in a drawn camp, and the good sources are believed once it's calm" (
   seed: u64,
 ) {
-  has_restarts = each(false, true)
+  (has_restarts, has_link_ups) = each((false, false), (true, false), (true, true))
   var camp = new_camp(seed)
   for _ in 0..250 {
     camp.change_conditions()
     if camp.rng.below(20) == 0 { camp.change_lies() }
     if camp.rng.below(200) == 0 { camp.set_clock_by_hand() }
     if has_restarts and camp.rng.below(20) == 0 { camp.restart() }
+    if has_link_ups and camp.rng.below(10) == 0 { camp.steerer.link_came_up() }
     camp.take_turn()
   }
 
