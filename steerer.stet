@@ -126,10 +126,14 @@ pub type Steerer {
     @has_started_again_since(old self)
       or every index, source in @sources { source.last_asked == (old @sources)[index].last_asked }
   }
+  // **No clean slate unless the link is said to be up.**
+  claim every method except [link_came_up] {
+    if (old self).polls_as_usual() { @polls_as_usual() }
+  }
 
 export fn Steerer.new(settings: Settings, now: Int) -> Steerer fails BadSetting {
   claim succeeds == settings.are_in_range()
-  claim if succeeds { result.config.is_from(settings) }
+  claim if succeeds { result.config.is_from(settings) and result.polls_as_usual() }
   claim if succeeds {
     result.estimate.drift.rate == 0 and result.estimate.drift.carried == 0
   }
@@ -195,6 +199,20 @@ export fn Steerer.next_request(edit self, now: Int) -> Int? {
     source.last_asked == if result == index { some(@timeline.uptime) } else { before }
   }
 
+  // **Once the link is up,** a source is polled as a new one is, whatever its standing.
+  claim if (old self).uptime_at(now) is some(uptime) {
+    every index, count in old @since_link_up {
+      if count is some(requests) {
+        spec is_due = is_due_as_new((old @sources)[index], requests, uptime, @config)
+        if result == index {
+          is_due and @since_link_up[index] == min(requests + 1, 128)
+        } else {
+          (result is not none or not is_due) and @since_link_up[index] == requests
+        }
+      }
+    }
+  }
+
   @advance_to(now)
   index = try @first_due()
   @sources[index].ask(Request { clock: now, uptime: @timeline.uptime })
@@ -219,7 +237,12 @@ fn Steerer.wait_for(self, source: Size) -> Uptime {
 // Call this when the link comes up, and then call `next_request` and `steer`. Each source is due as
 // soon as the shortest poll allows, and is polled as a new one is until its next accepted reply.
 export fn Steerer.link_came_up(edit self) {
-  // Only a reply brings a source back in reach. If this did, old ranges could clear a barred one.
+  claim every count in @since_link_up { count == 0 }
+
+  // **Only the polling changes.** No source is put back in reach, where its old range could help to
+  // clear a barred one. Nor is it forgotten when one was last asked, so none is pestered.
+  claim identical(self, Steerer { ..old self, since_link_up: @since_link_up })
+
   @since_link_up = List.filled(@config.source_count, some(0))
 }
 
@@ -229,6 +252,16 @@ export fn Steerer.report(edit self, exchange: Exchange) -> Receipt {
   claim (result is :unrequested) == not (old self).awaits(exchange.source, exchange.request_sent)
   claim if result is not :accepted { identical(self, old self) }
   claim if result is :accepted { @sources[exchange.source].pending is none }
+
+  // An accepted reply puts its source back on the usual polling, and no other.
+  claim every index, count in @since_link_up {
+    count
+      == if result is :accepted and index == exchange.source {
+        none
+      } else {
+        (old @since_link_up)[index]
+      }
+  }
 
   // An accepted reply becomes its source's newest sample.
   claim if result is :accepted {
@@ -356,7 +389,9 @@ export fn Steerer.steer(edit self, now: Int, survey: Survey) -> Advice {
   }
 
   claim if (old self).uptime_at(now) is not none {
-    @has_no_news_since(old self) and @estimate.drift.carried == old @estimate.drift.carried
+    @has_no_news_since(old self)
+      and @estimate.drift.carried == old @estimate.drift.carried
+      and @since_link_up == old @since_link_up
   }
 
   // **Within the uncertainty.** While most of the sources are right, any new estimate is too.

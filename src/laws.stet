@@ -54,7 +54,13 @@ spec fn Restart.has_true_doubt(self) -> Bool {
 // How much true time went by, in billionths of a nanosecond.
 spec fn Restart.true_span(self) -> Int { (@now - @saved_at) * billion - @gained }
 
-pub type Call = ask(Int) | reply(Exchange) | steer(Int, Survey) | disturb(Int) | restart(Restart)
+pub type Call =
+  | ask(Int)
+  | reply(Exchange)
+  | steer(Int, Survey)
+  | disturb(Int)
+  | link_up
+  | restart(Restart)
 
 // **Within the uncertainty, from end to end.** Make any calls on a new steerer, and then ask for
 // the accuracy. If the oscillator keeps to the settings, most of the sources are good, every reply
@@ -87,6 +93,7 @@ pub fn stays_within_uncertainty(
         prove if is_fair_run { steerer.is_true_to(truth, is_good) }
       }
       :disturb(time) => steerer.clock_was_disturbed(time)
+      :link_up => steerer.link_came_up()
       :reply(exchange) => {
         spec is_fair_run = is_fair_run and not steerer.is_deceived_by(exchange, truth, is_good)
         _ = steerer.report(exchange)
@@ -125,7 +132,7 @@ spec fn Steerer.is_disturbed_by(self, call: Call) -> Bool {
   match call {
     :ask(time) | :steer(time, _) => @uptime_at(time) is none
     :disturb(_) => true
-    :reply(_) | :restart(_) => false
+    :reply(_) | :link_up | :restart(_) => false
   }
 }
 

@@ -15,6 +15,18 @@ spec fn Steerer.awaits(self, source: Int, sent: Int) -> Bool {
 // It's none if the reading shows that the clock was disturbed.
 spec fn Steerer.uptime_at(self, now: Int) -> Uptime? { @timeline.advanced_to(now)?.uptime }
 
+// No source is being polled as a new one because the link came up.
+spec fn Steerer.polls_as_usual(self) -> Bool {
+  every count in @since_link_up { count is none }
+}
+
+// The shortest poll has passed, doubled for each two `requests` after the first, or the longest
+// has.
+spec fn is_due_as_new(source: Source, requests: Unanswered, now: Uptime, config: Config) -> Bool {
+  asked = source.last_asked else return true
+  now - asked >= min(config.min_poll << (max(requests - 1, 0) / 2), config.max_poll)
+}
+
 // Time may have passed, but the samples are the same, and the estimate has become no surer.
 spec fn Steerer.has_no_news_since(self, before: Steerer) -> Bool {
   @estimate.is_no_surer_than(before.estimate)
@@ -37,6 +49,7 @@ spec fn Steerer.has_not_voted_since(self, before: Steerer) -> Bool {
 // Nothing is known but the drift.
 spec fn Steerer.has_started_again_since(self, before: Steerer) -> Bool {
   identical(@estimate, before.estimate.after_disturbance())
+    and @polls_as_usual()
     and every source in @sources { source.history is none and source.standing is :unconfirmed }
 }
 
@@ -109,6 +122,7 @@ spec fn Steerer.is_held_by(self, save: Save, now: Int) -> Bool {
 // The settings apply, the clock is unadjusted, no request is open, and every source is due.
 spec fn Steerer.has_just_started(self, settings: Settings, now: Int) -> Bool {
   @config.is_from(settings)
+    and @polls_as_usual()
     and @timeline == Timeline { clock: now, uptime: @timeline.uptime }
     and every source in @sources { source.pending is none and source.last_asked is none }
 }
