@@ -39,7 +39,7 @@ void send_request(int64_t source, int64_t now);
 typedef enum { DEADLINE_PASSED, REPLY_ARRIVED, LINK_CAME_UP } Event;
 
 // Returns as soon as there's a reply, which it puts in `reply`, or the terminal connects, or the clock
-// reads `deadline`. Each connection is told once, even if it was made between two waits.
+// reads `deadline`. It reports each connection once, even one that was made between two waits.
 Event wait_for_event(int64_t deadline, steerer_Exchange *reply);
 
 // Writes a new file, syncs it and renames it over the old one. If that fails, it has to remove the
