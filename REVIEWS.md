@@ -73,3 +73,79 @@ four come from the link being up for just ten minutes a day.
    It waits for the same reading, so the library never sees an earlier one, and `wait_for_event` has no
    event for it. Set back 1 s in an outage, the clock stayed 1 s out, with an uncertainty of 449 ms an
    hour later. Should the daemon pass on a disturbance, as it does a connection?
+
+## 2027-01-09, a second review, of 6187f98
+
+The code is the same as in the review above, so its two bugs still stand. I ran hosts/c/daemon.c on a
+simulated platform of my own, and looked at what that review doesn't mention: an oscillator whose rate
+changes, up to 100 days of a link that's up ten minutes a day, single wrong replies, sources that jump,
+run off or die for good, a link that keeps reconnecting, and changing `max_poll_ns` or `wander_ppb` alone.
+
+I also tried the C side, and found nothing wrong there. A year with restarts and disturbances had no
+leak or memory error under Valgrind. A steerer carried on after a fork, and four threads with a steerer
+each gave the same answers. Of 200,000 forged saves with a right checksum, none caused a crash, a hang or
+a speed over the limit.
+
+The cases start from the same camp as above, with a survey recording. In both bugs, the clock stays
+within the uncertainty, and the advice says that it's tracking.
+
+### Bugs
+
+**1. When the oscillator's rate changes a little, replies from days ago hold the clock up to 300 ms
+out, though every source is exactly right.**
+
+- *Input:* From hour 24, the link is up for the first ten minutes of each day, and the daemon is told.
+  From hour 168, the oscillator is 42 ppm slow. That change is half of what `wander_ppb` allows.
+- *Right answer:* The clock is within 50 ms half an hour after each call. That's what case 1 of "Ask at
+  once when the link comes up" asks for after the same change, and with the change at hour 24 it's
+  within 3 ms. All three sources have just given the exact time, over equal trips.
+- *What it did:* Half an hour after the next five calls, the clock was 135, 210, 252, 271 and **273 ms
+  behind**. It was over 100 ms out after **ten connections in a row**. On a poor link, the median of 200
+  runs at hour 336.5 was 258 ms, against 6 ms with no change of rate.
+- *It also happens with the link up all day, after an outage.* The sources are silent from hour 24 to
+  hour 96, and the oscillator is 42 ppm slow from hour 96. The clock was within 37 ms until hour 106.
+  It was then steered away, to **300 ms ahead** at hours 112 to 114, and was right again at hour 115.
+  With no outage, the worst error is 16 ms. With `clock_was_disturbed` at hour 96, it's 8 ms.
+
+**2. One wrong reply from one source overrules all the right ones for hours, even if it was outvoted.**
+
+- *Input:* Source 2's reply to its first request after hour 24 is 550 ms ahead. Every other reply, from
+  it and from the others, is exactly right.
+- *Right answer:* The clock stays within a few milliseconds. The sources are equally far away and state
+  the same error, and all but one give the exact time. NOTES.md lets such a source be believed, but it's
+  no more precise than the rest, so it shouldn't have more say than all of them together. If source 2 is
+  550 ms ahead in *every* reply, the clock does stay at 0.0 ms.
+- *What it did:* The clock was slewed to **276 ms ahead**, and was over 100 ms out for **9.6 hours**. With
+  six right sources against the one, it was still 276 ms, and 5.4 hours. On a poor link, the median of
+  200 runs was 270 ms. If an outage begins at hour 24.5, the clock stays 274 ms out for the day that I ran.
+- *With the one reply 700 ms ahead,* source 2 is outvoted, and the clock doesn't move. Its next reply is
+  right, and it's believed again. The clock then goes **250 ms ahead, and then 269 ms behind,** over two
+  hours in which every reply is right. So a reply that disagreed with the majority does move the clock
+  in the end, which is what SPEC.md's rule is there to prevent. One that's 1 s ahead does nothing here,
+  but with the link up ten minutes a day, one at hour 96 left the clock 300 ms out at hour 120.5.
+
+### For the owner to decide
+
+Each of these follows a written rule or a gap that's already named, but could hurt a camp.
+
+1. **A link that keeps reconnecting makes the next outage far worse.** A poor link reconnects every 30 s
+   from hour 24 to hour 25, the daemon is told each time, and the link is then lost. A day later the
+   uncertainty is **20.8 s**, and the clock is 61 ms out, as medians of 200 runs. With no reconnections,
+   those are 1.9 s and 5 ms. The extra replies push the older ones out of the 64 that are kept. A
+   `max_poll_ns` of 16 s gives 20.8 s too, and at 2 s the drift is never learned. README.md warns of
+   neither. Should more replies ever leave less known?
+2. **A source that's long dead gets the right ones outvoted, and is then the one believed.** Source 2
+   only answers for the first minute, and source 0 is 2 s ahead from hour 72. Sources 0 and 1 are both
+   outvoted, the drift goes to 0, and the clock **loses 3.2 s a day** with the link up. If source 2 has
+   never answered at all, the clock stays right. With five sources, of which one is 2 s ahead and two
+   right ones die at hour 24, the two right ones that still answer are outvoted by hour 48, and still
+   were at hour 168. Should a dead source keep its vote for ever?
+3. **A drift from an outvoted source can run the clock for a day after a disturbance.** The link is poor.
+   Source 3 is in camp, and gains 50 ppm from hour 23. The link is lost at hour 24, and there's a
+   disturbance at hour 24.5. Ten minutes of the link at hour 30 get source 3 outvoted, but in the run that
+   I traced, the drift that it had pulled to 75,940 ppb stayed. The clock was **3.4 s ahead** by the next
+   day's connection. Should a carried drift remember who gave it?
+4. **Nothing tells the daemon that the oscillator has broken its limits.** If it slows by 50 ppm over two
+   hours, the clock is up to 300 ms *beyond* the uncertainty, with every source right and answering.
+   With 25 ppm it stayed within. README.md does make `wander_ppb` a term, but a camp may not know its
+   hardware in the cold. Should the advice say when the replies rule the settings out?
