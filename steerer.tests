@@ -689,6 +689,23 @@ test "nor by a vote that finds no majority, or one that began with nobody believ
   expect standings(steerer) == [:outvoted, :outvoted, :outvoted]
 }
 
+test "a barred source's vote gets another outvoted, but not barred" {
+  var steerer = steerer_that_heard(3, [high(0), low(1), precise(2, 5000)])
+  hear(edit steerer, 16, [precise(2, 700), high(0)])
+  expect standings(steerer) == [:believed, :outvoted, :outvoted]
+
+  hear(edit steerer, 32, [precise(2, 5000)])
+  expect standings(steerer) == [:believed, :believed, :outvoted]
+}
+
+test "it takes more than half of all the sources to bar one, and not just of the unbarred" {
+  far = [precise(3, 5000), precise(4, 9000)]
+  var steerer = steerer_that_heard(5, [high(0), high(1), low(2)] + far)
+  hear(edit steerer, 16, [precise(3, 700), precise(0, 700)])
+  expect standings(steerer) == [:believed, :believed, :outvoted, :outvoted, :outvoted]
+  expect steerer.sources.map(source => source.is_barred) == [false, false, false, true, true]
+}
+
 // Has each source that's due reply, as if it had gained its own parts per million since the start.
 // Returns the drift after that.
 fn drift_at(edit steerer: Steerer, elapsed: Int, gains_ppm: [Int?]) -> Int {

@@ -85,8 +85,7 @@ void set_clock_speed(int64_t ppb) {
   if (llabs(ppb) > record.top_speed_ppb) record.top_speed_ppb = llabs(ppb);
 }
 
-// Returns a number from 0 up to 1.
-static double random_fraction(void) {
+double random_fraction(void) {
   random_state = random_state * 6364136223846793005u + 1442695040888963407u;
   return (double)(random_state >> 11) / 0x1p53;
 }
@@ -155,6 +154,9 @@ Event wait_for_event(int64_t deadline, steerer_Exchange *reply) {
 
   *reply = next->exchange;
   reply->reply_received = read_clock();
-  *next = packets[--packet_count];
+
+  // The rest keep their order, so replies that arrive together come in the order that they were asked for.
+  packet_count--;
+  memmove(next, next + 1, (packets + packet_count - next) * sizeof *next);
   return REPLY_ARRIVED;
 }

@@ -53,6 +53,9 @@ void pass_the_night(void);
 
 double camp_hours(void);
 
+// Returns a number from 0 up to 1, drawn from the camp's seed.
+double random_fraction(void);
+
 // How far the clock is ahead of the true time.
 int64_t clock_error(void);
 

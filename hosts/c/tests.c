@@ -610,9 +610,9 @@ static void the_largest_save_is_made_and_restored_in_under_a_second(void) {
 #define MINUTE (1.0 / 60)
 
 // A night of no length ends the daemon's wait, before any other news.
-static void run_until_exactly(double hour) {
+static double run_until_exactly(double hour) {
   camp.night = (Hours){hour, hour};
-  run_until(hour - 1e-9);  // The camp rounds it to a nanosecond.
+  return run_until(hour - 1e-9);  // The camp rounds it to a nanosecond.
 }
 
 // The link is down from hour 24, and the terminal connects for so long at `hour`.
@@ -748,6 +748,72 @@ static void ten_minutes_of_a_poor_link_nearly_always_bring_the_uncertainty_down(
   EXPECT(100 * missed <= runs);
 }
 
+// Right sources behind a steady link, in a survey that never ends.
+static void surveying_camp(int source_count) {
+  camp = (Camp){.source_count = source_count, .slow_by_ppm = 37, .survey = {0, INFINITY}};
+  for (int source = 0; source < source_count; source++) camp.sources[source] = (Source){.up_ms = 300, .down_ms = 300};
+}
+
+// Counts the runs that go wrong, of 100. Each begins with three sources behind a poor link.
+static int failures_on_a_poor_link(bool (*goes_wrong)(void)) {
+  int failures = 0;
+  for (int seed = 1; seed <= 100; seed++) {
+    if (seed > 1) steerer_drop_Steerer(&steerer);
+    surveying_camp(3);
+    for (int source = 0; source < 3; source++) camp.sources[source].queue_ms = 30;
+    camp.loss = 0.2;
+    camp.seed = seed;
+    failures += goes_wrong();
+  }
+
+  return failures;
+}
+
+// At first, the barred source's old range overlaps source 1's, and not source 0's new one.
+static void a_barred_source_does_not_get_the_first_to_reply_barred(void) {
+  surveying_camp(3);
+  camp.sources[2].wrong_by_ms = 2500;
+  camp.outage = (Hours){24, INFINITY};
+  camp.connection = (Hours){48, 48 + 10 * MINUTE};
+  start();
+  run_until_exactly(48 + MINUTE / 60);
+  while (camp_hours() < 72) {
+    take_turn();
+    EXPECT(standing(0) == steerer_Standing_believed && standing(1) == steerer_Standing_believed);
+    EXPECT(standing(2) == steerer_Standing_outvoted && llabs(advice.drift_ppb - 37000) <= 100);
+  }
+}
+
+static bool follows_only_right_sources_until(double hour) {
+  camp.night = (Hours){hour, hour};
+  while (camp_hours() < hour - 1e-9) {
+    take_turn();
+    if (standing(0) != steerer_Standing_believed && standing(1) != steerer_Standing_believed) return false;
+    if (standing(2) == steerer_Standing_believed || advice.drift_ppb == 0) return false;
+  }
+
+  return true;
+}
+
+// The link is up for ten minutes a day, and the daemon isn't told.
+static bool a_bad_source_spoils_a_week_of_short_connections(void) {
+  camp.sources[2].wrong_by_ms = 2000;
+  camp.outage = (Hours){24, INFINITY};
+  start();
+  run_until_exactly(24);
+  for (int day = 2; day <= 8; day++) {
+    double up_at = 24 * day + random_fraction();
+    if (!follows_only_right_sources_until(up_at)) return true;
+    camp.outage.from = up_at + 10 * MINUTE;
+  }
+
+  return !follows_only_right_sources_until(216);
+}
+
+static void one_bad_source_never_costs_the_drift_when_the_link_is_seldom_up(void) {
+  EXPECT(failures_on_a_poor_link(a_bad_source_spoils_a_week_of_short_connections) == 0);
+}
+
 static void a_year_passes(void) {
   start();
   run_until(4);
@@ -842,6 +908,8 @@ int main(int argc, char **argv) {
   RUN(an_outvoted_source_stays_outvoted_when_the_link_comes_up, 1);
   RUN(the_saves_just_before_and_after_the_link_comes_up_are_the_same, 1);
   RUN(ten_minutes_of_a_poor_link_nearly_always_bring_the_uncertainty_down, 1);
+  RUN(a_barred_source_does_not_get_the_first_to_reply_barred, 1);
+  RUN(one_bad_source_never_costs_the_drift_when_the_link_is_seldom_up, 1);
   RUN(a_year_passes, 1);
   RUN(the_most_sources_are_nearly_half_bad, 1);
   RUN(a_bad_setting_is_reported, 1);
