@@ -23,8 +23,8 @@ import ./src/timeline { Timeline }
 import ./src/truth { Truth }
 import ./src/units { Rate, Uptime, billion, second }
 import ./src/vote {
-  are_up_to_date, believes_no_dissenter, clears_only_in_reach, hold_vote, is_fair_vote, is_vote_due,
-  withstands_one_bad_source,
+  are_up_to_date, bars_only_by_the_unbarred, believes_no_dissenter, clears_only_in_reach, hold_vote,
+  is_fair_vote, is_vote_due, spares_right_sources, withstands_one_bad_source,
 }
 
 // The four timestamps of an exchange with a source.
@@ -96,6 +96,13 @@ pub type Steerer {
   claim believes_only_answerers(@sources) and @estimate.follows_believed(@sources)
   // **No clearing in an outage.**
   claim every method { clears_only_in_reach(old @sources, @sources) }
+  // **No bar on the strength of a barred source.**
+  claim every method {
+    bars_only_by_the_unbarred(old @sources, @sources, @timeline.uptime)
+  }
+  claim every method {
+    spares_right_sources(old @sources, @sources, @config.oscillator)
+  }
   // **One bad source can't leave nobody believed.**
   claim every method {
     withstands_one_bad_source(old @sources, @sources, @config.oscillator)

@@ -45,6 +45,44 @@ pub spec fn clears_only_in_reach(before: [Source], after: [Source]) -> Bool {
   }
 }
 
+// A source is only barred for disagreeing with a majority of sources that weren't barred before.
+pub spec fn bars_only_by_the_unbarred(before: [Source], after: [Source], now: Uptime) -> Bool {
+  before.size == after.size and every index, source in after {
+    if source.is_barred and not before[index].is_barred {
+      loses_to(source, ranges_unbarred_in(before, after, now), after.size, now)
+    }
+  }
+}
+
+// The ranges that `after` gives, of the sources that weren't barred in `before`.
+pub spec fn ranges_unbarred_in(before: [Source], after: [Source], now: Uptime) -> [Range] {
+  range_list(0, min(before.size, after.size)).filter_map(index => {
+    if before[index].is_barred { none } else { after[index].history?.range_at(now) }
+  })
+}
+
+spec fn loses_to(source: Source, ranges: [Range], voter_count: Int, now: Uptime) -> Bool {
+  source.history is some(history) and disagrees(history.range_at(now), ranges, voter_count)
+}
+
+// Whatever the barred sources say, nobody else is barred while all the others are right.
+pub spec fn spares_right_sources(
+  before: [Source],
+  after: [Source],
+  oscillator: Oscillator,
+) -> Bool {
+  before.size == after.size and every truth: Truth {
+    if truth.keeps_to(oscillator) and are_right_or_were_barred(before, after, truth) {
+      every index, source in after { before[index].is_barred or not source.is_barred }
+    }
+  }
+}
+
+spec fn are_right_or_were_barred(before: [Source], after: [Source], truth: Truth) -> Bool {
+  before.size == after.size
+    and every index, source in after { before[index].is_barred or source.is_right(truth) }
+}
+
 // Of three or more sources, some source stays believed while all but one are right and answering.
 pub spec fn withstands_one_bad_source(
   before: [Source],
@@ -180,6 +218,13 @@ pub fn hold_vote(edit sources: List<Source>, now: Uptime, can_bar: Bool) -> Majo
   claim believes_no_dissenter(sources, now)
   claim is_fair_vote(old sources, sources, now, can_bar)
   claim clears_only_in_reach(old sources, sources)
+  claim bars_only_by_the_unbarred(old sources, sources, now)
+  claim every oscillator: Oscillator {
+    if have_sound_histories(sources, oscillator) {
+      spares_right_sources(old sources, sources, oscillator)
+    }
+  }
+
   claim every oscillator: Oscillator {
     if have_sound_histories(sources, oscillator) {
       withstands_one_bad_source(old sources, sources, oscillator)
