@@ -29,13 +29,15 @@
 11. However often the daemon says that the link is up, that never gets a source asked twice within the
     shortest poll.
 12. A daemon that never says that the link is up gets the same answers as before there was such a call.
+13. No vote bars a source on the strength of one that's barred already.
 
 ## Other rules
 - A majority is more than half of the configured sources, and not of those that have answered. So a
   camp that starts up with half its sources out of reach gets no steering until more of them answer.
 - A source that disagrees with any overlapping majority doesn't steer. A vague source can agree with
   two precise ones that contradict each other, and then neither of those steers, even if one is right.
-- An outvoted source's vote still counts, so it can get a right source outvoted.
+- An outvoted source's vote still counts, so it can get a right source outvoted. Once it's barred
+  itself, it can't get another barred.
 - Only a source's time is voted on, and not its rate. README.md gives the limit that follows.
 - Outside a survey, a step may go either way.
 - A step is only made if the clock is certain to be wrong by more than the threshold. A smaller or
@@ -58,16 +60,18 @@
   unless their old ranges rule its time out.
 - A vote is held on each accepted reply. Once the clock has an aim, `steer` holds one too if the ranges
   have moved enough to change who's outvoted. That one never narrows the margin.
-- A source that loses a vote is *barred*. It's *cleared*, and believed again, once it and a majority
-  have replied anew and agree, while they're all still in reach.
+- A source is *barred* if it disagrees with an overlapping majority of sources that weren't barred
+  before that vote. That still takes more than half of all the configured sources. It's *cleared*, and
+  believed again, once it and a majority have replied anew and agree, while they're all still in reach.
 - The only other way to be cleared is the *last resort*. If any vote outvotes the last of the believed
   sources, and would leave nobody believed, it clears every barred source that's in reach and agrees
   with every overlapping majority. That takes no new replies, but more than half of the configured
   sources must have answered and be in reach. A vote that began with nobody believed doesn't do this.
 - So an outage can clear a source only until most are out of reach, which takes about an hour at the
   usual longest poll.
-- A vote in `steer`, or on a barred source's reply, bars nobody new. A source that loses only those is
-  believed again as soon as it agrees, unless a restore has barred it.
+- A vote in `steer`, or on a barred source's reply, bars nobody new. A source that loses only those,
+  or only to majorities that need a barred source, is believed again as soon as it agrees, unless a
+  restore has barred it.
 - A restore bars every source that was outvoted at the save, so even a right one stays outvoted until
   most sources answer again.
 - While no majority overlaps, the clock follows the last estimate. If a vote then outvotes the sources

@@ -24,7 +24,7 @@ import ./src/truth { Truth }
 import ./src/units { Rate, Uptime, billion, second }
 import ./src/vote {
   are_up_to_date, bars_only_by_the_unbarred, believes_no_dissenter, clears_only_in_reach, hold_vote,
-  is_fair_vote, is_vote_due, spares_right_sources, withstands_one_bad_source,
+  is_fair_vote, is_vote_due, same_unbarred_ranges, spares_right_sources, withstands_one_bad_source,
 }
 
 // The four timestamps of an exchange with a source.
@@ -366,7 +366,10 @@ fn Steerer.take_in(edit self, replier: Size, sample: Sample) {
   // In an outage, a bad source could otherwise bar the good ones in turn, by overlapping each
   // alone.
   can_bar = not @sources[replier].is_barred
-  majority = hold_vote(edit @sources, @timeline.uptime, can_bar) else return
+  spec voters = @sources
+  outcome = hold_vote(edit @sources, @timeline.uptime, can_bar)
+  proof same_unbarred_ranges(voters, @sources, old @sources, @sources, @timeline.uptime)
+  majority = outcome else return
   are_believed = who_is_believed(@sources)
   if are_believed[replier]
       or are_believed != were_believed

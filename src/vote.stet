@@ -62,6 +62,7 @@ pub spec fn ranges_unbarred_in(before: [Source], after: [Source], now: Uptime) -
 }
 
 spec fn loses_to(source: Source, ranges: [Range], voter_count: Int, now: Uptime) -> Bool {
+  opaque
   source.history is some(history) and disagrees(history.range_at(now), ranges, voter_count)
 }
 
@@ -163,12 +164,14 @@ spec fn is_fairly_judged(
   sources: [Source],
   now: Uptime,
   can_bar: Bool,
+  unbarred: [Range],
   is_last_resort: Bool,
 ) -> Bool {
   if dissents(after, sources, now) {
     return after.standing is :outvoted
       and after.outvoted_at == now
-      and after.is_barred == (can_bar or before.is_barred)
+      and after.is_barred
+        == (before.is_barred or (can_bar and loses_to(after, unbarred, sources.size, now)))
   }
 
   since = before.outvoted_at
@@ -187,8 +190,9 @@ pub spec fn is_fair_vote(before: [Source], after: [Source], now: Uptime, can_bar
   before.size == after.size
     and if has_majority(after, now) {
       is_last_resort = needs_last_resort(before, after, now)
+      unbarred = ranges_unbarred_in(before, after, now)
       every index, source in after {
-        is_fairly_judged(before[index], source, after, now, can_bar, is_last_resort)
+        is_fairly_judged(before[index], source, after, now, can_bar, unbarred, is_last_resort)
       }
     } else {
       every index, source in after {
@@ -213,7 +217,7 @@ pub fn is_vote_due(sources: [Source], now: Uptime) -> Bool {
 }
 
 // Sets each source's standing, and returns the majority if there is one. `can_bar` says whether a
-// source that loses this vote is barred.
+// source is barred if it loses to a majority that has no barred source in it.
 pub fn hold_vote(edit sources: List<Source>, now: Uptime, can_bar: Bool) -> Majority? {
   claim believes_no_dissenter(sources, now)
   claim is_fair_vote(old sources, sources, now, can_bar)
@@ -223,6 +227,8 @@ pub fn hold_vote(edit sources: List<Source>, now: Uptime, can_bar: Bool) -> Majo
     if have_sound_histories(sources, oscillator) {
       spares_right_sources(old sources, sources, oscillator)
     }
+  } by {
+    right_sources_dont_bar_each_other(old sources, sources, now, oscillator)
   }
 
   claim every oscillator: Oscillator {
@@ -255,10 +261,12 @@ pub fn hold_vote(edit sources: List<Source>, now: Uptime, can_bar: Bool) -> Majo
     return none
   }
 
+  barring = if can_bar { barring_majority(sources, majority, now) } else { none }
   had_believed = has_believed(sources)
   agreeing_replies = sources.filter_map(source => agreeing_reply(source, majority, now))
   needed = majority_of(sources.size)
   spec before = sources
+  spec unbarred = ranges_unbarred_in(before, before, now)
   prove every since: Uptime {
     agreeing_replies.count(at => at > since) == count_agreeing_anew(since, before, now)
   } by {
@@ -267,10 +275,18 @@ pub fn hold_vote(edit sources: List<Source>, now: Uptime, can_bar: Bool) -> Majo
 
   for index, edit source in sources {
     invariant every at in 0..index {
-      is_fairly_judged(before[at], sources[at], before, now, can_bar, is_last_resort: false)
+      is_fairly_judged(
+        before[at],
+        sources[at],
+        before,
+        now,
+        can_bar,
+        unbarred,
+        is_last_resort: false,
+      )
     }
 
-    judge(edit source, majority, agreeing_replies, needed, now, can_bar)
+    judge(edit source, majority, agreeing_replies, needed, now, barring)
   }
 
   proof standings_dont_count(before, sources, now)
@@ -282,17 +298,38 @@ pub fn hold_vote(edit sources: List<Source>, now: Uptime, can_bar: Bool) -> Majo
   }
 
   prove every at in 0..sources.size {
-    is_fairly_judged(before[at], sources[at], before, now, can_bar, is_last_resort)
+    is_fairly_judged(before[at], sources[at], before, now, can_bar, unbarred, is_last_resort)
   }
 
   proof standings_dont_count(before, sources, now)
   prove needs_last_resort(before, sources, now) == is_last_resort
+  proof same_unbarred_ranges(before, before, before, sources, now)
   proof agreeing_anew_is_answering(sources, now)
   majority
 }
 
 pub fn ranges_at(sources: [Source], now: Uptime) -> List<Range> {
   sources.filter_map(source => source.history?.range_at(now))
+}
+
+// Returns the majority among the sources that aren't barred, which still takes more than half of
+// them all. If each agrees with the whole `majority`, there's nobody to bar, and no need to search.
+fn barring_majority(sources: [Source], majority: Majority, now: Uptime) -> Majority? {
+  claim every source in sources {
+    if unbarred_range(source, now) is some(range) and not majority.agrees_with(range) {
+      (result?.agrees_with(range) == false)
+        == loses_to(source, ranges_unbarred_in(sources, sources, now), sources.size, now)
+    }
+  }
+
+  ranges = sources.filter_map(source => unbarred_range(source, now))
+  prove identical(ranges, ranges_unbarred_in(sources, sources, now))
+  if ranges.all(range => majority.agrees_with(range)) { return none }
+  find_majority(ranges, sources.size)
+}
+
+fn unbarred_range(source: Source, now: Uptime) -> Range? {
+  if source.is_barred { none } else { source.history?.range_at(now) }
 }
 
 // Returns when the source last replied, if it's in reach and agrees with the majority.
@@ -308,13 +345,14 @@ fn judge(
   agreeing_replies: [Uptime],
   needed: Int,
   now: Uptime,
-  can_bar: Bool,
+  barring: Majority?,
 ) {
   history = source.history else return
-  if not majority.agrees_with(history.range_at(now)) {
+  range = history.range_at(now)
+  if not majority.agrees_with(range) {
     source.standing = :outvoted
     source.outvoted_at = now
-    if can_bar { source.is_barred = true }
+    if barring?.agrees_with(range) == false { source.is_barred = true }
     return
   }
 

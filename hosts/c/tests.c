@@ -265,8 +265,10 @@ static void a_bad_source_that_changes_sides_before_an_outage_does_not_cost_the_d
   camp.sources[2].wrong_by_ms = -700;
   run_until(27);
   while (camp_hours() < 51) {
-    EXPECT(standing(0) == steerer_Standing_outvoted && standing(2) == steerer_Standing_outvoted);
-    EXPECT(standing(1) == steerer_Standing_believed);
+    // Source 0 isn't barred, so it's believed again once its range has widened to overlap source 2's.
+    if (camp_hours() < 31) EXPECT(standing(0) == steerer_Standing_outvoted);
+    if (camp_hours() > 32) EXPECT(standing(0) == steerer_Standing_believed);
+    EXPECT(standing(1) == steerer_Standing_believed && standing(2) == steerer_Standing_outvoted);
     EXPECT(llabs(advice.drift_ppb - 37000) <= 1000);
     run_one_turn();
   }

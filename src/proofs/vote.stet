@@ -38,6 +38,53 @@ proof fn standings_dont_count(one: [Source], other: [Source], now: Uptime) {
   }
 }
 
+pub proof fn same_unbarred_ranges(
+  before: [Source],
+  after: [Source],
+  other_before: [Source],
+  other_after: [Source],
+  now: Uptime,
+) {
+  require before.size == other_before.size,
+    every index, source in before { source.is_barred == other_before[index].is_barred }
+  require after.size == other_after.size,
+    every index, source in after { source.history == other_after[index].history }
+
+  claim identical(
+    ranges_unbarred_in(before, after, now),
+    ranges_unbarred_in(other_before, other_after, now),
+  )
+}
+
+// Their ranges all hold the truth, so none is clear of another.
+pub proof fn right_sources_dont_bar_each_other(
+  before: [Source],
+  after: [Source],
+  now: Uptime,
+  oscillator: Oscillator,
+) {
+  require bars_only_by_the_unbarred(before, after, now), have_sound_histories(after, oscillator)
+
+  claim spares_right_sources(before, after, oscillator)
+
+  prove every truth: Truth {
+    if truth.keeps_to(oscillator) and are_right_or_were_barred(before, after, truth) {
+      every index, source in after { before[index].is_barred or not source.is_barred }
+    }
+  } by {
+    point = truth.offset(now).floor_div(billion)
+    prove every index, source in after {
+      if not before[index].is_barred and source.history is not none {
+        vouches_for(source, point, now)
+      }
+    } by {
+      right_source_tells_truth(source, now, oscillator, truth)
+    }
+
+    prove every range in ranges_unbarred_in(before, after, now) { range.low <= point <= range.high }
+  }
+}
+
 proof fn agreeing_anew_is_answering(sources: [Source], now: Uptime) {
   claim every since: Uptime {
     count_agreeing_anew(since, sources, now) <= sources.count(source => is_answering(source))
