@@ -1,11 +1,7 @@
 # Notes
 
 ## Open questions about the spec
-1. When the link comes up, are a source's unanswered requests forgotten for its *reach* too? For now
-   they're only forgotten for its polling, so a source that's out of reach stays so until it replies.
-   Otherwise the call alone would put long-silent sources back in reach, and their old, wide ranges
-   could clear a barred source in an outage, against rule 9. The cost is that after a call that no
-   replies follow, a source that was in reach is out of it in about a minute, and not an hour.
+None.
 
 ## Rules that must always hold
 1. The clock is never stepped while a survey is recording.
@@ -28,7 +24,8 @@
     its time or its rate.
 11. However often the daemon says that the link is up, that never gets a source asked twice within the
     shortest poll.
-12. A daemon that never says that the link is up gets the same answers as before there was such a call.
+12. A daemon that never says that the link is up has its sources polled by the same rules as before
+    there was such a call.
 13. No vote bars a source on the strength of one that's barred already.
 
 ## Other rules
@@ -53,6 +50,8 @@
 - Once the link is said to be up, only the requests since then count toward a source's polling,
   whatever its samples or its standing. Its next accepted reply ends that, even if it answers a request
   from before the call. So does a disturbance or a restart, and a save holds nothing of it.
+- That call forgets unanswered requests for polling, and not for reach. So if no replies follow it, a
+  source that was in reach is out of it in about a minute, and not an hour.
 - A source is out of reach from the fourth request after its last reply, whether or not the link has
   come up in between. It keeps its vote, with a range that widens, so one believed source can go on
   steering while the others are cut off.
