@@ -12,7 +12,7 @@ typedef struct { double from, to; } Hours;
 typedef struct {
   double up_ms, down_ms;  // The quickest that each trip can be.
   double queue_ms;        // The mean of a random extra delay, each way.
-  double wrong_by_ms;
+  double wrong_by_ms, stated_error_ms;
   double gains_ppm, gains_from_hour;
   double silent_until_hour;
   bool is_in_camp;        // If so, the link's troubles don't affect it.

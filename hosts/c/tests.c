@@ -816,6 +816,51 @@ static void one_bad_source_never_costs_the_drift_when_the_link_is_seldom_up(void
   EXPECT(failures_on_a_poor_link(a_bad_source_spoils_a_week_of_short_connections) == 0);
 }
 
+// Source 3 is in camp, and the link is down from hour 24.
+static void run_for_a_day_with(Source in_camp) {
+  surveying_camp(4);
+  camp.sources[3] = in_camp;
+  camp.outage = (Hours){24, INFINITY};
+  start();
+  run_until_exactly(24);
+}
+
+static void a_vague_source_does_not_pull_the_clock_in_an_outage(void) {
+  run_for_a_day_with((Source){.up_ms = 1, .down_ms = 1, .gains_ppm = 14, .stated_error_ms = 5000, .is_in_camp = true});
+  EXPECT(run_until(48) <= 20 && standing(3) == steerer_Standing_believed);
+}
+
+static void a_precise_source_is_followed_in_an_outage(void) {
+  run_for_a_day_with((Source){.up_ms = 1, .down_ms = 1, .is_in_camp = true});
+  EXPECT(run_until_exactly(30) <= 20);
+  camp.slow_by_ppm = 42;
+  EXPECT(run_until(48) <= 20);
+}
+
+static void run_until_two_fall_silent_at_hour_24(void) {
+  start();
+  run_until_exactly(24);
+  camp.sources[0].silent_until_hour = camp.sources[1].silent_until_hour = INFINITY;
+}
+
+static bool a_late_source_pulls_the_clock(void) {
+  camp.sources[2].silent_until_hour = 25.5;
+  run_until_two_fall_silent_at_hour_24();
+  run_until_exactly(25.5);
+  return run_until(30) > 40;
+}
+
+static void a_source_that_first_answers_in_an_outage_seldom_pulls_the_clock(void) {
+  EXPECT(failures_on_a_poor_link(a_late_source_pulls_the_clock) <= 5);
+}
+
+static void a_source_that_is_as_good_as_the_silent_ones_is_followed(void) {
+  surveying_camp(3);
+  run_until_two_fall_silent_at_hour_24();
+  camp.slow_by_ppm = 42;
+  EXPECT(run_until(48) <= 50);
+}
+
 static void a_year_passes(void) {
   start();
   run_until(4);
@@ -912,6 +957,10 @@ int main(int argc, char **argv) {
   RUN(ten_minutes_of_a_poor_link_nearly_always_bring_the_uncertainty_down, 1);
   RUN(a_barred_source_does_not_get_the_first_to_reply_barred, 1);
   RUN(one_bad_source_never_costs_the_drift_when_the_link_is_seldom_up, 1);
+  RUN(a_vague_source_does_not_pull_the_clock_in_an_outage, 1);
+  RUN(a_precise_source_is_followed_in_an_outage, 1);
+  RUN(a_source_that_first_answers_in_an_outage_seldom_pulls_the_clock, 1);
+  RUN(a_source_that_is_as_good_as_the_silent_ones_is_followed, 1);
   RUN(a_year_passes, 1);
   RUN(the_most_sources_are_nearly_half_bad, 1);
   RUN(a_bad_setting_is_reported, 1);
