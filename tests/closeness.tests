@@ -1,0 +1,177 @@
+// Checks that the aim is close to the true time, in drawn camps where the right answer is plain.
+// The uncertainty is far too wide to show that.
+
+import random
+import /src/doubt { Doubt }
+import /src/settings { Settings, default_settings }
+import /src/units { billion, hour, second }
+import /steerer { Exchange, Steerer }
+
+const millisecond = 1_000_000
+
+// This is just over the longest poll, so every source is due in each round.
+const round_time = 1100 * second
+
+// Each trip takes `trip`, and the one out also waits in the `queue`.
+data Source {
+  trip: Int,
+  queue: Int = 0,
+  wrong_by: Int = 0,
+  stated_error: Int = 0,
+  is_silent: Bool = false,
+}
+
+// The clock is never adjusted, so it falls `behind` at the oscillator's `drift`.
+data Camp {
+  settings: Settings,
+  steerer: Steerer,
+  sources: List<Source>,
+  drift: Int,
+  clock: Int = 0,
+  behind: Int = 0,
+}
+
+fn between(edit rng: random.Rng, low: Int, high: Int) -> Int { low + rng.below(high - low + 1) }
+
+// The sources are right, and all equally far away.
+fn drawn_camp(edit rng: random.Rng, source_count: Int) -> Camp {
+  settings = default_settings(source_count)
+  steerer = Steerer.new(settings, 0) catch _ { panic("the defaults are valid") }
+  source = Source { trip: between(edit rng, 20, 400) * millisecond }
+  Camp {
+    settings,
+    steerer,
+    sources: List.filled(source_count, source),
+    drift: between(edit rng, -150_000, 150_000),
+  }
+}
+
+fn Camp.gain(self, span: Int) -> Int { Int(i128(span) * @drift / billion) }
+
+fn Camp.wait(edit self, span: Int) {
+  @clock += span
+  @behind += @gain(span)
+}
+
+// Asks the sources that are due, and reports their replies as they arrive.
+fn Camp.poll(edit self) {
+  var replies = List<Exchange>()
+  while @steerer.next_request(@clock) is some(index) {
+    source = @sources[index]
+    if source.is_silent { continue }
+
+    out = source.trip + source.queue
+    said = @clock + @behind + out + @gain(out) + source.wrong_by
+    replies.push(Exchange {
+      source: index,
+      request_sent: @clock,
+      request_received: said,
+      reply_sent: said,
+      reply_received: @clock + out + source.trip,
+      source_error_ns: source.stated_error,
+    })
+  }
+
+  for reply in replies.sorted_by(reply => reply.reply_received) {
+    @wait(reply.reply_received - @clock)
+    expect @steerer.report(reply) == :accepted
+  }
+}
+
+fn Camp.run_rounds(edit self, count: Int) {
+  for _ in 0..count {
+    @wait(round_time)
+    @poll()
+  }
+}
+
+fn Camp.silence_all_but_the_last(edit self) {
+  last = @sources.size - 1
+  for index, edit source in @sources { source.is_silent = index != last }
+}
+
+fn Camp.restart(edit self) {
+  stored = @steerer.save(@clock)
+  restored = Steerer.restore(@settings, stored, @clock, Doubt.at_most(second, 0)) catch _ {
+    panic("the save is sound")
+  }
+
+  @steerer = restored.steerer
+}
+
+// How far the aim is from the true time.
+fn Camp.time_missed_by(self) -> Int {
+  accuracy = @steerer.accuracy(@clock) else panic("a majority has agreed")
+  (accuracy.offset_ns - @behind).abs()
+}
+
+fn Camp.drift_missed_by(self) -> Int {
+  var steerer = copy @steerer
+  (steerer.steer(@clock, :recording).drift_ppb - @drift).abs()
+}
+
+test "a vague source has no say while silent ones know far better, even after a restart" (
+  seed: u64,
+) {
+  var rng = random.new(seed)
+  var camp = drawn_camp(edit rng, between(edit rng, 3, 6))
+  last = camp.sources.size - 1
+  error = between(edit rng, 5, 60) * second
+  camp.sources[last] = Source { trip: between(edit rng, 1, 400) * millisecond, stated_error: error }
+
+  // It's honest to the end.
+  gain_per_round = between(edit rng, -error, error) / 140
+  restart_round = each(none, some(75))
+  for round in 0..140 {
+    if round == 70 { camp.silence_all_but_the_last() }
+    if round == restart_round { camp.restart() }
+    camp.sources[last].wrong_by += gain_per_round
+    camp.run_rounds(1)
+    if round >= 70 {
+      expect camp.time_missed_by() <= millisecond and camp.drift_missed_by() <= 10
+    }
+  }
+}
+
+test "a source that first answers in an outage costs no more than its own queues" (seed: u64) {
+  var rng = random.new(seed)
+  var camp = drawn_camp(edit rng, between(edit rng, 3, 6))
+  last = camp.sources.size - 1
+  camp.sources[last].is_silent = true
+  camp.run_rounds(70)
+  for edit source in camp.sources { source.is_silent = true }
+  camp.run_rounds(between(edit rng, 4, 70))
+
+  camp.sources[last].is_silent = false
+  camp.wait(round_time)
+  longest_queue = camp.sources[last].trip / 4
+  for _ in 0..100 {
+    camp.sources[last].queue = rng.below(longest_queue)
+    camp.poll()
+    expect camp.time_missed_by() <= longest_queue / 2 + millisecond
+
+    // The silent ones know the drift to about the wander, so a rougher one mustn't replace it.
+    expect camp.drift_missed_by() <= camp.settings.wander_ppb
+    camp.wait(16 * second)
+  }
+}
+
+test "a source that's as good or better is followed, however many are silent" (seed: u64) {
+  var rng = random.new(seed)
+  var camp = drawn_camp(edit rng, [3, 4, 7, 15][rng.below(4)])
+  last = camp.sources.size - 1
+  camp.sources[last].trip /= [1, 1, 2, 20][rng.below(4)]
+  camp.run_rounds(70)
+
+  camp.silence_all_but_the_last()
+  change = between(edit rng, -camp.settings.wander_ppb, camp.settings.wander_ppb)
+  camp.drift += change
+  for _ in 0..70 {
+    camp.run_rounds(1)
+
+    // It takes over an hour to tell that the others are silent.
+    expect camp.time_missed_by() <= change.abs() * (3 * hour / 2) / billion + millisecond
+  }
+
+  expect camp.drift_missed_by() <= 10
+}
