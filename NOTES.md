@@ -81,6 +81,11 @@ None.
   delay that's always lopsided can't be seen either. Both are within the uncertainty.
 - The learned drift is kept through outages, disturbances, restores and the lack of a majority, until
   the believed sources in reach give a usable one again.
+- A source's say in the drift goes by its errors over the time between its replies, plus how far the
+  drift may have wandered since. Its stated error counts in full, and its trips count a quarter. It has
+  no say while a believed source that's out of reach knows the drift *far better*, which is with under
+  half the error. If no source in reach counts, and silent ones know the drift far better than those
+  that gave it did, or nobody gave it, it comes from them.
 - After a disturbance or a restore, a drift other than 0 is only replaced from sources that have since
   given accepted replies at least an hour apart. That's by the unadjusted clock, and counts replies
   whose samples have been lost. Once the drift has been replaced or dropped, any source can give one.

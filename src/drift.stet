@@ -1,10 +1,10 @@
 // The drift that's been learned, and which sources it was learned from.
 
 import bytes { Bytes }
-import ./guess { Guess, blend, guess_drift }
+import ./guess { Guess, blend, guess_drift, most_weight }
 import ./history { Oscillator }
 import ./source { Source }
-import ./units { Rate, second }
+import ./units { Rate, Uptime, second }
 
 pub type Drift {
   pub readonly rate: Rate = 0,
@@ -12,8 +12,6 @@ pub type Drift {
   guesses: List<Guess?> = [],
   // What the rate was at the last disturbance.
   pub readonly carried: Rate = 0,
-  // Whether the rate went back to that because a learned one was dropped.
-  is_fallback: Bool = false,
   // Whether it was kept from before a disturbance or a restart, and so mustn't be traded for a
   // rough one.
   pub readonly is_protected: Bool = false,
@@ -21,7 +19,7 @@ pub type Drift {
   // Nothing else has a part in the rate.
   claim @rate == (blend(@guesses.filter_map(guess => guess)) else @carried)
 
-pub Drift is Bytes
+pub Drift is Bytes { removed = ["is_fallback"] }
 
 // A drift that no source has a part in.
 pub fn Drift.new(carried: Rate) -> Drift { Drift { rate: carried, carried } }
@@ -60,9 +58,12 @@ spec fn has_answered_for_an_hour(source: Source) -> Bool {
     and history.summary.at - history.first_reply >= 3600 * second
 }
 
-// Sources that are out of reach have only old news, so they count only if the rate can't be kept,
-// or if it's a fallback.
-pub fn Drift.revised(self, sources: [Source], oscillator: Oscillator) -> Drift {
+// A guess is far better than another if it has over this many times the weight, or half the error.
+const far_better = 4.0
+
+// A source has no say while a silent one knows the drift far better. But silent ones have only old
+// news, so they only give the rate if it has to be dropped, or came from far worse guesses or none.
+pub fn Drift.revised(self, sources: [Source], now: Uptime, oscillator: Oscillator) -> Drift {
   claim not result.rests_on_outvoted(sources)
   claim result.carried == @carried
 
@@ -70,7 +71,7 @@ pub fn Drift.revised(self, sources: [Source], oscillator: Oscillator) -> Drift {
   claim identical(result, self) or every index, guess in result.guesses {
     guess is none
       or (sources.get(index)?.history is some(history)
-        and identical(guess, guess_drift(history, oscillator)))
+        and identical(guess, guess_drift(history, now, oscillator)))
   }
 
   // **A kept drift isn't traded for a rough one,** though it can still be dropped.
@@ -84,55 +85,51 @@ pub fn Drift.revised(self, sources: [Source], oscillator: Oscillator) -> Drift {
   // Once it's been replaced or dropped, that's over.
   claim identical(result, self) or not result.is_protected
 
+  silent = Terms { now, oscillator, is_reachable: false }
+  least_weight = most_weight(given(silent.guesses_of(sources))) / far_better
   is_dropped = @rests_on_outvoted(sources)
-  needs_an_hour = @is_protected and not is_dropped
-  if @learned_from(sources, oscillator, needs_an_hour, is_reachable: true) is some(drift) {
-    return drift
-  }
+  terms = Terms { ..silent, needs_an_hour: @is_protected and not is_dropped, least_weight }
+  if @learned_from(sources, Terms { ..terms, is_reachable: true }) is some(drift) { return drift }
 
-  if not (@is_fallback or is_dropped) { return self }
-  @learned_from(sources, oscillator, needs_an_hour, is_reachable: false)
-    else if is_dropped { Drift { ..Drift.new(@carried), is_fallback: true } } else { self }
+  if not is_dropped and most_weight(given(@guesses)) >= least_weight { return self }
+  @learned_from(sources, terms) else if is_dropped { Drift.new(@carried) } else { self }
 }
 
-// Blends the guesses of the believed sources that are in reach, or of those that aren't. Returns
-// none if none of them gives a usable drift.
-fn Drift.learned_from(
-  self,
-  sources: [Source],
-  oscillator: Oscillator,
-  needs_an_hour: Bool,
-  is_reachable: Bool,
-) -> Drift? {
-  claim result?.rate == blend(
-    sources
-      .filter(source => source.standing is :believed)
-      .filter_map(source => guess_of(source, oscillator, needs_an_hour, is_reachable))
-  )
-
-  guesses = sources.map(source => guess_of(source, oscillator, needs_an_hour, is_reachable))
-  prove identical(
-    guesses.filter_map(guess => guess),
-    sources.filter_map(source => guess_of(source, oscillator, needs_an_hour, is_reachable)),
-  )
-  prove identical(
-    guesses.filter_map(guess => guess),
-    sources
-      .filter(source => source.standing is :believed)
-      .filter_map(source => guess_of(source, oscillator, needs_an_hour, is_reachable)),
-  )
-  rate = try blend(guesses.filter_map(guess => guess))
+// Returns none if no source meets the terms.
+fn Drift.learned_from(self, sources: [Source], terms: Terms) -> Drift? {
+  guesses = terms.guesses_of(sources)
+  rate = try blend(given(guesses))
   Drift { rate: Rate(rate), guesses, carried: @carried }
 }
 
-fn guess_of(
-  source: Source,
+fn given(guesses: [Guess?]) -> List<Guess> { guesses.filter_map(guess => guess) }
+
+// Which of the believed sources count, at some moment.
+data Terms {
+  now: Uptime,
   oscillator: Oscillator,
-  needs_an_hour: Bool,
   is_reachable: Bool,
-) -> Guess? {
-  if source.standing is not :believed or source.is_reachable() != is_reachable { return none }
+  needs_an_hour: Bool = false,
+  least_weight: F64 = 0.0,
+}
+
+fn Terms.guesses_of(self, sources: [Source]) -> List<Guess?> {
+  claim result.size == sources.size
+  claim every index, source in sources { identical(result[index], @guess_of(source)) }
+  claim identical(
+    given(result),
+    sources.filter(source => source.standing is :believed).filter_map(source => @guess_of(source)),
+  )
+
+  guesses = sources.map(source => @guess_of(source))
+  prove identical(given(guesses), sources.filter_map(source => @guess_of(source)))
+  guesses
+}
+
+fn Terms.guess_of(self, source: Source) -> Guess? {
+  if source.standing is not :believed or source.is_reachable() != @is_reachable { return none }
   history = try source.history
-  if needs_an_hour and not history.has_replies_an_hour_apart() { return none }
-  guess_drift(history, oscillator)
+  if @needs_an_hour and not history.has_replies_an_hour_apart() { return none }
+  guess = try guess_drift(history, @now, @oscillator)
+  if guess.weight >= @least_weight { guess } else { none }
 }

@@ -205,7 +205,7 @@ pub fn Estimate.revised(
   }
 
   believed = sources.filter(source => source.standing is :believed)
-  drift = @drift.revised(sources, oscillator)
+  drift = @drift.revised(sources, timeline.uptime, oscillator)
   offset = choose_offset(believed, drift.rate, timeline, oscillator)
   proof believed_histories(sources, timeline.uptime)
   drift_error = drift_bounds(sources, majority, timeline.uptime, oscillator).worst_error(drift.rate)

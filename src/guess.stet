@@ -3,13 +3,11 @@
 
 import ./history { History, Oscillator }
 import ./sample { DriftRange, Sample }
+import ./say { Knowledge, weight_for }
 import ./units { Offset, Rate, Uptime, billion }
 
 // A guess at an offset or a drift. Its weight is one over the square of its likely error.
 pub data Guess { value: Offset, weight: F64 }
-
-// The wander is a worst case. This is nearer to what it is from one hour to the next.
-fn usual_wander(oscillator: Oscillator) -> Rate { oscillator.wander / 8 }
 
 // Takes the middle between the quickest trip out and the quickest trip back, so a queue in either
 // direction doesn't move the guess. An older trip counts as a little slower than it was.
@@ -18,8 +16,8 @@ pub fn guess_offset(history: History, now: Uptime, drift: Rate, oscillator: Osci
 
   limit = oscillator.max_drift
   likely = DriftRange {
-    low: (drift - usual_wander(oscillator)).clamp(-limit, limit),
-    high: (drift + usual_wander(oscillator)).clamp(-limit, limit),
+    low: (drift - oscillator.usual_wander()).clamp(-limit, limit),
+    high: (drift + oscillator.usual_wander()).clamp(-limit, limit),
   }
 
   first = history.samples[0].range_at(now, likely)
@@ -39,10 +37,11 @@ pub fn guess_offset(history: History, now: Uptime, drift: Rate, oscillator: Osci
 
 // Fits a line to the middles of the samples, by weighted least squares. A delay that's always
 // lopsided moves the line but doesn't tilt it. Returns none until the slope is worth having.
-pub fn guess_drift(history: History, oscillator: Oscillator) -> Guess? {
+pub fn guess_drift(history: History, now: Uptime, oscillator: Oscillator) -> Guess? {
   claim if result is some(guess) { -oscillator.max_drift <= guess.value <= oscillator.max_drift }
 
-  points = weighted_points(history, oscillator)
+  known = Knowledge.new(history, now, oscillator)
+  points = weighted_points(history, known, oscillator)
   total = sum_over(points, _ => 1.0)
   mean_time = sum_over(points, point => point.seconds) / total
   mean_offset = sum_over(points, point => point.offset) / total
@@ -54,28 +53,25 @@ pub fn guess_drift(history: History, oscillator: Oscillator) -> Guess? {
 
   slope =
     sum_over(points, point => (point.seconds - mean_time) * (point.offset - mean_offset)) / spread
-  Guess { value: slope.round().to_int_clamped(-limit, limit), weight: spread }
+  Guess { value: slope.round().to_int_clamped(-limit, limit), weight: known.say_in_drift() }
 }
 
 // A sample's time and middle. Both are relative to the history's summary, to keep their precision.
 data Point { seconds: F64, offset: F64, weight: F64 }
 
-fn weighted_points(history: History, oscillator: Oscillator) -> List<Point> {
+fn weighted_points(history: History, known: Knowledge, oscillator: Oscillator) -> List<Point> {
+  proved require known.replies.size == history.samples.size
+
   summary = history.summary
-  quickest =
-    history.samples.map(sample => sample.width()).min() else panic("a history has a sample")
-
-  // The quickest exchange may have been held up too, but that's less likely among many.
-  least_error = F64(quickest) / 2.0 / F64(history.samples.size)
-
-  history.samples.map(sample => {
+  List.filled_by(history.samples.size, index => {
+    sample = history.samples[index]
     seconds = F64(sample.at - summary.at) / F64(billion)
-    queuing_error = F64(sample.width() - quickest) / 2.0
-    aging_error = seconds.abs() * F64(usual_wander(oscillator))
+    queuing_error = known.replies[index].error() - known.quickest
+    aging_error = seconds.abs() * F64(oscillator.usual_wander())
     Point {
       seconds,
       offset: F64(sample.low + sample.high - summary.low - summary.high) / 2.0,
-      weight: weight_for(least_error + queuing_error + aging_error),
+      weight: weight_for(known.least_error() + queuing_error + aging_error),
     }
   })
 }
@@ -86,8 +82,7 @@ fn sum_over(points: [Point], term: fn(Point) -> F64) -> F64 {
   total
 }
 
-// Nothing is known more finely than its unit, which also keeps the weight finite.
-fn weight_for(error: F64) -> F64 { 1.0 / (error * error + 1.0) }
+pub fn most_weight(guesses: [Guess]) -> F64 { guesses.map(guess => guess.weight).max() else 0.0 }
 
 // Combines several sources' guesses, by taking the mean of the middle third of their weight. So
 // three equal sources give their median, a far better source is followed alone, and the result

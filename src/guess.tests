@@ -21,19 +21,23 @@ fn history_of(count: Int, drift: Int, trips: fn(Int) -> (Int, Int)) -> History {
   history
 }
 
+fn drift_of(history: History) -> Offset? {
+  guess_drift(history, history.summary.at, crystal)?.value
+}
+
 test "the drift is learned through a delay that's always lopsided" {
   drift = each(-150_000, 0, 37_000)
-  expect guess_drift(history_of(40, drift, _ => (500, 100)), crystal)?.value == drift
+  expect drift_of(history_of(40, drift, _ => (500, 100))) == drift
 }
 
 test "slow exchanges hardly tilt the drift" {
   // For the last quarter of the time, someone is sending a large file.
   history = history_of(64, 37_000, index => (if index >= 48 { 2300 } else { 300 }, 300))
-  expect guess_drift(history, crystal) is some(guess) and (guess.value - 37_000).abs() < 200
+  expect drift_of(history) is some(drift) and (drift - 37_000).abs() < 200
 }
 
 test "a few vague samples say nothing about the drift" {
-  expect guess_drift(history_of(each(1, 2, 3), 37_000, _ => (300, 300)), crystal) is none
+  expect drift_of(history_of(each(1, 2, 3), 37_000, _ => (300, 300))) is none
 }
 
 test "the offset is right even if no exchange was quick both ways" {

@@ -14,6 +14,9 @@ pub const window = 64
 // The drift is never beyond `max_drift`, and its highest and lowest are at most `wander` apart.
 pub data Oscillator { max_drift: RateLimit, wander: RateLimit }
 
+// The wander is a worst case. This is nearer to what it is from one hour to the next.
+pub fn Oscillator.usual_wander(self) -> Rate { @wander / 8 }
+
 pub type History {
   // These are in order of time, and don't contradict each other.
   pub readonly samples: List<Sample>,
@@ -172,7 +175,7 @@ fn summarize(samples: [Sample], newest: Sample, drift: DriftRange) -> Sample? {
   }
 
   if low <= high {
-    Sample { at: newest.at, low: Measured(low), high: Measured(high) }
+    Sample { at: newest.at, low: Measured(low), high: Measured(high), stated: 0 }
   } else {
     none
   }

@@ -9,7 +9,14 @@ import ./units { Offset, Rate, RateLimit, Uptime, billion, gain }
 pub type Measured = i128 where -(1 << 65) <= it <= 1 << 65
 
 // At the uptime `at`, the true time less the uptime was between `low` and `high`.
-pub data Sample { at: Uptime, low: Measured, high: Measured } where low <= high
+pub data Sample {
+  at: Uptime,
+  low: Measured,
+  high: Measured,
+  // How much of the width rests on the source's word: its stated error on each side, less the time
+  // for which it says that it held the request. The rest is the round trip as we timed it.
+  stated: Measured = 0,
+} where low <= high
 
 // The drift is the rate at which the offset grows, so it's positive if the oscillator is slow.
 pub data DriftRange { low: Rate, high: Rate } where low <= high
@@ -65,7 +72,8 @@ pub fn measure(sent: Uptime, answer: Answer, received: Uptime, max_drift: RateLi
   error = i128(answer.error) + reading_error
   low = i128(answer.sent) - received - error
   high = i128(answer.received) - sent + error + gain(max_drift, sent, received)
-  if low <= high { Sample { at: received, low, high } } else { none }
+  stated = 2 * i128(answer.error) - (i128(answer.sent) - answer.received)
+  if low <= high { Sample { at: received, low, high, stated } } else { none }
 }
 
 pub spec fn Sample.holds(self, truth: Truth) -> Bool { truth.is_between(@at, @low, @high) }
@@ -85,7 +93,7 @@ pub proof fn aged_sample_holds(sample: Sample, now: Uptime, drift: DriftRange, t
 // Returns none if the offsets no longer fit.
 pub fn Sample.moved(self, gap: Gap) -> Sample? {
   Sample {
-    at: @at,
+    ..self,
     low: try Measured.of(@low + gap.span - gap.doubt),
     high: try Measured.of(@high + gap.span + gap.doubt),
   }

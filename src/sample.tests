@@ -7,8 +7,12 @@ type AnyOffset = Int where -(1 << 62) <= it <= 1 << 62
 
 test "a sample is as wide as the round trip and the source's error" {
   answer = Answer { received: 5300 * millisecond, sent: 5310 * millisecond, error: millisecond }
-  expect measure(0, answer, 610 * millisecond, 1)
-    == Sample { at: 610 * millisecond, low: 4_698_999_000, high: 5_301_001_000 }
+  expect measure(0, answer, 610 * millisecond, 1) == Sample {
+    at: 610 * millisecond,
+    low: 4_698_999_000,
+    high: 5_301_001_000,
+    stated: -8 * millisecond,
+  }
 }
 
 test "a sample holds the true offset, however lopsided the trips" (

@@ -1,0 +1,73 @@
+// Decides how much say a source has, by how well it's known at the moment. That goes by when it
+// replied and how precisely.
+
+import ./history { History, Oscillator }
+import ./units { Uptime, billion }
+
+// A reply, without the time that it gave. If it's honest, its middle is out by no more than its
+// error, which comes from the trips and from what the source stated.
+pub data Reply { seconds_ago: F64, trip_error: F64, stated_error: F64 }
+
+pub fn Reply.error(self) -> F64 { @trip_error + @stated_error }
+
+// A link's lopsidedness seldom changes by much, but a source may wander over all of its own error.
+fn Reply.changing_error(self) -> F64 { @trip_error / 4.0 + @stated_error }
+
+// How well a source is known at some moment.
+pub type Knowledge {
+  // There's one for each sample.
+  pub readonly replies: List<Reply>,
+  // The error of the quickest exchange.
+  pub readonly quickest: F64,
+  // The reply that says most about the present.
+  best: Reply,
+  oscillator: Oscillator,
+}
+
+pub fn Knowledge.new(history: History, now: Uptime, oscillator: Oscillator) -> Knowledge {
+  claim result.replies.size == history.samples.size
+
+  replies = history.samples.map(sample => {
+    stated = F64(sample.stated) / 2.0
+    Reply {
+      seconds_ago: F64(now - sample.at).abs() / F64(billion),
+      trip_error: F64(sample.width() - sample.stated) / 2.0 + min(stated, 0.0),
+      stated_error: max(stated, 0.0),
+    }
+  })
+
+  Knowledge {
+    quickest: least(replies, reply => reply.error()),
+    best: replies.min_by(reply => reply.error() + reply.seconds_ago * F64(oscillator.wander))
+      else panic("a history has a sample"),
+    replies,
+    oscillator,
+  }
+}
+
+// The quickest exchange may have been held up too, but that's less likely among many.
+pub fn Knowledge.least_error(self) -> F64 { @quickest / F64(@replies.size) }
+
+// The drift may have moved by the usual wander each hour, but never by more than the whole wander.
+pub fn Knowledge.say_in_drift(self) -> F64 {
+  hours = max(@best.seconds_ago / 3600.0, 1.0)
+  wandered = min(hours * F64(@oscillator.usual_wander()), F64(@oscillator.wander))
+  weight_for(@mean_drift_error(reply => reply.changing_error()) + wandered)
+}
+
+// How closely the best reply and some other give the mean drift. It's infinite if there's no other.
+fn Knowledge.mean_drift_error(self, error_of: fn(Reply) -> F64) -> F64 {
+  least(@replies, reply => {
+    span = (reply.seconds_ago - @best.seconds_ago).abs()
+    (error_of(@best) + error_of(reply)) / span
+  })
+}
+
+fn least(replies: [Reply], term: fn(Reply) -> F64) -> F64 {
+  var lowest = F64.infinity()
+  for reply in replies { lowest = min(lowest, term(reply)) }
+  lowest
+}
+
+// Nothing is known more finely than its unit, which also keeps the weight finite.
+pub fn weight_for(error: F64) -> F64 { 1.0 / (error * error + 1.0) }
