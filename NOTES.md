@@ -81,6 +81,9 @@ None.
   delay that's always lopsided can't be seen either. Both are within the uncertainty.
 - The learned drift is kept through outages, disturbances, restores and the lack of a majority, until
   the believed sources in reach give a usable one again.
+- A source's say in the time goes by how far out it may be by now, and is less while it has given few
+  replies. Of the sources out of reach that are known no better than one in reach, only the best has
+  a say.
 - A source's say in the drift goes by its errors over the time between its replies, plus how far the
   drift may have wandered since. Its stated error counts in full, and its trips count a quarter. It has
   no say while a believed source that's out of reach knows the drift *far better*, which is with under

@@ -5,7 +5,7 @@ part proofs/estimate
 import bytes { Bytes }
 import ./doubt { Gap }
 import ./drift { Drift }
-import ./guess { Guess, blend, guess_offset }
+import ./guess { Guess, blend_offsets, guess_offset }
 import ./history { History, Oscillator }
 import ./majority { Majority, shared_bounds, votes }
 import ./range { Range }
@@ -257,17 +257,30 @@ fn choose_offset(
   }
 
   now = timeline.uptime
-  reachable = histories(believed.filter(source => source.is_reachable()))
+  in_reach =
+    believed.filter_map(source => offset_from(source, now, drift, oscillator, is_reachable: true))
 
   // Sources that are long gone may know less than the clock does, so unless they rule its time out,
   // it's left where it is.
-  known = histories(believed)
-  if reachable.is_empty() and known.all(history => history.range_at(now).has(timeline.offset())) {
+  if in_reach.is_empty()
+      and histories(believed).all(history => history.range_at(now).has(timeline.offset())) {
     return timeline.offset()
   }
 
-  offsets = known.map(history => guess_offset(history, now, drift, oscillator))
-  blend(offsets) else panic("a believed source has a history")
+  silent =
+    believed.filter_map(source => offset_from(source, now, drift, oscillator, is_reachable: false))
+  blend_offsets(in_reach, silent) else panic("a believed source has a history")
+}
+
+fn offset_from(
+  source: Source,
+  now: Uptime,
+  drift: Rate,
+  oscillator: Oscillator,
+  is_reachable: Bool,
+) -> Guess? {
+  if source.is_reachable() != is_reachable { return none }
+  guess_offset(try source.history, now, drift, oscillator)
 }
 
 // A source whose range is outside the bounds is known to be wrong, so it has no say in this.

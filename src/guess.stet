@@ -29,9 +29,10 @@ pub fn guess_offset(history: History, now: Uptime, drift: Rate, oscillator: Osci
   }
 
   certain = history.range_at(now)
+  known = Knowledge.new(history, now, oscillator)
   Guess {
     value: ((low + high) / 2).clamp(certain.low, certain.high),
-    weight: weight_for(F64(certain.width()) / 2.0),
+    weight: weight_for(F64(certain.width()) / 2.0 + known.least_error()),
   }
 }
 
@@ -83,6 +84,21 @@ fn sum_over(points: [Point], term: fn(Point) -> F64) -> F64 {
 }
 
 pub fn most_weight(guesses: [Guess]) -> F64 { guesses.map(guess => guess.weight).max() else 0.0 }
+
+// Of the silent sources that are known no better than one in reach, only the best has a say.
+// Otherwise enough of them could outweigh a source that's as good as they are, and has newer news.
+pub fn blend_offsets(in_reach: [Guess], silent: [Guess]) -> Offset? {
+  claim (result is none) == (in_reach.is_empty() and silent.is_empty())
+  claim if result is some(value) {
+    (in_reach + silent).any(guess => guess.value <= value)
+      and (in_reach + silent).any(guess => guess.value >= value)
+  }
+
+  to_beat = most_weight(in_reach)
+  better_count = silent.count(guess => guess.weight > to_beat)
+  best_first = silent.sorted_by(guess => -guess.weight)
+  blend(in_reach + best_first.first_items(better_count + 1))
+}
 
 // Combines several sources' guesses, by taking the mean of the middle third of their weight. So
 // three equal sources give their median, a far better source is followed alone, and the result
