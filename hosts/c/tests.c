@@ -861,6 +861,43 @@ static void a_source_that_is_as_good_as_the_silent_ones_is_followed(void) {
   EXPECT(run_until(48) <= 50);
 }
 
+// From hour 24, the link is up for the first ten minutes of each day, and the daemon is told. The
+// oscillator is 42 ppm slow from hour 168. Returns the clock's error half an hour after the call.
+static double error_ms_after_the_call_at(double hour) {
+  camp.outage = (Hours){24, INFINITY};
+  run_until_exactly(hour);
+  if (hour == 168) camp.slow_by_ppm = 42;
+  camp.connection = (Hours){hour, hour + 10 * MINUTE};
+  record.knows_of_connection = false;
+  run_until_exactly(hour + 0.5);
+  return fabs((double)clock_error()) / MILLISECOND;
+}
+
+static void each_daily_connection_sets_the_clock_right_after_a_change_of_rate(void) {
+  surveying_camp(3);
+  start();
+  for (int hour = 24; hour <= 504; hour += 24) EXPECT(error_ms_after_the_call_at(hour) <= 50);
+}
+
+static bool the_clock_is_out_a_week_after_a_change_of_rate(void) {
+  start();
+  for (int hour = 24; hour < 336; hour += 24) error_ms_after_the_call_at(hour);
+  return error_ms_after_the_call_at(336) > 100;
+}
+
+static void daily_connections_of_a_poor_link_nearly_always_do_too(void) {
+  EXPECT(failures_on_a_poor_link(the_clock_is_out_a_week_after_a_change_of_rate) <= 5);
+}
+
+static void replies_from_before_an_outage_do_not_steer_the_clock_away(void) {
+  surveying_camp(3);
+  camp.outage = (Hours){24, 96};
+  start();
+  run_until_exactly(96);
+  camp.slow_by_ppm = 42;
+  EXPECT(run_until(130) <= 50);
+}
+
 static void a_year_passes(void) {
   start();
   run_until(4);
@@ -961,6 +998,9 @@ int main(int argc, char **argv) {
   RUN(a_precise_source_is_followed_in_an_outage, 1);
   RUN(a_source_that_first_answers_in_an_outage_seldom_pulls_the_clock, 1);
   RUN(a_source_that_is_as_good_as_the_silent_ones_is_followed, 1);
+  RUN(each_daily_connection_sets_the_clock_right_after_a_change_of_rate, 1);
+  RUN(daily_connections_of_a_poor_link_nearly_always_do_too, 1);
+  RUN(replies_from_before_an_outage_do_not_steer_the_clock_away, 1);
   RUN(a_year_passes, 1);
   RUN(the_most_sources_are_nearly_half_bad, 1);
   RUN(a_bad_setting_is_reported, 1);
