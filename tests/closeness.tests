@@ -34,9 +34,9 @@ data Camp {
 fn between(edit rng: random.Rng, low: Int, high: Int) -> Int { low + rng.below(high - low + 1) }
 
 // The sources are right, and all equally far away.
-fn drawn_camp(edit rng: random.Rng, source_count: Int) -> Camp {
-  settings = default_settings(source_count)
-  steerer = Steerer.new(settings, 0) catch _ { panic("the defaults are valid") }
+fn drawn_camp(edit rng: random.Rng, source_count: Int, wander_ppb: Int = 10_000) -> Camp {
+  settings = Settings { ..default_settings(source_count), wander_ppb }
+  steerer = Steerer.new(settings, 0) catch _ { panic("the settings are valid") }
   source = Source { trip: between(edit rng, 20, 400) * millisecond }
   Camp {
     settings,
@@ -174,4 +174,35 @@ test "a source that's as good or better is followed, however many are silent" (s
   }
 
   expect camp.drift_missed_by() <= 10
+}
+
+test "fresh, quick replies put the time right, after any past that the settings allow" (seed: u64) {
+  wander = each(100, 10_000, 50_000)
+  var rng = random.new(seed)
+  var camp = drawn_camp(edit rng, between(edit rng, 1, 4), wander)
+  cold_drift = camp.drift
+  for _ in 0..20 {
+    camp.drift = cold_drift + [0, wander, rng.below(wander)][rng.below(3)]
+    camp.wait([0, 3 * hour, 24 * hour, 240 * hour][rng.below(4)])
+    for _ in 0..[1, 1, 5, 20][rng.below(4)] {
+      camp.run_rounds(1)
+      expect camp.time_missed_by() <= millisecond
+    }
+  }
+}
+
+test "two daily connections put the drift right, however long the sources have been known" (
+  seed: u64,
+) {
+  var rng = random.new(seed)
+  var camp = drawn_camp(edit rng, between(edit rng, 1, 4))
+  camp.run_rounds(70)
+  days_before = rng.below(70)
+  for day in 0..days_before + 2 {
+    if day == days_before { camp.drift += between(edit rng, -10_000, 10_000) }
+    camp.wait(between(edit rng, 21 * hour, 27 * hour))
+    camp.poll()
+  }
+
+  expect camp.drift_missed_by() <= camp.settings.wander_ppb / 50
 }
