@@ -4,7 +4,7 @@
 import ./history { History, Oscillator }
 import ./sample { DriftRange, Sample }
 import ./say { Knowledge, weight_for }
-import ./units { Offset, Rate, Uptime, billion }
+import ./units { Offset, Rate, Uptime, billion, gain }
 
 // A guess at an offset or a drift. Its weight is one over the square of its likely error.
 pub data Guess { value: Offset, weight: F64 }
@@ -28,12 +28,25 @@ pub fn guess_offset(history: History, now: Uptime, drift: Rate, oscillator: Osci
     high = min(high, range.high)
   }
 
-  certain = history.range_at(now)
+  // That supposes that the drift has held. The summary allows for any change, so old replies can't
+  // move it away from quick, fresh ones.
+  summary = history.summary
+  fresh = (summary.low + summary.high) / 2 + gain(drift, summary.at, now)
   known = Knowledge.new(history, now, oscillator)
+  pull = allowed_pull(F64((low + high) / 2 - fresh), known.queuing_in(summary))
+  value = fresh + pull.round().to_int_clamped(Int.min_value(), Int.max_value())
+  certain = history.range_at(now)
   Guess {
-    value: ((low + high) / 2).clamp(certain.low, certain.high),
+    value: value.clamp(certain.low, certain.high),
     weight: weight_for(F64(certain.width()) / 2.0 + known.least_error()),
   }
+}
+
+// Old replies may correct fresh ones by as much as queues can explain. A stronger pull means that
+// the drift has changed, so it counts for less and less, and at twice that for nothing.
+fn allowed_pull(pull: F64, queuing: F64) -> F64 {
+  most = max(2.0 * queuing - pull.abs(), 0.0)
+  min(max(pull, -most), most)
 }
 
 // Fits a line to the middles of the samples, by weighted least squares. A delay that's always

@@ -2,6 +2,7 @@
 // replied and how precisely.
 
 import ./history { History, Oscillator }
+import ./sample { Sample }
 import ./units { Uptime, billion }
 
 // A reply, without the time that it gave. If it's honest, its middle is out by no more than its
@@ -48,6 +49,13 @@ pub fn Knowledge.new(history: History, now: Uptime, oscillator: Oscillator) -> K
 // The quickest exchange may have been held up too, but that's less likely among many.
 pub fn Knowledge.least_error(self) -> F64 { @quickest / F64(@replies.size) }
 
+// How far queues can have moved the middle of the source's summary. The quickest exchange may have
+// queued too, and the gap to the next quickest shows by about how much.
+pub fn Knowledge.queuing_in(self, summary: Sample) -> F64 {
+  next = second_least(@replies.map(reply => reply.error())) else @quickest
+  (F64(summary.width()) / 2.0 - @quickest).abs() + 2.0 * (next - @quickest)
+}
+
 // The drift may have moved by the usual wander each hour, but never by more than the whole wander.
 pub fn Knowledge.say_in_drift(self) -> F64 {
   hours = max(@best.seconds_ago / 3600.0, 1.0)
@@ -67,6 +75,16 @@ fn least(replies: [Reply], term: fn(Reply) -> F64) -> F64 {
   var lowest = F64.infinity()
   for reply in replies { lowest = min(lowest, term(reply)) }
   lowest
+}
+
+fn second_least(values: [F64]) -> F64? {
+  var lowest = F64.infinity(), next = F64.infinity()
+  for value in values {
+    next = min(next, max(lowest, value))
+    lowest = min(lowest, value)
+  }
+
+  if values.size >= 2 { next } else { none }
 }
 
 // Nothing is known more finely than its unit, which also keeps the weight finite.
