@@ -82,7 +82,8 @@ None.
 - The learned drift is kept through outages, disturbances, restores and the lack of a majority, until
   the believed sources in reach give a usable one again.
 - A source's old replies only correct its fresh ones by as much as queues can explain. So if the fresh
-  ones are as quick as any that it has given, they alone set its time.
+  ones are as quick as any that it has given, they alone set its time. For its drift, the fresh ones
+  go back to the last that's at least 20 hours older than its newest.
 - A source's say in the time goes by how far out it may be by now, and is less while it has given few
   replies. Of the sources out of reach that are known no better than one in reach, only the best has
   a say.

@@ -56,22 +56,40 @@ pub fn guess_drift(history: History, now: Uptime, oscillator: Oscillator) -> Gue
 
   known = Knowledge.new(history, now, oscillator)
   points = weighted_points(history, known, oscillator)
+  line = fit(points)
+  limit = oscillator.max_drift
+  if line.spread < weight_for(F64(limit) / 8.0) { return none }
+
+  // Where the link is seldom up, the samples go back weeks, and the drift may have changed since.
+  var slope = line.slope
+  if points.find_last_where(point => -point.seconds >= nearly_a_day) is some(first) {
+    fresh = fit(points[first..]).slope
+    queuing = (points[first].error + points[points.size - 1].error) / -points[first].seconds
+    slope = fresh + allowed_pull(slope - fresh, queuing)
+  }
+
+  Guess { value: slope.round().to_int_clamped(-limit, limit), weight: known.say_in_drift() }
+}
+
+// In seconds. Yesterday's connection is this old, even if today's comes a few hours early.
+const nearly_a_day = 20.0 * 3600.0
+
+// The slope's likely error is one over the root of the spread.
+data Line { slope: F64, spread: F64 }
+
+fn fit(points: [Point]) -> Line {
   total = sum_over(points, _ => 1.0)
   mean_time = sum_over(points, point => point.seconds) / total
   mean_offset = sum_over(points, point => point.offset) / total
   spread = sum_over(points, point => (point.seconds - mean_time).powi(2))
-
-  // The slope's likely error is one over the root of the spread.
-  limit = oscillator.max_drift
-  if spread < weight_for(F64(limit) / 8.0) { return none }
-
   slope =
     sum_over(points, point => (point.seconds - mean_time) * (point.offset - mean_offset)) / spread
-  Guess { value: slope.round().to_int_clamped(-limit, limit), weight: known.say_in_drift() }
+  Line { slope, spread }
 }
 
 // A sample's time and middle. Both are relative to the history's summary, to keep their precision.
-data Point { seconds: F64, offset: F64, weight: F64 }
+// The error is what queues may have done to the middle.
+data Point { seconds: F64, offset: F64, error: F64, weight: F64 }
 
 fn weighted_points(history: History, known: Knowledge, oscillator: Oscillator) -> List<Point> {
   proved require known.replies.size == history.samples.size
@@ -80,12 +98,13 @@ fn weighted_points(history: History, known: Knowledge, oscillator: Oscillator) -
   List.filled_by(history.samples.size, index => {
     sample = history.samples[index]
     seconds = F64(sample.at - summary.at) / F64(billion)
-    queuing_error = known.replies[index].error() - known.quickest
+    error = known.least_error() + (known.replies[index].error() - known.quickest)
     aging_error = seconds.abs() * F64(oscillator.usual_wander())
     Point {
       seconds,
       offset: F64(sample.low + sample.high - summary.low - summary.high) / 2.0,
-      weight: weight_for(known.least_error() + queuing_error + aging_error),
+      error,
+      weight: weight_for(error + aging_error),
     }
   })
 }
