@@ -116,6 +116,7 @@ void send_request(int64_t index, int64_t now) {
   int64_t said = there + llround((source->wrong_by_ms + gained_ms) * MILLISECOND);
   steerer_Exchange exchange = {.source = index, .request_sent = now, .request_received = said, .reply_sent = said};
   exchange.source_error_ns = llround(source->stated_error_ms * MILLISECOND);
+  record.replies_from[index]++;
   deliver(back, exchange);
   if (random_fraction() < camp->duplication) deliver(back + llround(random_delay(5) * SECOND), exchange);
 }

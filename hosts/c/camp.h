@@ -35,6 +35,7 @@ typedef struct {
 // What the daemon has done since the camp was opened.
 typedef struct {
   int steps, steps_in_survey, requests, saves;
+  int replies_from[steerer_max_sources];
   int64_t top_speed_ppb;
   double saved_at_hour, asked_at_hour[steerer_max_sources];
   bool knows_of_connection;

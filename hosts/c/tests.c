@@ -898,6 +898,49 @@ static void replies_from_before_an_outage_do_not_steer_the_clock_away(void) {
   EXPECT(run_until(130) <= 50);
 }
 
+// Source 2's first reply after hour 24 is wrong by so much. Returns the clock's worst error until then.
+static double run_until_a_wrong_reply(double wrong_by_ms) {
+  start();
+  run_until_exactly(24);
+  double worst_ms = 0;
+  camp.sources[2].wrong_by_ms = wrong_by_ms;
+  for (int replies = record.replies_from[2]; record.replies_from[2] == replies;) {
+    worst_ms = fmax(worst_ms, run_until(nextafter(camp_hours(), INFINITY)));
+  }
+
+  camp.sources[2].wrong_by_ms = 0;
+  return worst_ms;
+}
+
+// This is run six times, for each size of error among three sources and among seven.
+static void one_wrong_reply_does_not_overrule_the_right_sources(void) {
+  int run = camp.seed;
+  surveying_camp(run % 2 ? 3 : 7);
+  camp.seed = run;
+  EXPECT(run_until_a_wrong_reply((double[]){550, -550, 700}[run % 3]) <= 30);
+  EXPECT(run_until(48) <= 30);
+}
+
+static bool a_wrong_reply_pulls_the_clock(void) {
+  run_until_a_wrong_reply(550);
+  run_until_exactly(27);
+  return run_until(48) > 50;
+}
+
+static void one_wrong_reply_seldom_pulls_the_clock_on_a_poor_link(void) {
+  EXPECT(failures_on_a_poor_link(a_wrong_reply_pulls_the_clock) <= 5);
+}
+
+static bool queues_pull_the_clock(void) {
+  start();
+  run_until_exactly(24);
+  return run_until(48) > 15;
+}
+
+static void quick_exchanges_keep_the_clock_close_on_a_poor_link(void) {
+  EXPECT(failures_on_a_poor_link(queues_pull_the_clock) <= 5);
+}
+
 static void a_year_passes(void) {
   start();
   run_until(4);
@@ -1001,6 +1044,9 @@ int main(int argc, char **argv) {
   RUN(each_daily_connection_sets_the_clock_right_after_a_change_of_rate, 1);
   RUN(daily_connections_of_a_poor_link_nearly_always_do_too, 1);
   RUN(replies_from_before_an_outage_do_not_steer_the_clock_away, 1);
+  RUN(one_wrong_reply_does_not_overrule_the_right_sources, 6);
+  RUN(one_wrong_reply_seldom_pulls_the_clock_on_a_poor_link, 1);
+  RUN(quick_exchanges_keep_the_clock_close_on_a_poor_link, 1);
   RUN(a_year_passes, 1);
   RUN(the_most_sources_are_nearly_half_bad, 1);
   RUN(a_bad_setting_is_reported, 1);
