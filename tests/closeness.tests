@@ -12,11 +12,13 @@ const millisecond = 1_000_000
 // This is just over the longest poll, so every source is due in each round.
 const round_time = 1100 * second
 
-// Each trip takes `trip`, and the one out also waits in the `queue`.
+// Each trip takes `trip`, and the one out also waits in the `queue`. A source replies at once,
+// even if it says that it `held` the request.
 data Source {
   trip: Int,
   queue: Int = 0,
   wrong_by: Int = 0,
+  held: Int = 0,
   stated_error: Int = 0,
   is_silent: Bool = false,
 }
@@ -66,7 +68,7 @@ fn Camp.poll(edit self) {
       source: index,
       request_sent: @clock,
       request_received: said,
-      reply_sent: said,
+      reply_sent: said + source.held,
       reply_received: @clock + out + source.trip,
       source_error_ns: source.stated_error,
     })
@@ -205,4 +207,48 @@ test "two daily connections put the drift right, however long the sources have b
   }
 
   expect camp.drift_missed_by() <= camp.settings.wander_ppb / 50
+}
+
+// What's wrong with a reply. The last two also make it seem more precise than the others.
+type Slip = time | one_timestamp | time_and_error
+
+fn Source.slipping(self, slip: Slip, edit rng: random.Rng) -> Source {
+  reach = 2 * (@trip + @stated_error)
+  match slip {
+    :time => Source { ..self, wrong_by: between(edit rng, -2 * reach, 2 * reach) }
+    :one_timestamp => {
+      held = rng.below(reach)
+      Source { ..self, held, wrong_by: -held * rng.below(2) }
+    }
+    :time_and_error => Source {
+      ..self,
+      wrong_by: between(edit rng, -reach, reach),
+      stated_error: 0,
+    }
+  }
+}
+
+test "one wrong reply of any kind doesn't move the aim, among sources that are just as good" (
+  seed: u64,
+) {
+  var rng = random.new(seed)
+  var camp = drawn_camp(edit rng, between(edit rng, 3, 5))
+  stated_error = [0, 200 * millisecond][rng.below(2)]
+  for edit source in camp.sources { source.stated_error = stated_error }
+  camp.run_rounds(between(edit rng, 2, 70))
+
+  culprit = rng.below(camp.sources.size)
+  usual = copy camp.sources[culprit]
+  camp.sources[culprit] = usual.slipping(Slip.all[rng.below(3)], edit rng)
+  pause = [0, 0, 24 * hour][rng.below(3)]
+  for _ in 0..between(edit rng, 1, 70) {
+    camp.wait(pause)
+    camp.run_rounds(1)
+    camp.sources[culprit] = usual
+    expect camp.time_missed_by() <= millisecond
+  }
+
+  // Nor has it spoiled the drift for an outage.
+  camp.wait(24 * hour)
+  expect camp.time_missed_by() <= 2 * millisecond
 }
