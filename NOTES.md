@@ -95,6 +95,9 @@ None.
 - After a disturbance or a restore, a drift other than 0 is only replaced from sources that have since
   given accepted replies at least an hour apart. That's by the unadjusted clock, and counts replies
   whose samples have been lost. Once the drift has been replaced or dropped, any source can give one.
+- The times that a source gives never gain it say, and it loses some if they contradict each other. Nor
+  does one reply gain it any by stating a smaller error, or a longer hold, than all its others.
+- A source whose say is at least two thirds of the best one's counts as its equal.
 - The drift is dropped by the vote that outvotes any source that had a part in it, however small. It
   then comes from the believed sources in reach, or else from those out of reach. If none gives a
   usable one, it's the drift that was carried over the last disturbance, or 0 if there has been none,

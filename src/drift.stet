@@ -1,7 +1,7 @@
 // The drift that's been learned, and which sources it was learned from.
 
 import bytes { Bytes }
-import ./guess { Guess, blend, guess_drift, most_weight }
+import ./guess { Guess, all_leveled, blend, guess_drift, most_weight }
 import ./history { Oscillator }
 import ./source { Source }
 import ./units { Rate, Uptime, second }
@@ -71,7 +71,7 @@ pub fn Drift.revised(self, sources: [Source], now: Uptime, oscillator: Oscillato
   claim identical(result, self) or every index, guess in result.guesses {
     guess is none
       or (sources.get(index)?.history is some(history)
-        and identical(guess, guess_drift(history, now, oscillator)))
+        and guess?.value == guess_drift(history, now, oscillator)?.value)
   }
 
   // **A kept drift isn't traded for a rough one,** though it can still be dropped.
@@ -97,9 +97,28 @@ pub fn Drift.revised(self, sources: [Source], now: Uptime, oscillator: Oscillato
 
 // Returns none if no source meets the terms.
 fn Drift.learned_from(self, sources: [Source], terms: Terms) -> Drift? {
-  guesses = terms.guesses_of(sources)
+  guesses = leveled(terms.guesses_of(sources))
   rate = try blend(given(guesses))
   Drift { rate: Rate(rate), guesses, carried: @carried }
+}
+
+fn leveled(guesses: [Guess?]) -> List<Guess?> {
+  claim result.size == guesses.size
+  claim every index, guess in guesses { result[index]?.value == guess?.value }
+  claim identical(given(result), all_leveled(given(guesses)))
+
+  most = most_weight(given(guesses))
+  proof leveling_skips_gaps(guesses, most)
+  guesses.map(guess => guess?.leveled(most))
+}
+
+proof fn leveling_skips_gaps(guesses: [Guess?], most: F64) {
+  claim identical(
+    guesses.map(guess => guess?.leveled(most)).filter_map(guess => guess),
+    guesses.filter_map(guess => guess).map(guess => guess.leveled(most)),
+  )
+
+  if not guesses.is_empty() { leveling_skips_gaps(guesses[..guesses.size - 1], most) }
 }
 
 fn given(guesses: [Guess?]) -> List<Guess> { guesses.filter_map(guess => guess) }

@@ -36,10 +36,7 @@ pub fn guess_offset(history: History, now: Uptime, drift: Rate, oscillator: Osci
   pull = allowed_pull(F64((low + high) / 2 - fresh), known.queuing_in(summary))
   value = fresh + pull.round().to_int_clamped(Int.min_value(), Int.max_value())
   certain = history.range_at(now)
-  Guess {
-    value: value.clamp(certain.low, certain.high),
-    weight: weight_for(F64(certain.width()) / 2.0 + known.least_error()),
-  }
+  Guess { value: value.clamp(certain.low, certain.high), weight: known.say_in_time() }
 }
 
 // Old replies may correct fresh ones by as much as queues can explain. A stronger pull means that
@@ -117,6 +114,17 @@ fn sum_over(points: [Point], term: fn(Point) -> F64) -> F64 {
 
 pub fn most_weight(guesses: [Guess]) -> F64 { guesses.map(guess => guess.weight).max() else 0.0 }
 
+// Equal sources' weights differ a little by chance, which could let a wrong one into a blend. So
+// one that's two thirds of the `most` counts as the same, and the rise fades out at a half.
+pub fn Guess.leveled(self, most: F64) -> Guess {
+  Guess { ..self, weight: min(max(@weight, 3.0 * @weight - most), most) }
+}
+
+pub fn all_leveled(guesses: [Guess]) -> List<Guess> {
+  most = most_weight(guesses)
+  guesses.map(guess => guess.leveled(most))
+}
+
 // Of the silent sources that are known no better than one in reach, only the best has a say.
 // Otherwise enough of them could outweigh a source that's as good as they are, and has newer news.
 pub fn blend_offsets(in_reach: [Guess], silent: [Guess]) -> Offset? {
@@ -129,7 +137,7 @@ pub fn blend_offsets(in_reach: [Guess], silent: [Guess]) -> Offset? {
   to_beat = most_weight(in_reach)
   better_count = silent.count(guess => guess.weight > to_beat)
   best_first = silent.sorted_by(guess => -guess.weight)
-  blend(in_reach + best_first.first_items(better_count + 1))
+  blend(all_leveled(in_reach + best_first.first_items(better_count + 1)))
 }
 
 // Combines several sources' guesses, by taking the mean of the middle third of their weight. So

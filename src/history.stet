@@ -110,6 +110,12 @@ pub fn History.has_replies_an_hour_apart(self) -> Bool {
   not @is_restored and @summary.at - @first_reply >= hour
 }
 
+// The width of what the samples have in common. That's the summary's, less any restart's doubt.
+pub fn History.overlap_width(self) -> i128 {
+  if not @is_restored { return @summary.width() }
+  (summarize(@samples, @samples[@samples.size - 1], @drift) else @summary).width()
+}
+
 pub fn History.range_at(self, now: Uptime) -> Range { @summary.range_at(now, @drift) }
 
 // Any two samples bound the mean drift between them, and the drift is never further than the wander

@@ -1,5 +1,6 @@
 // Decides how much say a source has, by how well it's known at the moment. That goes by when it
-// replied and how precisely.
+// replied and how precisely. The times that it gave can cost it say, but never gain it any, or one
+// wrong reply could overrule the right sources.
 
 import ./history { History, Oscillator }
 import ./sample { Sample }
@@ -20,6 +21,11 @@ pub type Knowledge {
   pub readonly replies: List<Reply>,
   // The error of the quickest exchange.
   pub readonly quickest: F64,
+  // How much less than that the samples' overlap allows. A wrong reply does this, since it only
+  // overlaps the others in part, so it counts against the source.
+  conflict: F64,
+  // What restarts have added to the error.
+  doubt: F64,
   // The reply that says most about the present.
   best: Reply,
   oscillator: Oscillator,
@@ -28,8 +34,10 @@ pub type Knowledge {
 pub fn Knowledge.new(history: History, now: Uptime, oscillator: Oscillator) -> Knowledge {
   claim result.replies.size == history.samples.size
 
+  // A reply may be wrong about how precise it is too, so it takes two to show that.
+  least_stated = second_least(history.samples.map(sample => F64(sample.stated))) else 0.0
   replies = history.samples.map(sample => {
-    stated = F64(sample.stated) / 2.0
+    stated = max(F64(sample.stated), least_stated) / 2.0
     Reply {
       seconds_ago: F64(now - sample.at).abs() / F64(billion),
       trip_error: F64(sample.width() - sample.stated) / 2.0 + min(stated, 0.0),
@@ -37,8 +45,12 @@ pub fn Knowledge.new(history: History, now: Uptime, oscillator: Oscillator) -> K
     }
   })
 
+  quickest = least(replies, reply => reply.error())
+  overlap = history.overlap_width()
   Knowledge {
-    quickest: least(replies, reply => reply.error()),
+    quickest,
+    conflict: max(quickest - F64(overlap) / 2.0, 0.0),
+    doubt: F64(history.summary.width() - overlap) / 2.0,
     best: replies.min_by(reply => reply.error() + reply.seconds_ago * F64(oscillator.wander))
       else panic("a history has a sample"),
     replies,
@@ -56,6 +68,14 @@ pub fn Knowledge.queuing_in(self, summary: Sample) -> F64 {
   (F64(summary.width()) / 2.0 - @quickest).abs() + 2.0 * (next - @quickest)
 }
 
+// A reply's error grows as fast as the source's drift may be out.
+pub fn Knowledge.say_in_time(self) -> F64 {
+  drift_error = @mean_drift_error(reply => reply.error()) + F64(@oscillator.wander)
+  growth = min(drift_error, F64(@oscillator.max_drift))
+  aged = least(@replies, reply => reply.error() + reply.seconds_ago * growth)
+  weight_for(aged + @least_error() + @conflict + @doubt)
+}
+
 // The drift may have moved by the usual wander each hour, but never by more than the whole wander.
 pub fn Knowledge.say_in_drift(self) -> F64 {
   hours = max(@best.seconds_ago / 3600.0, 1.0)
@@ -67,7 +87,7 @@ pub fn Knowledge.say_in_drift(self) -> F64 {
 fn Knowledge.mean_drift_error(self, error_of: fn(Reply) -> F64) -> F64 {
   least(@replies, reply => {
     span = (reply.seconds_ago - @best.seconds_ago).abs()
-    (error_of(@best) + error_of(reply)) / span
+    (error_of(@best) + error_of(reply) + 2.0 * @conflict) / span
   })
 }
 
