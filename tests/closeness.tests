@@ -119,15 +119,20 @@ test "a vague source has no say while silent ones know far better, even after a 
   var camp = drawn_camp(edit rng, between(edit rng, 3, 6))
   last = camp.sources.size - 1
   error = between(edit rng, 5, 60) * second
-  camp.sources[last] = Source { trip: between(edit rng, 1, 400) * millisecond, stated_error: error }
+  camp.sources[last].trip = between(edit rng, 1, 400) * millisecond
 
-  // It's honest to the end.
+  // It may be precise at first, as a server is until it loses its own source. It's always honest.
+  vague_from = [0, rng.below(100)][rng.below(2)]
   gain_per_round = between(edit rng, -error, error) / 140
   restart_round = each(none, some(75))
   for round in 0..140 {
     if round == 70 { camp.silence_all_but_the_last() }
     if round == restart_round { camp.restart() }
-    camp.sources[last].wrong_by += gain_per_round
+    if round >= vague_from {
+      camp.sources[last].stated_error = error
+      camp.sources[last].wrong_by += gain_per_round
+    }
+
     camp.run_rounds(1)
     if round >= 70 {
       expect camp.time_missed_by() <= millisecond and camp.drift_missed_by() <= 10

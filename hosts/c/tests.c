@@ -830,6 +830,12 @@ static void a_vague_source_does_not_pull_the_clock_in_an_outage(void) {
   EXPECT(run_until(48) <= 20 && standing(3) == steerer_Standing_believed);
 }
 
+static void nor_does_one_that_was_precise_until_then(void) {
+  run_for_a_day_with((Source){.up_ms = 1, .down_ms = 1, .gains_ppm = 14, .gains_from_hour = 24, .is_in_camp = true});
+  camp.sources[3].stated_error_ms = 5000;
+  EXPECT(run_until(60) <= 20 && standing(3) == steerer_Standing_believed);
+}
+
 static void a_precise_source_is_followed_in_an_outage(void) {
   run_for_a_day_with((Source){.up_ms = 1, .down_ms = 1, .is_in_camp = true});
   EXPECT(run_until_exactly(30) <= 20);
@@ -1038,6 +1044,7 @@ int main(int argc, char **argv) {
   RUN(a_barred_source_does_not_get_the_first_to_reply_barred, 1);
   RUN(one_bad_source_never_costs_the_drift_when_the_link_is_seldom_up, 1);
   RUN(a_vague_source_does_not_pull_the_clock_in_an_outage, 1);
+  RUN(nor_does_one_that_was_precise_until_then, 1);
   RUN(a_precise_source_is_followed_in_an_outage, 1);
   RUN(a_source_that_first_answers_in_an_outage_seldom_pulls_the_clock, 1);
   RUN(a_source_that_is_as_good_as_the_silent_ones_is_followed, 1);
