@@ -88,13 +88,11 @@ None.
   replies. Of the sources out of reach that are known no better than one in reach, only the best has
   a say.
 - A source's say in the drift goes by its errors over the time between its replies, plus how far the
-  drift may have wandered since. Its stated error counts in full, and its trips count a quarter. It has
-  no say while a believed source that's out of reach knows the drift *far better*, which is with under
-  half the error. If no source in reach counts, and silent ones know the drift far better than those
-  that gave it did, or nobody gave it, it comes from them.
-- After a disturbance or a restore, a drift other than 0 is only replaced from sources that have since
-  given accepted replies at least an hour apart. That's by the unadjusted clock, and counts replies
-  whose samples have been lost. Once the drift has been replaced or dropped, any source can give one.
+  drift may have wandered since. Its quickest round trip counts a quarter, and its queues and stated
+  errors count in full. No reply counts as stating less than its newest does.
+- It has no say in the drift while a believed source that's out of reach knows that *far better*, which
+  is with under half the error. If no source in reach counts, and silent ones know the drift far better
+  than those that gave it did, or nobody gave it, it comes from them.
 - The times that a source gives never gain it say, and it loses some if they contradict each other. Nor
   does one reply gain it any by stating a smaller error, or a longer hold, than all its others.
 - A source whose say is at least two thirds of the best one's counts as its equal.

@@ -12,9 +12,6 @@ pub data Reply { seconds_ago: F64, trip_error: F64, stated_error: F64 }
 
 pub fn Reply.error(self) -> F64 { @trip_error + @stated_error }
 
-// A link's lopsidedness seldom changes by much, but a source may wander over all of its own error.
-fn Reply.changing_error(self) -> F64 { @trip_error / 4.0 + @stated_error }
-
 // How well a source is known at some moment.
 pub type Knowledge {
   // There's one for each sample.
@@ -29,7 +26,7 @@ pub type Knowledge {
   // The reply that says most about the present.
   best: Reply,
   oscillator: Oscillator,
-}
+} where replies.size >= 1
 
 pub fn Knowledge.new(history: History, now: Uptime, oscillator: Oscillator) -> Knowledge {
   claim result.replies.size == history.samples.size
@@ -76,11 +73,17 @@ pub fn Knowledge.say_in_time(self) -> F64 {
   weight_for(aged + @least_error() + @conflict + @doubt)
 }
 
-// The drift may have moved by the usual wander each hour, but never by more than the whole wander.
 pub fn Knowledge.say_in_drift(self) -> F64 {
+  // A link's own lopsidedness seldom changes by much, but its queues do. A source may wander over
+  // all of the error that it states, and one that has turned vague is no better than it says now.
+  steady = 0.75 * least(@replies, reply => reply.trip_error)
+  stated_now = @replies.last()?.stated_error else panic("a history has a sample")
+  measured =
+    @mean_drift_error(reply => reply.trip_error - steady + max(reply.stated_error, stated_now))
+
+  // The drift may have moved by the usual wander each hour, but never by more than the whole.
   hours = max(@best.seconds_ago / 3600.0, 1.0)
-  wandered = min(hours * F64(@oscillator.usual_wander()), F64(@oscillator.wander))
-  weight_for(@mean_drift_error(reply => reply.changing_error()) + wandered)
+  weight_for(measured + min(hours * F64(@oscillator.usual_wander()), F64(@oscillator.wander)))
 }
 
 // How closely the best reply and some other give the mean drift. It's infinite if there's no other.
