@@ -1,7 +1,9 @@
 # Notes
 
 ## Open questions about the spec
-None.
+1. Should a kept drift remember how well it was known? Only samples say that for now, and a source loses
+   its samples at a disturbance, or at its first reply after a restore. So if the good sources then
+   answer for just ten minutes, a vague one that stays in reach can replace the kept drift within hours.
 
 ## Rules that must always hold
 1. The clock is never stepped while a survey is recording.
@@ -80,7 +82,7 @@ None.
 - A source that's wrong by less than the ranges are wide overlaps the majority, so it's believed. A
   delay that's always lopsided can't be seen either. Both are within the uncertainty.
 - The learned drift is kept through outages, disturbances, restores and the lack of a majority, until
-  the believed sources in reach give a usable one again.
+  the believed sources give a usable one that counts, by the rules below.
 - A source's old replies only correct its fresh ones by as much as queues can explain. So if the fresh
   ones are as quick as any that it has given, they alone set its time. For its drift, the fresh ones
   go back to the last that's at least 20 hours older than its newest.
@@ -97,9 +99,10 @@ None.
   does one reply gain it any by stating a smaller error, or a longer hold, than all its others.
 - A source whose say is at least two thirds of the best one's counts as its equal.
 - The drift is dropped by the vote that outvotes any source that had a part in it, however small. It
-  then comes from the believed sources in reach, or else from those out of reach. If none gives a
-  usable one, it's the drift that was carried over the last disturbance, or 0 if there has been none,
-  until any believed source gives one. Outvoting a source that had no part in it doesn't drop it.
+  then comes from the believed sources in reach that have a say, or else from those out of reach. If
+  none gives a usable one, it's the drift that was carried over the last disturbance, or 0 if there has
+  been none, until any believed source gives one. Outvoting a source that had no part in it doesn't
+  drop it.
 - An outvoted source may be one of the right ones, so while it's close to the majority, it can still
   make the uncertainty larger or grow faster. Once it's believed again, it can give a drift again.
 - A clock reading that's earlier than the last one counts as a disturbance. If the clock is set in

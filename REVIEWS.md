@@ -1,5 +1,7 @@
 # Reviews
 
+The four bugs below have since been fixed.
+
 ## 2027-01-09, of 576672e
 
 I followed README.md's build steps in a clean clone, and ran hosts/c/daemon.c on a simulated platform

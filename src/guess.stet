@@ -6,7 +6,7 @@ import ./sample { DriftRange, Sample }
 import ./say { Knowledge, weight_for }
 import ./units { Offset, Rate, Uptime, billion, gain }
 
-// A guess at an offset or a drift. Its weight is one over the square of its likely error.
+// A guess at an offset or a drift. Its weight is one over the square of how far out it may be.
 pub data Guess { value: Offset, weight: F64 }
 
 // Takes the middle between the quickest trip out and the quickest trip back, so a queue in either
