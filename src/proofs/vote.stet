@@ -80,8 +80,6 @@ pub proof fn right_sources_dont_bar_each_other(
     } by {
       right_source_tells_truth(source, now, oscillator, truth)
     }
-
-    prove every range in ranges_unbarred_in(before, after, now) { range.low <= point <= range.high }
   }
 }
 
