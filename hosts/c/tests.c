@@ -998,6 +998,17 @@ int main(int argc, char **argv) {
     return 0;
   }
 
+  if (argc > 1 && strcmp(argv[1], "odds") == 0) {
+    RUN(one_bad_satellite_source_in_three_seldom_costs_the_drift, 3);
+    RUN(ten_minutes_of_a_poor_link_nearly_always_bring_the_uncertainty_down, 1);
+    RUN(one_bad_source_never_costs_the_drift_when_the_link_is_seldom_up, 1);
+    RUN(a_source_that_first_answers_in_an_outage_seldom_pulls_the_clock, 1);
+    RUN(daily_connections_of_a_poor_link_nearly_always_do_too, 1);
+    RUN(one_wrong_reply_seldom_pulls_the_clock_on_a_poor_link, 1);
+    RUN(quick_exchanges_keep_the_clock_close_on_a_poor_link, 1);
+    return 0;
+  }
+
   RUN(a_poor_link_keeps_the_clock_close, 50);
   RUN(a_link_that_is_always_lopsided_stays_within_the_uncertainty, 50);
   RUN(a_quick_source_is_favored_and_carries_on_through_an_outage, 50);
@@ -1018,7 +1029,6 @@ int main(int argc, char **argv) {
   RUN(with_no_other_drift_it_goes_back_to_zero, 1);
   RUN(with_no_other_drift_it_goes_back_to_the_one_carried_over_a_disturbance, 1);
   RUN(a_bad_source_that_changes_sides_before_an_outage_does_not_cost_the_drift, 1);
-  RUN(one_bad_satellite_source_in_three_seldom_costs_the_drift, 3);
   RUN(a_drift_is_kept_for_an_hour_after_a_disturbance, 1);
   RUN(a_short_spell_of_a_poor_link_does_not_spoil_a_kept_drift, 50);
   RUN(the_daemon_saves_every_ten_minutes_and_after_each_step, 10);
@@ -1040,20 +1050,14 @@ int main(int argc, char **argv) {
   RUN(an_outvoted_source_is_asked_at_once_too, 4);
   RUN(an_outvoted_source_stays_outvoted_when_the_link_comes_up, 1);
   RUN(the_saves_just_before_and_after_the_link_comes_up_are_the_same, 1);
-  RUN(ten_minutes_of_a_poor_link_nearly_always_bring_the_uncertainty_down, 1);
   RUN(a_barred_source_does_not_get_the_first_to_reply_barred, 1);
-  RUN(one_bad_source_never_costs_the_drift_when_the_link_is_seldom_up, 1);
   RUN(a_vague_source_does_not_pull_the_clock_in_an_outage, 1);
   RUN(nor_does_one_that_was_precise_until_then, 1);
   RUN(a_precise_source_is_followed_in_an_outage, 1);
-  RUN(a_source_that_first_answers_in_an_outage_seldom_pulls_the_clock, 1);
   RUN(a_source_that_is_as_good_as_the_silent_ones_is_followed, 1);
   RUN(each_daily_connection_sets_the_clock_right_after_a_change_of_rate, 1);
-  RUN(daily_connections_of_a_poor_link_nearly_always_do_too, 1);
   RUN(replies_from_before_an_outage_do_not_steer_the_clock_away, 1);
   RUN(one_wrong_reply_does_not_overrule_the_right_sources, 6);
-  RUN(one_wrong_reply_seldom_pulls_the_clock_on_a_poor_link, 1);
-  RUN(quick_exchanges_keep_the_clock_close_on_a_poor_link, 1);
   RUN(a_year_passes, 1);
   RUN(the_most_sources_are_nearly_half_bad, 1);
   RUN(a_bad_setting_is_reported, 1);
