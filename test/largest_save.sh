@@ -3,7 +3,5 @@
 # this is apart from the other C tests. It runs in the package's folder.
 set -eu
 
-stet build --lib c steerer.stet -o dist/largest
-cc -O2 -Wall -Wextra -Werror -iquote dist/largest hosts/c/tests.c hosts/c/daemon.c hosts/c/camp.c \
-  dist/largest/libsteerer.a -pthread -lm -o dist/largest/tests
+hosts/c/build.sh dist/largest
 dist/largest/tests largest

@@ -3,7 +3,5 @@
 # slow, so this is apart from the other C tests. It runs in the package's folder.
 set -eu
 
-stet build --lib c steerer.stet -o dist/odds
-cc -O2 -Wall -Wextra -Werror -iquote dist/odds hosts/c/tests.c hosts/c/daemon.c hosts/c/camp.c \
-  dist/odds/libsteerer.a -pthread -lm -o dist/odds/tests
+hosts/c/build.sh dist/odds
 dist/odds/tests odds
