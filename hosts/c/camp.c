@@ -13,7 +13,7 @@ typedef struct { int64_t arrives; steerer_Exchange exchange; } Packet;
 Record record;
 
 static const Camp *camp;
-static int64_t true_time, error, speed_ppb;
+static int64_t true_time, pause_time, error, speed_ppb;
 static double error_fraction;
 static uint64_t random_state;
 static Packet packets[MAX_PACKETS];
@@ -43,7 +43,7 @@ Camp usual_camp(void) {
 void open_camp(const Camp *chosen) {
   camp = chosen;
   record = (Record){0};
-  true_time = START;
+  true_time = pause_time = START;
   error = llround(camp->clock_error_ms * MILLISECOND);
   error_fraction = speed_ppb = packet_count = disk_size = 0;
   random_state = camp->seed;
@@ -51,8 +51,11 @@ void open_camp(const Camp *chosen) {
 
 static int64_t time_at(double hour) { return START + llround(hour * 3600 * SECOND); }
 
+bool is_before(double hour) { return true_time < time_at(hour); }
+void pause_at(double hour) { pause_time = time_at(hour); }
+
 void pass_the_night(void) {
-  if (true_time < time_at(camp->night.to)) true_time = time_at(camp->night.to);
+  if (is_before(camp->night.to)) true_time = time_at(camp->night.to);
   error += llround(camp->night_gain_ms * MILLISECOND);
   packet_count = 0;
 }
@@ -129,6 +132,11 @@ static void pass_time(int64_t span) {
   true_time += span;
 }
 
+// Returns the part of the span from now that comes before `moment`, or all of it if that has passed.
+static int64_t cut_short(int64_t span, int64_t moment) {
+  return true_time < moment && moment - true_time < span ? moment - true_time : span;
+}
+
 Event wait_for_event(int64_t deadline, steerer_Exchange *reply) {
   Packet *next = NULL;
   for (Packet *packet = packets; packet < packets + packet_count; packet++) {
@@ -136,8 +144,7 @@ Event wait_for_event(int64_t deadline, steerer_Exchange *reply) {
   }
 
   while (!next || next->arrives > true_time) {
-    int64_t until_connection = time_at(camp->connection.from) - true_time;
-    if (camp->connection.to > 0 && until_connection <= 0 && !record.knows_of_connection) {
+    if (camp->connection.to > 0 && !is_before(camp->connection.from) && !record.knows_of_connection) {
       record.knows_of_connection = true;
       return LINK_CAME_UP;
     }
@@ -145,13 +152,11 @@ Event wait_for_event(int64_t deadline, steerer_Exchange *reply) {
     int64_t span = deadline - read_clock();
     if (span <= 0) return DEADLINE_PASSED;
     if (span > 10 * SECOND) span = 10 * SECOND;
-    if (next && span > next->arrives - true_time) span = next->arrives - true_time;
-    if (0 < until_connection && until_connection < span) span = until_connection;
-
-    int64_t until_night = time_at(camp->night.from) - true_time;
-    bool is_nightfall = 0 < until_night && until_night <= span;
-    pass_time(is_nightfall ? until_night : span);
-    if (is_nightfall) return DEADLINE_PASSED;
+    if (next) span = cut_short(span, next->arrives);
+    span = cut_short(span, time_at(camp->connection.from));
+    span = cut_short(span, time_at(camp->night.from));
+    pass_time(cut_short(span, pause_time));
+    if (true_time == time_at(camp->night.from) || true_time == pause_time) return DEADLINE_PASSED;
   }
 
   *reply = next->exchange;

@@ -52,7 +52,12 @@ void open_camp(const Camp *camp);
 // Moves on to the end of the night. Replies on their way are lost, and the stored save isn't.
 void pass_the_night(void);
 
+// Ends any wait at just this hour, before any other news, so that a test can look at that moment. It
+// replaces the last such hour.
+void pause_at(double hour);
+
 double camp_hours(void);
+bool is_before(double hour);
 
 // Returns a number from 0 up to 1, drawn from the camp's seed.
 double random_fraction(void);

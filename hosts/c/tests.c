@@ -39,15 +39,28 @@ static void take_turn(void) {
   EXPECT(!accuracy.is_some || llabs(clock_error()) <= accuracy.value.uncertainty_ns);
 }
 
-// Returns the clock's worst error in milliseconds.
+static double error_ms(void) { return (double)clock_error() / MILLISECOND; }
+
+// Takes turns until one ends at or after the hour. Returns the clock's worst error in milliseconds.
 static double run_until(double hour) {
   double worst_ms = 0;
-  while (camp_hours() < hour) {
+  while (is_before(hour)) {
     take_turn();
-    worst_ms = fmax(worst_ms, fabs((double)clock_error()) / MILLISECOND);
+    worst_ms = fmax(worst_ms, fabs(error_ms()));
   }
 
   return worst_ms;
+}
+
+// The same, but the last turn ends at just that hour.
+static double run_until_exactly(double hour) {
+  pause_at(hour);
+  return run_until(hour);
+}
+
+// Takes turns until one takes any time.
+static void run_until_time_passes(void) {
+  for (double hour = camp_hours(); camp_hours() == hour;) take_turn();
 }
 
 static steerer_Standing standing(int source) { return steerer_Steerer_standing(&steerer, source).value; }
@@ -159,16 +172,14 @@ static Source *camp_with_receiver(int far_count) {
   return &camp.sources[0];
 }
 
-static void run_one_turn(void) { run_until(nextafter(camp_hours(), INFINITY)); }
-
 static void run_until_the_receiver_is_outvoted(double near_hour) {
-  while (standing(0) != steerer_Standing_outvoted && camp_hours() < near_hour + 0.5) run_one_turn();
+  while (standing(0) != steerer_Standing_outvoted && camp_hours() < near_hour + 0.5) run_until_time_passes();
   EXPECT(fabs(camp_hours() - near_hour) < 0.5);
 }
 
 static void expect_until(double hour, steerer_Standing receiver, int64_t drift_ppb) {
   while (camp_hours() < hour) {
-    run_one_turn();
+    run_until_time_passes();
     EXPECT(standing(0) == receiver);
     EXPECT(llabs(advice.drift_ppb - drift_ppb) <= 1000);
   }
@@ -270,7 +281,7 @@ static void a_bad_source_that_changes_sides_before_an_outage_does_not_cost_the_d
     if (camp_hours() > 32) EXPECT(standing(0) == steerer_Standing_believed);
     EXPECT(standing(1) == steerer_Standing_believed && standing(2) == steerer_Standing_outvoted);
     EXPECT(llabs(advice.drift_ppb - 37000) <= 1000);
-    run_one_turn();
+    run_until_time_passes();
   }
 
   EXPECT(llabs(clock_error() + 400 * MILLISECOND) <= 20 * MILLISECOND);
@@ -310,7 +321,7 @@ static void the_kept_drift_waits_an_hour_for_the_new_one(void) {
   double hour = camp_hours();
   camp.slow_by_ppm = 40;
   while (camp_hours() < hour + 1) {
-    run_one_turn();
+    run_until_time_passes();
     EXPECT(advice.drift_ppb == kept_ppb);
   }
 
@@ -347,7 +358,7 @@ static void the_daemon_saves_every_ten_minutes_and_after_each_step(void) {
   start();
   while (camp_hours() < 24) {
     int saves = record.saves;
-    run_one_turn();
+    run_until_time_passes();
     EXPECT(advice.step_ns == 0 || record.saves == saves + 1);
     EXPECT((camp_hours() - record.saved_at_hour) * 3600 < 601);
   }
@@ -376,7 +387,7 @@ static void the_daemon_starts_afresh_if_the_save_is_refused(void) {
   steerer_Bytes save = load_save();
   store_save((steerer_Bytes){save.data, save.size - 1});
   EXPECT(restart(UNKNOWN_DOUBT) == STARTED_AFRESH);
-  run_one_turn();
+  run_until_time_passes();
   EXPECT(advice.drift_ppb == 0 && restart(UNKNOWN_DOUBT) == KEPT_ONLY_DRIFT);
 }
 
@@ -386,20 +397,19 @@ static int64_t uncertainty_ns(void) {
   return accuracy.value.uncertainty_ns;
 }
 
-static void run_and_save_at_nightfall(void) {
-  run_until(camp.night.from);
+static void run_and_save_at(double hour) {
+  run_until_exactly(hour);
   save_steerer(&steerer);
 }
 
 static void a_restored_drift_carries_the_clock_through_an_outage(void) {
   steady_camp();
   camp.outage = (Hours){24, INFINITY};
-  camp.night = (Hours){24, 24};
   start();
-  run_and_save_at_nightfall();
+  run_and_save_at(24);
   EXPECT(restart(UNKNOWN_DOUBT) == KEPT_ONLY_DRIFT);
 
-  run_one_turn();
+  run_until_time_passes();
   EXPECT(llabs(advice.drift_ppb - 37000) <= 100 && !advice.accuracy.is_some);
   for (int source = 0; source < 3; source++) EXPECT(standing(source) == steerer_Standing_unconfirmed);
   EXPECT(run_until(48) <= 10);
@@ -407,9 +417,8 @@ static void a_restored_drift_carries_the_clock_through_an_outage(void) {
 
 static void a_restored_drift_is_kept_for_an_hour(steerer_Doubt doubt, Start kept) {
   steady_camp();
-  camp.night = (Hours){24, 24};
   start();
-  run_and_save_at_nightfall();
+  run_and_save_at(24);
   EXPECT(restart(doubt) == kept);
   the_kept_drift_waits_an_hour_for_the_new_one();
 }
@@ -435,7 +444,7 @@ static Source *camp_with_a_night_off(void) {
 }
 
 static void restart_in_the_morning(void) {
-  run_and_save_at_nightfall();
+  run_and_save_at(camp.night.from);
   int64_t saved_ns = uncertainty_ns();
   EXPECT(restart(steerer_known_doubt(SECOND, 20000)) == KEPT_EVERYTHING);
   EXPECT(llabs(uncertainty_ns() - saved_ns - 1576 * MILLISECOND) < MILLISECOND / 2);
@@ -448,9 +457,9 @@ static void a_good_receiver_steers_alone_after_a_night_off(void) {
   for (int source = 0; source < 4; source++) EXPECT(standing(source) == steerer_Standing_believed);
 
   int requests = record.requests;
-  run_one_turn();
+  run_until_time_passes();
   EXPECT(record.requests == requests + 4 && !advice.is_tracking);
-  run_one_turn();
+  run_until_time_passes();
   EXPECT(advice.is_tracking);
 
   run_until(33);
@@ -474,7 +483,7 @@ static void a_barred_receiver_stays_outvoted_after_a_night_off(void) {
   start();
   restart_in_the_morning();
   while (camp_hours() < 56) {
-    run_one_turn();
+    run_until_time_passes();
     EXPECT(standing(3) == steerer_Standing_outvoted);
     EXPECT(llabs(clock_error() - 800 * MILLISECOND) <= 20 * MILLISECOND);
   }
@@ -490,12 +499,12 @@ static void a_receiver_that_is_outvoted_after_a_night_off_loses_its_rate(void) {
   EXPECT(standing(3) == steerer_Standing_believed);
 
   receiver->wrong_by_ms = 60000;
-  run_one_turn();
+  run_until_time_passes();
   EXPECT(llabs(advice.drift_ppb - 57000) <= 1000);
 
   while (camp_hours() < 56) {
     EXPECT(standing(3) == steerer_Standing_outvoted);
-    run_one_turn();
+    run_until_time_passes();
     EXPECT(llabs(advice.drift_ppb - 37000) <= 1000);
   }
 }
@@ -504,7 +513,7 @@ static void a_false_doubt_gets_a_good_receiver_outvoted_until_the_link_is_back(v
   camp_with_a_night_off();
   camp.outage.to = 36;
   start();
-  run_and_save_at_nightfall();
+  run_and_save_at(camp.night.from);
   EXPECT(restart(steerer_known_doubt(0, 0)) == KEPT_EVERYTHING);
 
   while (camp_hours() < 36) keep_time(&steerer);
@@ -534,7 +543,7 @@ static steerer_Refusal refusal_of(steerer_Settings changed, steerer_Bytes save, 
 static void one_change_decides_what_a_restore_keeps(void) {
   camp_with_a_night_off();
   start();
-  run_and_save_at_nightfall();
+  run_and_save_at(camp.night.from);
   int64_t now = read_clock(), day = 86400 * SECOND, drift_ppb = advice.drift_ppb;
   steerer_Settings wandering = settings, less_drift = settings, slow = settings, still = settings;
   wandering.wander_ppb = 20000;
@@ -563,7 +572,7 @@ static bool is_not_a_save(const uint8_t *bytes, size_t size) {
 static void a_damaged_save_is_refused(void) {
   camp_with_a_night_off();
   start();
-  run_and_save_at_nightfall();
+  run_and_save_at(camp.night.from);
   size_t size = load_save().size;
   uint8_t *bytes = malloc(size + 1);
   memcpy(bytes, load_save().data, size);
@@ -610,12 +619,6 @@ static void the_largest_save_is_made_and_restored_in_under_a_second(void) {
 }
 
 #define MINUTE (1.0 / 60)
-
-// A night of no length ends the daemon's wait, before any other news.
-static double run_until_exactly(double hour) {
-  camp.night = (Hours){hour, hour};
-  return run_until(hour - 1e-9);  // The camp rounds it to a nanosecond.
-}
 
 // The link is down from hour 24, and the terminal connects for so long at `hour`.
 static void camp_with_a_connection(double hour, double hours) {
@@ -787,8 +790,8 @@ static void a_barred_source_does_not_get_the_first_to_reply_barred(void) {
 }
 
 static bool follows_only_right_sources_until(double hour) {
-  camp.night = (Hours){hour, hour};
-  while (camp_hours() < hour - 1e-9) {
+  pause_at(hour);
+  while (is_before(hour)) {
     take_turn();
     if (standing(0) != steerer_Standing_believed && standing(1) != steerer_Standing_believed) return false;
     if (standing(2) == steerer_Standing_believed || advice.drift_ppb == 0) return false;
@@ -876,7 +879,7 @@ static double error_ms_after_the_call_at(double hour) {
   camp.connection = (Hours){hour, hour + 10 * MINUTE};
   record.knows_of_connection = false;
   run_until_exactly(hour + 0.5);
-  return fabs((double)clock_error()) / MILLISECOND;
+  return fabs(error_ms());
 }
 
 static void each_daily_connection_sets_the_clock_right_after_a_change_of_rate(void) {
@@ -911,7 +914,8 @@ static double run_until_a_wrong_reply(double wrong_by_ms) {
   double worst_ms = 0;
   camp.sources[2].wrong_by_ms = wrong_by_ms;
   for (int replies = record.replies_from[2]; record.replies_from[2] == replies;) {
-    worst_ms = fmax(worst_ms, run_until(nextafter(camp_hours(), INFINITY)));
+    run_until_time_passes();
+    worst_ms = fmax(worst_ms, fabs(error_ms()));
   }
 
   camp.sources[2].wrong_by_ms = 0;
