@@ -8,6 +8,7 @@
 #include "camp.h"
 
 static const char *test_name;
+static int case_number;
 static Camp camp;
 static steerer_Settings settings;
 static steerer_Steerer steerer;
@@ -18,10 +19,48 @@ static steerer_Advice advice;
 #define UNKNOWN_DOUBT ((steerer_Doubt){.kind = steerer_Doubt_unknown})
 
 static void fail(int line, const char *condition) {
-  printf("FAILED at tests.c:%d, in %s with seed %d, at hour %.3f: %s\n", line, test_name, (int)camp.seed,
-         camp_hours(), condition);
+  printf("FAILED at tests.c:%d, in case %d of %s, with seed %d, at hour %.3f: %s\n", line, case_number, test_name,
+         (int)camp.seed, camp_hours(), condition);
   exit(1);
 }
+
+#define MINUTE (1.0 / 60)
+#define NO_SURVEY ((Hours){0, 0})
+#define ENDLESS_SURVEY ((Hours){0, INFINITY})
+#define RECEIVER ((Source){.up_ms = 1, .down_ms = 1, .is_in_camp = true})
+
+// The clock starts right, and the oscillator is a steady 37 ppm slow. The sources are right, and take
+// just 300 ms each way.
+static void steady_camp(int source_count, Hours survey) {
+  camp = (Camp){.source_count = source_count, .slow_by_ppm = 37, .survey = survey};
+  for (int source = 0; source < source_count; source++) camp.sources[source] = (Source){.up_ms = 300, .down_ms = 300};
+}
+
+// The same with three sources, but each trip also queues, and one exchange in five is lost.
+static void poor_camp(Hours survey) {
+  steady_camp(3, survey);
+  camp.loss = 0.2;
+  for (int source = 0; source < 3; source++) camp.sources[source].queue_ms = 30;
+}
+
+static int trial, trial_count;
+
+// Tries the camp as it stands so many times, each with its own seed, and counts those that go wrong.
+static int failures_in(int trials, bool (*goes_wrong)(void)) {
+  Camp planned = camp;
+  int failures = 0;
+  for (trial = 1, trial_count = trials; trial <= trials; trial++) {
+    if (trial > 1) steerer_drop_Steerer(&steerer);
+    camp = planned;
+    camp.seed = trial;
+    failures += goes_wrong();
+  }
+
+  return failures;
+}
+
+// Returns an hour that moves evenly through these, from the first of the trials to the last.
+static double spread_over(Hours hours) { return hours.from + (hours.to - hours.from) * trial / trial_count; }
 
 static void start(void) {
   open_camp(&camp);
@@ -104,7 +143,7 @@ static void a_survey_is_slewed_at_the_limit_and_stepped_when_it_ends(void) {
 }
 
 static void a_survey_that_never_ends_is_slewed_all_the_way(void) {
-  camp.survey = (Hours){0, INFINITY};
+  camp.survey = ENDLESS_SURVEY;
   start();
   run_until(27);
   EXPECT(run_until(40) < 80 && record.steps == 0);
@@ -155,20 +194,22 @@ static void sources_that_all_disagree_leave_the_clock_alone(void) {
 }
 
 // The uncertainty is wrong until the sources have been heard from, so that time isn't checked.
-static void the_clock_recovers_from_being_set_behind_the_librarys_back(void) {
+static void the_clock_recovers_from_being_set(int64_t by_ns) {
   start();
   run_until(6);
-  step_clock(camp.seed % 2 ? 30 * SECOND : -30 * SECOND);
+  step_clock(by_ns);
   while (camp_hours() < 10) keep_time(&steerer);
   EXPECT(run_until(18) < 80);
 }
 
-// Source 0 is a receiver in camp, and the others are right but far away. The clock starts right, a
-// survey never ends, and the link is down for the second day.
+static void the_clock_recovers_from_being_set_forward_unannounced(void) { the_clock_recovers_from_being_set(30 * SECOND); }
+static void the_clock_recovers_from_being_set_back_unannounced(void) { the_clock_recovers_from_being_set(-30 * SECOND); }
+
+// Source 0 is a receiver in camp, and the link to the others is down for the second day.
 static Source *camp_with_receiver(int far_count) {
-  camp = (Camp){.source_count = 1 + far_count, .slow_by_ppm = 37, .survey = {0, INFINITY}, .outage = {24, 48}};
-  camp.sources[0] = (Source){.up_ms = 1, .down_ms = 1, .is_in_camp = true};
-  for (int source = 1; source <= far_count; source++) camp.sources[source] = (Source){.up_ms = 300, .down_ms = 300};
+  steady_camp(1 + far_count, ENDLESS_SURVEY);
+  camp.sources[0] = RECEIVER;
+  camp.outage = (Hours){24, 48};
   return &camp.sources[0];
 }
 
@@ -267,7 +308,8 @@ static void with_no_other_drift_it_goes_back_to_the_one_carried_over_a_disturban
 
 // The right sources' delays are lopsided opposite ways, so the bad one can overlap each of them alone.
 static void a_bad_source_that_changes_sides_before_an_outage_does_not_cost_the_drift(void) {
-  camp = (Camp){.source_count = 3, .slow_by_ppm = 37, .survey = {0, INFINITY}, .outage = {27, 51}};
+  steady_camp(3, ENDLESS_SURVEY);
+  camp.outage = (Hours){27, 51};
   camp.sources[0] = (Source){.up_ms = 900, .down_ms = 100};
   camp.sources[1] = (Source){.up_ms = 100, .down_ms = 900};
   camp.sources[2] = (Source){.up_ms = 1, .down_ms = 1, .wrong_by_ms = 700, .silent_until_hour = 24};
@@ -287,33 +329,24 @@ static void a_bad_source_that_changes_sides_before_an_outage_does_not_cost_the_d
   EXPECT(llabs(clock_error() + 400 * MILLISECOND) <= 20 * MILLISECOND);
 }
 
-// The bad source is about a round trip out, so it overlaps now one of the right ones and now the other.
-static bool is_lost_in_a_satellite_outage(int seed, int bad_source, double from_hour) {
-  camp = (Camp){.source_count = 3, .slow_by_ppm = 37, .loss = 0.2, .outage = {from_hour, from_hour + 24}, .seed = seed};
-  for (int source = 0; source < 3; source++) {
-    camp.sources[source] = (Source){.up_ms = 450 + 15 * source, .down_ms = 440 + 15 * source, .queue_ms = 30};
-  }
-
-  camp.sources[bad_source].wrong_by_ms = 1000;
+static bool a_day_long_outage_costs_the_drift(void) {
+  double from_hour = spread_over((Hours){12, 36});
+  camp.outage = (Hours){from_hour, from_hour + 24};
   start();
   run_until(camp.outage.to);
   return advice.drift_ppb == 0 || llabs(clock_error()) > SECOND;
 }
 
-static void one_bad_satellite_source_in_three_seldom_costs_the_drift(void) {
-  int bad_source = camp.seed % 3, runs = 300, lost = 0;
-  for (int seed = 1; seed <= runs; seed++) {
-    if (seed > 1) steerer_drop_Steerer(&steerer);
-    lost += is_lost_in_a_satellite_outage(seed, bad_source, 12 + 24.0 * seed / runs);
+// The bad source is about a round trip out, so it overlaps now one of the right ones and now the other.
+static void one_bad_satellite_source_in_three_seldom_costs_the_drift(int bad_source) {
+  poor_camp(NO_SURVEY);
+  for (int source = 0; source < 3; source++) {
+    camp.sources[source].up_ms = 450 + 15 * source;
+    camp.sources[source].down_ms = 440 + 15 * source;
   }
 
-  EXPECT(100 * lost < runs);
-}
-
-// Three right sources behind a steady link, and a clock that starts right.
-static void steady_camp(void) {
-  camp = (Camp){.source_count = 3, .slow_by_ppm = 37};
-  for (int source = 0; source < 3; source++) camp.sources[source] = (Source){.up_ms = 300, .down_ms = 300};
+  camp.sources[bad_source].wrong_by_ms = 1000;
+  EXPECT(failures_in(300, a_day_long_outage_costs_the_drift) < 3);
 }
 
 static void the_kept_drift_waits_an_hour_for_the_new_one(void) {
@@ -330,7 +363,7 @@ static void the_kept_drift_waits_an_hour_for_the_new_one(void) {
 }
 
 static void a_drift_is_kept_for_an_hour_after_a_disturbance(void) {
-  steady_camp();
+  steady_camp(3, NO_SURVEY);
   start();
   run_until(24);
   steerer_Steerer_clock_was_disturbed(&steerer, read_clock());
@@ -367,10 +400,11 @@ static void the_daemon_saves_every_ten_minutes_and_after_each_step(void) {
 }
 
 // The save is up to ten minutes old, and the doubt allows for a slew at the limit since then.
-static void the_daemon_carries_on_after_a_power_cut_each_night(void) {
+static bool a_power_cut_each_night_leaves_the_clock_out(void) {
+  double cut_at = spread_over((Hours){0, 5});
   start();
   for (int day = 0; day < 5; day++) {
-    camp.night = (Hours){24 * day + 0.1 * camp.seed, 24 * day + 13};
+    camp.night = (Hours){24 * day + cut_at, 24 * day + 13};
     camp.night_gain_ms = day % 2 ? 500 : -500;
     run_until(camp.night.from);
     EXPECT(restart(steerer_known_doubt(SECOND, 20000)) == KEPT_EVERYTHING);
@@ -378,7 +412,11 @@ static void the_daemon_carries_on_after_a_power_cut_each_night(void) {
   }
 
   run_until(24 * 5);
-  EXPECT(run_until(24 * 5 + 4) < 80);
+  return run_until(24 * 5 + 4) >= 80;
+}
+
+static void the_daemon_carries_on_after_a_power_cut_each_night(void) {
+  EXPECT(failures_in(50, a_power_cut_each_night_leaves_the_clock_out) == 0);
 }
 
 static void the_daemon_starts_afresh_if_the_save_is_refused(void) {
@@ -403,7 +441,7 @@ static void run_and_save_at(double hour) {
 }
 
 static void a_restored_drift_carries_the_clock_through_an_outage(void) {
-  steady_camp();
+  steady_camp(3, NO_SURVEY);
   camp.outage = (Hours){24, INFINITY};
   start();
   run_and_save_at(24);
@@ -416,7 +454,7 @@ static void a_restored_drift_carries_the_clock_through_an_outage(void) {
 }
 
 static void a_restored_drift_is_kept_for_an_hour(steerer_Doubt doubt, Start kept) {
-  steady_camp();
+  steady_camp(3, NO_SURVEY);
   start();
   run_and_save_at(24);
   EXPECT(restart(doubt) == kept);
@@ -434,9 +472,8 @@ static void a_drift_is_kept_for_an_hour_by_itself(void) {
 // Source 3 is a receiver in camp. The link goes down and the power goes off at hour 24, and the clock
 // comes up 800 ms further ahead at hour 32.
 static Source *camp_with_a_night_off(void) {
-  steady_camp();
-  camp.source_count = 4;
-  camp.sources[3] = (Source){.up_ms = 1, .down_ms = 1, .is_in_camp = true};
+  steady_camp(4, NO_SURVEY);
+  camp.sources[3] = RECEIVER;
   camp.outage = (Hours){24, INFINITY};
   camp.night = (Hours){24, 32};
   camp.night_gain_ms = 800;
@@ -618,11 +655,8 @@ static void the_largest_save_is_made_and_restored_in_under_a_second(void) {
   steerer_drop_U8List(&save);
 }
 
-#define MINUTE (1.0 / 60)
-
 // The link is down from hour 24, and the terminal connects for so long at `hour`.
-static void camp_with_a_connection(double hour, double hours) {
-  steady_camp();
+static void plan_a_connection(double hour, double hours) {
   camp.outage = (Hours){24, INFINITY};
   camp.connection = (Hours){hour, hour + hours};
 }
@@ -647,19 +681,15 @@ static void expect_requests(int source, const int *seconds, int count) {
   }
 }
 
-// These tests each watch one source, and are run once for each.
-static int watched_source(void) { return camp.seed - 1; }
-
 static void run_with_a_colder_second_day(void) {
-  camp.survey = (Hours){0, INFINITY};
   start();
   run_until_exactly(24);
   camp.slow_by_ppm = 42;
 }
 
-static void ten_minutes_of_the_link_set_the_clock_right(void) {
-  int source = watched_source();
-  camp_with_a_connection(48, 10 * MINUTE);
+static void ten_minutes_of_the_link_set_the_clock_right(int source) {
+  steady_camp(3, ENDLESS_SURVEY);
+  plan_a_connection(48, 10 * MINUTE);
   run_with_a_colder_second_day();
   run_until_exactly(48);
   steerer_Accuracy before = steerer_Steerer_accuracy(&steerer, read_clock()).value;
@@ -675,17 +705,17 @@ static void ten_minutes_of_the_link_set_the_clock_right(void) {
   EXPECT(llabs(clock_error()) <= 50 * MILLISECOND && uncertainty_ns() < 400 * MILLISECOND);
 }
 
-static void sources_that_stay_silent_are_asked_less_and_less_often(void) {
-  int source = watched_source();
-  camp_with_a_connection(48, 0);
+static void sources_that_stay_silent_are_asked_less_and_less_often(int source) {
+  steady_camp(3, NO_SURVEY);
+  plan_a_connection(48, 0);
   start();
   run_until_the_daemon_is_told();
   EXPECT_REQUESTS(source, 0, 16, 32, 64, 96, 160, 224, 352, 480, 736, 992, 1504, 2016, 3040, 4064);
 }
 
-static void only_a_source_whose_requests_are_lost_is_asked_again_soon(void) {
-  int source = watched_source();
-  camp_with_a_connection(48, INFINITY);
+static void only_a_source_whose_requests_are_lost_is_asked_again_soon(int source) {
+  steady_camp(3, NO_SURVEY);
+  plan_a_connection(48, INFINITY);
   start();
   run_until_the_daemon_is_told();
   camp.sources[1].silent_until_hour = 48 + 0.4 * MINUTE;
@@ -695,14 +725,12 @@ static void only_a_source_whose_requests_are_lost_is_asked_again_soon(void) {
 
 // The link never fails, and the daemon is told at hour 24 that it's up. Source 3 is 2 s ahead.
 static void camp_with_a_bad_source_and_a_connection(void) {
-  steady_camp();
-  camp.source_count = 4;
-  camp.sources[3] = (Source){.up_ms = 300, .down_ms = 300, .wrong_by_ms = 2000};
+  steady_camp(4, NO_SURVEY);
+  camp.sources[3].wrong_by_ms = 2000;
   camp.connection = (Hours){24, INFINITY};
 }
 
-static void an_outvoted_source_is_asked_at_once_too(void) {
-  int source = watched_source();
+static void an_outvoted_source_is_asked_at_once_too(int source) {
   camp_with_a_bad_source_and_a_connection();
   start();
   run_until_the_daemon_is_told();
@@ -737,49 +765,23 @@ static void the_saves_just_before_and_after_the_link_comes_up_are_the_same(void)
   EXPECT_REQUESTS(3, 0, 1024);
 }
 
+static bool a_connection_leaves_the_uncertainty_high(void) {
+  plan_a_connection(spread_over((Hours){48, 49}), 10 * MINUTE);
+  run_with_a_colder_second_day();
+  run_until_exactly(camp.connection.from + 0.5);
+  return uncertainty_ns() >= 600 * MILLISECOND;
+}
+
 static void ten_minutes_of_a_poor_link_nearly_always_bring_the_uncertainty_down(void) {
-  int runs = 300, missed = 0;
-  for (int seed = 1; seed <= runs; seed++) {
-    if (seed > 1) steerer_drop_Steerer(&steerer);
-    camp_with_a_connection(48 + (double)seed / runs, 10 * MINUTE);
-    for (int source = 0; source < 3; source++) camp.sources[source].queue_ms = 30;
-    camp.loss = 0.2;
-    camp.seed = seed;
-    run_with_a_colder_second_day();
-    run_until_exactly(camp.connection.from + 0.5);
-    missed += uncertainty_ns() >= 600 * MILLISECOND;
-  }
-
-  EXPECT(100 * missed <= runs);
-}
-
-// Right sources behind a steady link, in a survey that never ends.
-static void surveying_camp(int source_count) {
-  camp = (Camp){.source_count = source_count, .slow_by_ppm = 37, .survey = {0, INFINITY}};
-  for (int source = 0; source < source_count; source++) camp.sources[source] = (Source){.up_ms = 300, .down_ms = 300};
-}
-
-// Counts the runs that go wrong, of 100. Each begins with three sources behind a poor link.
-static int failures_on_a_poor_link(bool (*goes_wrong)(void)) {
-  int failures = 0;
-  for (int seed = 1; seed <= 100; seed++) {
-    if (seed > 1) steerer_drop_Steerer(&steerer);
-    surveying_camp(3);
-    for (int source = 0; source < 3; source++) camp.sources[source].queue_ms = 30;
-    camp.loss = 0.2;
-    camp.seed = seed;
-    failures += goes_wrong();
-  }
-
-  return failures;
+  poor_camp(ENDLESS_SURVEY);
+  EXPECT(failures_in(300, a_connection_leaves_the_uncertainty_high) <= 3);
 }
 
 // At first, the barred source's old range overlaps source 1's, and not source 0's new one.
 static void a_barred_source_does_not_get_the_first_to_reply_barred(void) {
-  surveying_camp(3);
+  steady_camp(3, ENDLESS_SURVEY);
   camp.sources[2].wrong_by_ms = 2500;
-  camp.outage = (Hours){24, INFINITY};
-  camp.connection = (Hours){48, 48 + 10 * MINUTE};
+  plan_a_connection(48, 10 * MINUTE);
   start();
   run_until_exactly(48 + MINUTE / 60);
   while (camp_hours() < 72) {
@@ -816,12 +818,13 @@ static bool a_bad_source_spoils_a_week_of_short_connections(void) {
 }
 
 static void one_bad_source_never_costs_the_drift_when_the_link_is_seldom_up(void) {
-  EXPECT(failures_on_a_poor_link(a_bad_source_spoils_a_week_of_short_connections) == 0);
+  poor_camp(ENDLESS_SURVEY);
+  EXPECT(failures_in(100, a_bad_source_spoils_a_week_of_short_connections) == 0);
 }
 
 // Source 3 is in camp, and the link is down from hour 24.
 static void run_for_a_day_with(Source in_camp) {
-  surveying_camp(4);
+  steady_camp(4, ENDLESS_SURVEY);
   camp.sources[3] = in_camp;
   camp.outage = (Hours){24, INFINITY};
   start();
@@ -840,7 +843,7 @@ static void nor_does_one_that_was_precise_until_then(void) {
 }
 
 static void a_precise_source_is_followed_in_an_outage(void) {
-  run_for_a_day_with((Source){.up_ms = 1, .down_ms = 1, .is_in_camp = true});
+  run_for_a_day_with(RECEIVER);
   EXPECT(run_until_exactly(30) <= 20);
   camp.slow_by_ppm = 42;
   EXPECT(run_until(48) <= 20);
@@ -860,11 +863,12 @@ static bool a_late_source_pulls_the_clock(void) {
 }
 
 static void a_source_that_first_answers_in_an_outage_seldom_pulls_the_clock(void) {
-  EXPECT(failures_on_a_poor_link(a_late_source_pulls_the_clock) <= 5);
+  poor_camp(ENDLESS_SURVEY);
+  EXPECT(failures_in(100, a_late_source_pulls_the_clock) <= 5);
 }
 
 static void a_source_that_is_as_good_as_the_silent_ones_is_followed(void) {
-  surveying_camp(3);
+  steady_camp(3, ENDLESS_SURVEY);
   run_until_two_fall_silent_at_hour_24();
   camp.slow_by_ppm = 42;
   EXPECT(run_until(48) <= 50);
@@ -873,17 +877,16 @@ static void a_source_that_is_as_good_as_the_silent_ones_is_followed(void) {
 // From hour 24, the link is up for the first ten minutes of each day, and the daemon is told. The
 // oscillator is 42 ppm slow from hour 168. Returns the clock's error half an hour after the call.
 static double error_ms_after_the_call_at(double hour) {
-  camp.outage = (Hours){24, INFINITY};
   run_until_exactly(hour);
   if (hour == 168) camp.slow_by_ppm = 42;
-  camp.connection = (Hours){hour, hour + 10 * MINUTE};
+  plan_a_connection(hour, 10 * MINUTE);
   record.knows_of_connection = false;
   run_until_exactly(hour + 0.5);
   return fabs(error_ms());
 }
 
 static void each_daily_connection_sets_the_clock_right_after_a_change_of_rate(void) {
-  surveying_camp(3);
+  steady_camp(3, ENDLESS_SURVEY);
   start();
   for (int hour = 24; hour <= 504; hour += 24) EXPECT(error_ms_after_the_call_at(hour) <= 50);
 }
@@ -895,11 +898,12 @@ static bool the_clock_is_out_a_week_after_a_change_of_rate(void) {
 }
 
 static void daily_connections_of_a_poor_link_nearly_always_do_too(void) {
-  EXPECT(failures_on_a_poor_link(the_clock_is_out_a_week_after_a_change_of_rate) <= 5);
+  poor_camp(ENDLESS_SURVEY);
+  EXPECT(failures_in(100, the_clock_is_out_a_week_after_a_change_of_rate) <= 5);
 }
 
 static void replies_from_before_an_outage_do_not_steer_the_clock_away(void) {
-  surveying_camp(3);
+  steady_camp(3, ENDLESS_SURVEY);
   camp.outage = (Hours){24, 96};
   start();
   run_until_exactly(96);
@@ -922,12 +926,13 @@ static double run_until_a_wrong_reply(double wrong_by_ms) {
   return worst_ms;
 }
 
-// This is run six times, for each size of error among three sources and among seven.
-static void one_wrong_reply_does_not_overrule_the_right_sources(void) {
-  int run = camp.seed;
-  surveying_camp(run % 2 ? 3 : 7);
-  camp.seed = run;
-  EXPECT(run_until_a_wrong_reply((double[]){550, -550, 700}[run % 3]) <= 30);
+static void one_wrong_reply_does_not_overrule_the_right_sources(int row) {
+  static const struct { int source_count; double wrong_by_ms; } rows[] = {
+    {3, 550}, {3, -550}, {3, 700}, {7, 550}, {7, -550}, {7, 700},
+  };
+
+  steady_camp(rows[row].source_count, ENDLESS_SURVEY);
+  EXPECT(run_until_a_wrong_reply(rows[row].wrong_by_ms) <= 30);
   EXPECT(run_until(48) <= 30);
 }
 
@@ -938,7 +943,8 @@ static bool a_wrong_reply_pulls_the_clock(void) {
 }
 
 static void one_wrong_reply_seldom_pulls_the_clock_on_a_poor_link(void) {
-  EXPECT(failures_on_a_poor_link(a_wrong_reply_pulls_the_clock) <= 5);
+  poor_camp(ENDLESS_SURVEY);
+  EXPECT(failures_in(100, a_wrong_reply_pulls_the_clock) <= 5);
 }
 
 static bool queues_pull_the_clock(void) {
@@ -948,7 +954,8 @@ static bool queues_pull_the_clock(void) {
 }
 
 static void quick_exchanges_keep_the_clock_close_on_a_poor_link(void) {
-  EXPECT(failures_on_a_poor_link(queues_pull_the_clock) <= 5);
+  poor_camp(ENDLESS_SURVEY);
+  EXPECT(failures_in(100, queues_pull_the_clock) <= 5);
 }
 
 static void a_year_passes(void) {
@@ -981,14 +988,17 @@ static void a_bad_setting_is_reported(void) {
   EXPECT(start_daemon(&steerer, &settings, UNKNOWN_DOUBT) == BAD_SETTING);
 }
 
-#define RUN(test, seeds) run(#test, test, seeds)
-
-static void run(const char *name, void (*test)(void), int seeds) {
+static void begin(const char *name, int number, int seed) {
   test_name = name;
+  case_number = number;
+  camp = usual_camp();
+  camp.seed = seed;
+  settings = steerer_default_settings(camp.source_count);
+}
+
+static void run_seeds(const char *name, void (*test)(void), int seeds) {
   for (int seed = 1; seed <= seeds; seed++) {
-    camp = usual_camp();
-    camp.seed = seed;
-    settings = steerer_default_settings(camp.source_count);
+    begin(name, 0, seed);
     test();
     steerer_drop_Steerer(&steerer);
   }
@@ -996,74 +1006,91 @@ static void run(const char *name, void (*test)(void), int seeds) {
   printf("ok  %s\n", name);
 }
 
+static void run_cases(const char *name, void (*test)(int), int cases) {
+  for (int number = 0; number < cases; number++) {
+    begin(name, number, 1);
+    test(number);
+    steerer_drop_Steerer(&steerer);
+  }
+
+  printf("ok  %s\n", name);
+}
+
+// Each run begins with the usual camp and the default settings. A test is run once, or once with each
+// seed from 1, or once for each case, whose number from 0 it's given.
+#define RUN(test) run_seeds(#test, test, 1)
+#define RUN_SEEDS(test, seeds) run_seeds(#test, test, seeds)
+#define RUN_CASES(test, cases) run_cases(#test, test, cases)
+
 int main(int argc, char **argv) {
   if (argc > 1 && strcmp(argv[1], "largest") == 0) {
-    RUN(the_largest_save_is_made_and_restored_in_under_a_second, 1);
+    RUN(the_largest_save_is_made_and_restored_in_under_a_second);
     return 0;
   }
 
   if (argc > 1 && strcmp(argv[1], "odds") == 0) {
-    RUN(one_bad_satellite_source_in_three_seldom_costs_the_drift, 3);
-    RUN(ten_minutes_of_a_poor_link_nearly_always_bring_the_uncertainty_down, 1);
-    RUN(one_bad_source_never_costs_the_drift_when_the_link_is_seldom_up, 1);
-    RUN(a_source_that_first_answers_in_an_outage_seldom_pulls_the_clock, 1);
-    RUN(daily_connections_of_a_poor_link_nearly_always_do_too, 1);
-    RUN(one_wrong_reply_seldom_pulls_the_clock_on_a_poor_link, 1);
-    RUN(quick_exchanges_keep_the_clock_close_on_a_poor_link, 1);
+    RUN_CASES(one_bad_satellite_source_in_three_seldom_costs_the_drift, 3);
+    RUN(ten_minutes_of_a_poor_link_nearly_always_bring_the_uncertainty_down);
+    RUN(one_bad_source_never_costs_the_drift_when_the_link_is_seldom_up);
+    RUN(a_source_that_first_answers_in_an_outage_seldom_pulls_the_clock);
+    RUN(daily_connections_of_a_poor_link_nearly_always_do_too);
+    RUN(one_wrong_reply_seldom_pulls_the_clock_on_a_poor_link);
+    RUN(quick_exchanges_keep_the_clock_close_on_a_poor_link);
     return 0;
   }
 
-  RUN(a_poor_link_keeps_the_clock_close, 50);
-  RUN(a_link_that_is_always_lopsided_stays_within_the_uncertainty, 50);
-  RUN(a_quick_source_is_favored_and_carries_on_through_an_outage, 50);
-  RUN(a_survey_is_slewed_at_the_limit_and_stepped_when_it_ends, 50);
-  RUN(a_survey_that_never_ends_is_slewed_all_the_way, 50);
-  RUN(the_drift_carries_the_clock_through_a_week_long_outage, 50);
-  RUN(a_bad_source_in_camp_never_steers_even_when_it_is_the_only_one_left, 50);
-  RUN(a_source_that_goes_bad_is_dropped_until_it_mends, 50);
-  RUN(sources_that_all_disagree_leave_the_clock_alone, 50);
-  RUN(the_clock_recovers_from_being_set_behind_the_librarys_back, 50);
-  RUN(a_good_receiver_keeps_the_drift_in_an_outage, 1);
-  RUN(the_drift_is_kept_when_the_receiver_is_silent_too, 1);
-  RUN(a_fast_receiver_loses_its_rate_when_outvoted, 1);
-  RUN(a_slow_receiver_loses_its_rate_when_outvoted, 1);
-  RUN(two_silent_sources_are_enough_to_give_the_drift, 1);
-  RUN(a_receiver_that_runs_off_and_then_dies_loses_its_rate, 1);
-  RUN(a_receiver_that_dies_while_it_still_overlaps_keeps_its_rate, 1);
-  RUN(with_no_other_drift_it_goes_back_to_zero, 1);
-  RUN(with_no_other_drift_it_goes_back_to_the_one_carried_over_a_disturbance, 1);
-  RUN(a_bad_source_that_changes_sides_before_an_outage_does_not_cost_the_drift, 1);
-  RUN(a_drift_is_kept_for_an_hour_after_a_disturbance, 1);
-  RUN(a_short_spell_of_a_poor_link_does_not_spoil_a_kept_drift, 50);
-  RUN(the_daemon_saves_every_ten_minutes_and_after_each_step, 10);
-  RUN(the_daemon_carries_on_after_a_power_cut_each_night, 50);
-  RUN(the_daemon_starts_afresh_if_the_save_is_refused, 1);
-  RUN(a_restored_drift_carries_the_clock_through_an_outage, 1);
-  RUN(a_drift_is_kept_for_an_hour_with_everything_else, 1);
-  RUN(a_drift_is_kept_for_an_hour_by_itself, 1);
-  RUN(a_good_receiver_steers_alone_after_a_night_off, 1);
-  RUN(with_no_save_nobody_is_believed_and_the_clock_loses_its_drift, 1);
-  RUN(a_barred_receiver_stays_outvoted_after_a_night_off, 1);
-  RUN(a_receiver_that_is_outvoted_after_a_night_off_loses_its_rate, 1);
-  RUN(a_false_doubt_gets_a_good_receiver_outvoted_until_the_link_is_back, 1);
-  RUN(one_change_decides_what_a_restore_keeps, 1);
-  RUN(a_damaged_save_is_refused, 1);
-  RUN(ten_minutes_of_the_link_set_the_clock_right, 3);
-  RUN(sources_that_stay_silent_are_asked_less_and_less_often, 3);
-  RUN(only_a_source_whose_requests_are_lost_is_asked_again_soon, 3);
-  RUN(an_outvoted_source_is_asked_at_once_too, 4);
-  RUN(an_outvoted_source_stays_outvoted_when_the_link_comes_up, 1);
-  RUN(the_saves_just_before_and_after_the_link_comes_up_are_the_same, 1);
-  RUN(a_barred_source_does_not_get_the_first_to_reply_barred, 1);
-  RUN(a_vague_source_does_not_pull_the_clock_in_an_outage, 1);
-  RUN(nor_does_one_that_was_precise_until_then, 1);
-  RUN(a_precise_source_is_followed_in_an_outage, 1);
-  RUN(a_source_that_is_as_good_as_the_silent_ones_is_followed, 1);
-  RUN(each_daily_connection_sets_the_clock_right_after_a_change_of_rate, 1);
-  RUN(replies_from_before_an_outage_do_not_steer_the_clock_away, 1);
-  RUN(one_wrong_reply_does_not_overrule_the_right_sources, 6);
-  RUN(a_year_passes, 1);
-  RUN(the_most_sources_are_nearly_half_bad, 1);
-  RUN(a_bad_setting_is_reported, 1);
+  RUN_SEEDS(a_poor_link_keeps_the_clock_close, 50);
+  RUN_SEEDS(a_link_that_is_always_lopsided_stays_within_the_uncertainty, 50);
+  RUN_SEEDS(a_quick_source_is_favored_and_carries_on_through_an_outage, 50);
+  RUN_SEEDS(a_survey_is_slewed_at_the_limit_and_stepped_when_it_ends, 50);
+  RUN_SEEDS(a_survey_that_never_ends_is_slewed_all_the_way, 50);
+  RUN_SEEDS(the_drift_carries_the_clock_through_a_week_long_outage, 50);
+  RUN_SEEDS(a_bad_source_in_camp_never_steers_even_when_it_is_the_only_one_left, 50);
+  RUN_SEEDS(a_source_that_goes_bad_is_dropped_until_it_mends, 50);
+  RUN_SEEDS(sources_that_all_disagree_leave_the_clock_alone, 50);
+  RUN_SEEDS(the_clock_recovers_from_being_set_forward_unannounced, 50);
+  RUN_SEEDS(the_clock_recovers_from_being_set_back_unannounced, 50);
+  RUN(a_good_receiver_keeps_the_drift_in_an_outage);
+  RUN(the_drift_is_kept_when_the_receiver_is_silent_too);
+  RUN(a_fast_receiver_loses_its_rate_when_outvoted);
+  RUN(a_slow_receiver_loses_its_rate_when_outvoted);
+  RUN(two_silent_sources_are_enough_to_give_the_drift);
+  RUN(a_receiver_that_runs_off_and_then_dies_loses_its_rate);
+  RUN(a_receiver_that_dies_while_it_still_overlaps_keeps_its_rate);
+  RUN(with_no_other_drift_it_goes_back_to_zero);
+  RUN(with_no_other_drift_it_goes_back_to_the_one_carried_over_a_disturbance);
+  RUN(a_bad_source_that_changes_sides_before_an_outage_does_not_cost_the_drift);
+  RUN(a_drift_is_kept_for_an_hour_after_a_disturbance);
+  RUN_SEEDS(a_short_spell_of_a_poor_link_does_not_spoil_a_kept_drift, 50);
+  RUN_SEEDS(the_daemon_saves_every_ten_minutes_and_after_each_step, 10);
+  RUN(the_daemon_carries_on_after_a_power_cut_each_night);
+  RUN(the_daemon_starts_afresh_if_the_save_is_refused);
+  RUN(a_restored_drift_carries_the_clock_through_an_outage);
+  RUN(a_drift_is_kept_for_an_hour_with_everything_else);
+  RUN(a_drift_is_kept_for_an_hour_by_itself);
+  RUN(a_good_receiver_steers_alone_after_a_night_off);
+  RUN(with_no_save_nobody_is_believed_and_the_clock_loses_its_drift);
+  RUN(a_barred_receiver_stays_outvoted_after_a_night_off);
+  RUN(a_receiver_that_is_outvoted_after_a_night_off_loses_its_rate);
+  RUN(a_false_doubt_gets_a_good_receiver_outvoted_until_the_link_is_back);
+  RUN(one_change_decides_what_a_restore_keeps);
+  RUN(a_damaged_save_is_refused);
+  RUN_CASES(ten_minutes_of_the_link_set_the_clock_right, 3);
+  RUN_CASES(sources_that_stay_silent_are_asked_less_and_less_often, 3);
+  RUN_CASES(only_a_source_whose_requests_are_lost_is_asked_again_soon, 3);
+  RUN_CASES(an_outvoted_source_is_asked_at_once_too, 4);
+  RUN(an_outvoted_source_stays_outvoted_when_the_link_comes_up);
+  RUN(the_saves_just_before_and_after_the_link_comes_up_are_the_same);
+  RUN(a_barred_source_does_not_get_the_first_to_reply_barred);
+  RUN(a_vague_source_does_not_pull_the_clock_in_an_outage);
+  RUN(nor_does_one_that_was_precise_until_then);
+  RUN(a_precise_source_is_followed_in_an_outage);
+  RUN(a_source_that_is_as_good_as_the_silent_ones_is_followed);
+  RUN(each_daily_connection_sets_the_clock_right_after_a_change_of_rate);
+  RUN(replies_from_before_an_outage_do_not_steer_the_clock_away);
+  RUN_CASES(one_wrong_reply_does_not_overrule_the_right_sources, 6);
+  RUN(a_year_passes);
+  RUN(the_most_sources_are_nearly_half_bad);
+  RUN(a_bad_setting_is_reported);
   return 0;
 }
