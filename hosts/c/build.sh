@@ -13,4 +13,4 @@ build() {
 
 stet build --lib c steerer.stet -o "$folder"
 build demo hosts/c/demo.c
-build tests hosts/c/tests.c
+build tests hosts/c/tests/*.c
