@@ -8,6 +8,7 @@ void run_drift_tests(void);
 void run_say_tests(void);
 void run_link_tests(void);
 void run_restart_tests(void);
+void run_limit_tests(void);
 void run_steering_odds(void);
 void run_voting_odds(void);
 void run_say_odds(void);
@@ -22,6 +23,7 @@ int main(int argc, char **argv) {
     run_say_tests();
     run_link_tests();
     run_restart_tests();
+    run_limit_tests();
   } else if (strcmp(argv[1], "odds") == 0) {
     run_steering_odds();
     run_voting_odds();
