@@ -1,4 +1,5 @@
 // How the daemon starts and saves, and what a restore keeps or refuses.
+#include <stdio.h>
 #include <string.h>
 #include <time.h>
 
@@ -53,6 +54,34 @@ static void the_daemon_starts_afresh_if_the_save_is_refused(void) {
   EXPECT(restart(UNKNOWN_DOUBT) == STARTED_AFRESH);
   run_until_time_passes();
   EXPECT(advice.drift_ppb == 0 && restart(UNKNOWN_DOUBT) == KEPT_ONLY_DRIFT);
+}
+
+static void a_negative_doubt_starts_the_daemon_afresh_and_costs_it_the_save(void) {
+  steady_camp(3, ENDLESS_SURVEY);
+  start();
+  run_until_exactly(24);
+  EXPECT(restart(steerer_known_doubt(-1, 0)) == STARTED_AFRESH);
+  take_turn();
+  EXPECT(advice.drift_ppb == 0);
+
+  EXPECT(restart(steerer_known_doubt(SECOND, 0)) == KEPT_EVERYTHING);
+  take_turn();
+  EXPECT(advice.drift_ppb == 0 && !advice.accuracy.is_some);
+}
+
+// This notices any change to a save's layout or numbers. If that's meant, keep the old file for
+// tests/old_save.tests, and make a new one for this.
+static void a_save_has_the_same_bytes_as_before(void) {
+  steady_camp(3, ENDLESS_SURVEY);
+  start();
+  run_and_save_at(24);
+
+  static uint8_t before[1 << 16];
+  FILE *file = fopen("tests/saves/second_layout.save", "rb");
+  EXPECT(file != NULL);
+  size_t size = fread(before, 1, sizeof before, file);
+  fclose(file);
+  EXPECT(load_save().size == size && memcmp(load_save().data, before, size) == 0);
 }
 
 // Source 3 is a receiver in camp. The link goes down and the power goes off at hour 24, and the clock
@@ -246,6 +275,8 @@ void run_restart_tests(void) {
   RUN_SEEDS(the_daemon_saves_every_ten_minutes_and_after_each_step, 10);
   RUN(the_daemon_carries_on_after_a_power_cut_each_night);
   RUN(the_daemon_starts_afresh_if_the_save_is_refused);
+  RUN(a_negative_doubt_starts_the_daemon_afresh_and_costs_it_the_save);
+  RUN(a_save_has_the_same_bytes_as_before);
   RUN(a_good_receiver_steers_alone_after_a_night_off);
   RUN(with_no_save_nobody_is_believed_and_the_clock_loses_its_drift);
   RUN(a_barred_receiver_stays_outvoted_after_a_night_off);
