@@ -61,14 +61,13 @@ There are no open questions about the spec. README.md explains the words that ar
   source that was in reach is out of it in about a minute. At the usual longest poll, that takes an hour.
 
 **Voting**
-- A majority is more than half of the configured sources, and not of those that have answered. So a
-  camp that starts up with half its sources out of reach gets no steering until more of them answer.
+- A source that has never answered still counts toward the size of a majority. So a camp that starts up
+  with half its sources out of reach gets no steering until more of them answer.
 - A source is outvoted if it disagrees with any overlapping majority. A vague source can agree with two
   precise ones that contradict each other, and then neither of those steers, even if one is right.
 - A source that's wrong by less than the ranges are wide overlaps the majority, so it's believed. A
   delay that's always lopsided can't be seen either. Both are within the uncertainty.
-- A source that's out of reach keeps its vote, with a range that widens, so one believed source can go
-  on steering while the others are cut off.
+- One believed source can go on steering while the others are cut off, since they keep their votes.
 - A vote is held on each accepted reply. Once the clock has an aim, `steer` holds one too if the ranges
   have moved enough to change who's outvoted.
 - An outvoted source may be one of the right ones, so while it's close to the majority, it can still

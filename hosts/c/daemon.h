@@ -23,7 +23,9 @@ void save_steerer(const steerer_Steerer *steerer);
 // clock_gettime(CLOCK_REALTIME)
 int64_t read_clock(void);
 
-// adjtimex with ADJ_SETOFFSET
+// adjtimex with ADJ_SETOFFSET. The daemon saves straight after a step, but if the power fails in
+// between, the stored save knows nothing of it. The next daemon may then make the step again, and give
+// too small an uncertainty. To be safe from that, remove the stored save before stepping.
 void step_clock(int64_t nanoseconds);
 
 // adjtimex with ADJ_FREQUENCY, where freq is ppb * 65536 / 1000. Linux quietly limits that to
