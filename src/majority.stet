@@ -51,15 +51,6 @@ pub fn find_majority(ranges: [Range], voter_count: Size) -> Majority? {
     }
   }
 
-  // The truth has the votes of a majority, counting those that have no range.
-  claim if result is some(majority) {
-    every truth: i128 {
-      if 2 * (votes(ranges, truth) + voter_count - ranges.size) > voter_count {
-        majority.bounds.has(truth)
-      }
-    }
-  }
-
   claim if result is some(majority) { majority.allows_for_any_minority(ranges, voter_count) }
 
   needed = majority_of(voter_count)

@@ -8,8 +8,6 @@ pub fn Range.has(self, point: i128) -> Bool { @low <= point <= @high }
 
 pub fn Range.overlaps(self, other: Range) -> Bool { @low <= other.high and other.low <= @high }
 
-pub fn Range.width(self) -> i128 { @high - @low }
-
 // Returns the distance from `point` to the further end, which is the most that it can be wrong by.
 pub fn Range.worst_error(self, point: Offset) -> i128 {
   claim every truth: i128 {

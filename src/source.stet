@@ -1,7 +1,7 @@
 // What's known of one source, and when to ask it next.
 
 import ./doubt { Gap }
-import ./history { History, Oscillator }
+import ./history { History, Oscillator, window }
 import ./sample { Sample, aged_sample_holds }
 import ./settings { Config }
 import ./truth { Truth }
@@ -22,6 +22,8 @@ pub fn one_more(count: Unanswered) -> Unanswered { min(count + 1, max_unanswered
 const samples_per_doubling = 8
 const misses_per_doubling = 2
 
+type SampleCount = Int where 0 <= it <= window
+
 pub type Standing =
   // It hasn't answered yet, or no majority of the sources overlaps.
   | unconfirmed
@@ -40,7 +42,7 @@ pub data Source {
   standing: Standing = :unconfirmed,
   // When it last disagreed with a majority.
   outvoted_at: Uptime = 0,
-  // If so, it stays outvoted until a vote clears it. Otherwise it's only outvoted while it
+  // A barred source stays outvoted until a vote clears it. Any other is only outvoted while it
   // disagrees.
   is_barred: Bool = false,
 } where not is_barred or standing is :outvoted
@@ -158,11 +160,15 @@ pub fn Source.wait(self, now: Uptime, config: Config, since_link_up: Unanswered?
 fn Source.poll_interval(self, config: Config, since_link_up: Unanswered?) -> Uptime {
   claim min(config.min_poll, config.max_poll) <= result <= config.max_poll
 
-  has_clean_slate = since_link_up is not none
-  if @standing is :outvoted and not has_clean_slate { return config.max_poll }
+  // Once the link is up, it's polled as a new source is, whatever its samples or its standing.
+  if since_link_up is some(unanswered) { return backed_off(0, unanswered, config) }
+  if @standing is :outvoted { return config.max_poll }
 
-  sample_count = if has_clean_slate or @is_restored() { 0 } else { @history?.samples.size else 0 }
-  unanswered = since_link_up else @unanswered
+  sample_count = if @is_restored() { 0 } else { @history?.samples.size else 0 }
+  backed_off(sample_count, @unanswered, config)
+}
+
+fn backed_off(sample_count: SampleCount, unanswered: Unanswered, config: Config) -> Uptime {
   doublings = max(sample_count / samples_per_doubling, (unanswered - 1) / misses_per_doubling)
   Uptime(min(i128(config.min_poll) << doublings, config.max_poll))
 }
