@@ -1,10 +1,13 @@
 // The drift that's been learned, and which sources it was learned from.
 
+part proofs/drift
+
 import bytes { Bytes }
-import ./guess { Guess, all_leveled, blend, guess_drift, most_weight }
+import ./blend { blend, leveled, most_weight }
+import ./guess { Guess, guess_drift }
 import ./history { Oscillator }
 import ./source { Source }
-import ./units { Rate, Uptime, second }
+import ./units { Offset, Rate, Uptime, max_rate, second }
 
 pub type Drift {
   pub readonly rate: Rate = 0,
@@ -61,8 +64,8 @@ spec fn has_answered_for_an_hour(source: Source) -> Bool {
 // A guess is far better than another if it has over this many times the weight, or half the error.
 const far_better = 4.0
 
-// A source has no say while a silent one knows the drift far better. But silent ones have only old
-// news, so they only give the rate if it has to be dropped, or came from far worse guesses or none.
+// Takes the first of four choices that gives a rate. Silent sources have only old news, so they
+// come after the rate as it is.
 pub fn Drift.revised(self, sources: [Source], now: Uptime, oscillator: Oscillator) -> Drift {
   claim not result.rests_on_outvoted(sources)
   claim result.carried == @carried
@@ -85,68 +88,76 @@ pub fn Drift.revised(self, sources: [Source], now: Uptime, oscillator: Oscillato
   // Once it's been replaced or dropped, that's over.
   claim identical(result, self) or not result.is_protected
 
-  silent = Terms { now, oscillator, is_reachable: false }
-  least_weight = most_weight(given(silent.guesses_of(sources))) / far_better
+  // A source has no say while a silent one knows the drift far better.
+  anyone = Criteria { now, oscillator }
+  least_weight = most_weight(given(anyone.guesses_of(sources, :silent))) / far_better
   is_dropped = @rests_on_outvoted(sources)
-  terms = Terms { ..silent, needs_an_hour: @is_protected and not is_dropped, least_weight }
-  if @learned_from(sources, Terms { ..terms, is_reachable: true }) is some(drift) { return drift }
+  criteria = Criteria { ..anyone, least_weight, needs_an_hour: @is_protected and not is_dropped }
 
+  // 1. What the sources in reach give.
+  if @learned_from(criteria.guesses_of(sources, :in_reach)) is some(drift) { return drift }
+
+  // 2. The rate as it is, unless silent sources know far better than those that gave it.
   if not is_dropped and most_weight(given(@guesses)) >= least_weight { return self }
-  @learned_from(sources, terms) else if is_dropped { Drift.new(@carried) } else { self }
+
+  // 3. What the silent sources give.
+  if @learned_from(criteria.guesses_of(sources, :silent)) is some(drift) { return drift }
+
+  // 4. The rate as it is after all, or the carried one if it has to be dropped.
+  if is_dropped { Drift.new(@carried) } else { self }
 }
 
-// Returns none if no source meets the terms.
-fn Drift.learned_from(self, sources: [Source], terms: Terms) -> Drift? {
-  guesses = leveled(terms.guesses_of(sources))
-  rate = try blend(given(guesses))
-  Drift { rate: Rate(rate), guesses, carried: @carried }
-}
+// `guesses` has an entry for each source. Returns none if they're all none.
+fn Drift.learned_from(self, guesses: [Guess?]) -> Drift? {
+  proved require every guess in guesses { (guess?.value else 0).abs() <= max_rate }
 
-fn leveled(guesses: [Guess?]) -> List<Guess?> {
-  claim result.size == guesses.size
-  claim every index, guess in guesses { result[index]?.value == guess?.value }
-  claim identical(given(result), all_leveled(given(guesses)))
+  claim result?.rate == rate_from(given(guesses))
+  claim if result is some(drift) {
+    drift.guesses.size == guesses.size
+      and every index, guess in guesses { drift.guesses[index]?.value == guess?.value }
+  }
 
   most = most_weight(given(guesses))
+  kept = guesses.map(entry => entry.map(guess => leveled(guess, most)))
   proof leveling_skips_gaps(guesses, most)
-  guesses.map(guess => guess?.leveled(most))
-}
-
-proof fn leveling_skips_gaps(guesses: [Guess?], most: F64) {
-  claim identical(
-    guesses.map(guess => guess?.leveled(most)).filter_map(guess => guess),
-    guesses.filter_map(guess => guess).map(guess => guess.leveled(most)),
-  )
-
-  if not guesses.is_empty() { leveling_skips_gaps(guesses[..guesses.size - 1], most) }
+  rate = try blend(given(kept))
+  Drift { rate: Rate(rate), guesses: kept, carried: @carried }
 }
 
 fn given(guesses: [Guess?]) -> List<Guess> { guesses.filter_map(guess => guess) }
 
-// Which of the believed sources count, at some moment.
-data Terms {
+type Reach = in_reach | silent
+
+// What it takes for a believed source's guess to count, at some moment.
+data Criteria {
   now: Uptime,
   oscillator: Oscillator,
-  is_reachable: Bool,
-  needs_an_hour: Bool = false,
   least_weight: F64 = 0.0,
+  // Whether the source must have given replies an hour apart.
+  needs_an_hour: Bool = false,
 }
 
-fn Terms.guesses_of(self, sources: [Source]) -> List<Guess?> {
+// Returns an entry for each source, which is none unless its guess counts.
+fn Criteria.guesses_of(self, sources: [Source], reach: Reach) -> List<Guess?> {
   claim result.size == sources.size
-  claim every index, source in sources { identical(result[index], @guess_of(source)) }
+  claim every index, source in sources { identical(result[index], @guess_of(source, reach)) }
   claim identical(
     given(result),
-    sources.filter(source => source.standing is :believed).filter_map(source => @guess_of(source)),
+    sources
+      .filter(source => source.standing is :believed)
+      .filter_map(source => @guess_of(source, reach)),
   )
 
-  guesses = sources.map(source => @guess_of(source))
-  prove identical(given(guesses), sources.filter_map(source => @guess_of(source)))
+  guesses = sources.map(source => @guess_of(source, reach))
+  prove identical(given(guesses), sources.filter_map(source => @guess_of(source, reach)))
   guesses
 }
 
-fn Terms.guess_of(self, source: Source) -> Guess? {
-  if source.standing is not :believed or source.is_reachable() != @is_reachable { return none }
+fn Criteria.guess_of(self, source: Source, reach: Reach) -> Guess? {
+  if source.standing is not :believed or source.is_reachable() != (reach is :in_reach) {
+    return none
+  }
+
   history = try source.history
   if @needs_an_hour and not history.has_replies_an_hour_apart() { return none }
   guess = try guess_drift(history, @now, @oscillator)

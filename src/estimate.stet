@@ -3,9 +3,10 @@
 part proofs/estimate
 
 import bytes { Bytes }
+import ./blend { blend_offsets }
 import ./doubt { Gap }
-import ./drift { Drift }
-import ./guess { Guess, blend_offsets, guess_offset }
+import ./drift { Drift, only_believed_sources_set_the_drift }
+import ./guess { Guess, guess_offset }
 import ./history { History, Oscillator }
 import ./majority { Majority, shared_bounds, votes }
 import ./range { Range }
@@ -365,6 +366,10 @@ pub proof fn only_believed_sources_set_the_aim(
       one.drift.rate == other.drift.rate and one.fix?.offset == other.fix?.offset
     }
   }
+
+  only_believed_sources_set_the_drift(
+    estimate.drift, sources, other_sources, timeline.uptime, oscillator,
+  )
 }
 
 // Once the drift has to be dropped, nothing but the carried one is left of the old estimate.
