@@ -181,7 +181,7 @@ fn summarize(samples: [Sample], newest: Sample, drift: DriftRange) -> Sample? {
   }
 
   if low <= high {
-    Sample { at: newest.at, low: Measured(low), high: Measured(high), stated: 0 }
+    Sample { at: newest.at, low: Measured(low), high: Measured(high), error_less_hold: 0 }
   } else {
     none
   }

@@ -1,5 +1,6 @@
 // Turns one exchange with a source into a range of offsets.
 
+import bytes { Bytes }
 import ./doubt { Gap }
 import ./range { Range }
 import ./truth { Truth, drift_limits_change }
@@ -15,8 +16,11 @@ pub data Sample {
   high: Measured,
   // How much of the width rests on the source's word: its stated error on each side, less the time
   // for which it says that it held the request. The rest is the round trip as we timed it.
-  stated: Measured = 0,
+  error_less_hold: Measured = 0,
 } where low <= high
+
+// Saves know the field by its first name.
+pub Sample is Bytes { error_less_hold as "stated" }
 
 // The drift is the rate at which the offset grows, so it's positive if the oscillator is slow.
 pub data DriftRange { low: Rate, high: Rate } where low <= high
@@ -72,8 +76,8 @@ pub fn measure(sent: Uptime, answer: Answer, received: Uptime, max_drift: RateLi
   error = i128(answer.error) + reading_error
   low = i128(answer.sent) - received - error
   high = i128(answer.received) - sent + error + gain(max_drift, sent, received)
-  stated = 2 * i128(answer.error) - (i128(answer.sent) - answer.received)
-  if low <= high { Sample { at: received, low, high, stated } } else { none }
+  error_less_hold = 2 * i128(answer.error) - (i128(answer.sent) - answer.received)
+  if low <= high { Sample { at: received, low, high, error_less_hold } } else { none }
 }
 
 pub spec fn Sample.holds(self, truth: Truth) -> Bool { truth.is_between(@at, @low, @high) }

@@ -11,7 +11,7 @@ test "a sample is as wide as the round trip and the source's error" {
     at: 610 * millisecond,
     low: 4_698_999_000,
     high: 5_301_001_000,
-    stated: -8 * millisecond,
+    error_less_hold: -8 * millisecond,
   }
 }
 

@@ -32,13 +32,16 @@ pub fn Knowledge.new(history: History, now: Uptime, oscillator: Oscillator) -> K
   claim result.replies.size == history.samples.size
 
   // A reply may be wrong about how precise it is too, so it takes two to show that.
-  least_stated = second_least(history.samples.map(sample => F64(sample.stated))) else 0.0
+  lowest = second_least(history.samples.map(sample => F64(sample.error_less_hold))) else 0.0
   replies = history.samples.map(sample => {
-    stated = max(F64(sample.stated), least_stated) / 2.0
+    // A sample only keeps the difference between the two. If the hold is the larger, what's left of
+    // it wasn't spent traveling, so it shortens the trips. Otherwise what's left is stated error.
+    error_less_hold = max(F64(sample.error_less_hold), lowest) / 2.0
+    round_trip = F64(sample.width() - sample.error_less_hold)
     Reply {
       seconds_ago: F64(now - sample.at).abs() / F64(billion),
-      trip_error: F64(sample.width() - sample.stated) / 2.0 + min(stated, 0.0),
-      stated_error: max(stated, 0.0),
+      trip_error: round_trip / 2.0 + min(error_less_hold, 0.0),
+      stated_error: max(error_less_hold, 0.0),
     }
   })
 
@@ -73,10 +76,16 @@ pub fn Knowledge.say_in_time(self) -> F64 {
   weight_for(aged + @least_error() + @conflict + @doubt)
 }
 
+// A link's own lopsidedness seldom changes by much, and only a change tilts the drift. So this
+// share of the quickest trips' error is taken to be steady, and doesn't count. Queues count in
+// full.
+const steady_share = 0.75
+
 pub fn Knowledge.say_in_drift(self) -> F64 {
-  // A link's own lopsidedness seldom changes by much, but its queues do. A source may wander over
-  // all of the error that it states, and one that has turned vague is no better than it says now.
-  steady = 0.75 * least(@replies, reply => reply.trip_error)
+  steady = steady_share * least(@replies, reply => reply.trip_error)
+
+  // A source may wander over all of the error that it states, and one that has turned vague is no
+  // better than it says now.
   stated_now = @replies.last()?.stated_error else panic("a history has a sample")
   measured =
     @mean_drift_error(reply => reply.trip_error - steady + max(reply.stated_error, stated_now))
