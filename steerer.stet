@@ -6,7 +6,7 @@
 // A panic would abort the daemon.
 must not panic
 
-part src/terms, src/laws
+part src/terms/steerer, src/laws
 
 import ./src/correction { Survey, choose_speed, choose_step, slew_time }
 import ./src/doubt { Doubt }
@@ -23,8 +23,9 @@ import ./src/timeline { Timeline }
 import ./src/truth { Truth }
 import ./src/units { Rate, Uptime, billion, second }
 import ./src/vote {
-  are_up_to_date, bars_only_by_the_unbarred, believes_no_dissenter, clears_only_in_reach, hold_vote,
-  is_fair_vote, is_vote_due, same_unbarred_ranges, spares_right_sources, withstands_one_bad_source,
+  are_up_to_date, bars_only_by_the_unbarred, clears_only_in_reach, hold_vote, is_fair_vote,
+  is_vote_due, outvotes_every_dissenter, same_unbarred_ranges, spares_right_sources,
+  withstands_one_bad_source,
 }
 
 // The four timestamps of an exchange with a source.
@@ -291,8 +292,8 @@ export fn Steerer.report(edit self, exchange: Exchange) -> Receipt {
     }
   }
 
-  // **Majority.** No source that disagrees with one is believed, and one that agrees is.
-  claim if result is :accepted { believes_no_dissenter(@sources, @timeline.uptime) }
+  // **Majority.** A source that disagrees with one is outvoted, and one that agrees is believed.
+  claim if result is :accepted { outvotes_every_dissenter(@sources, @timeline.uptime) }
   claim if result is :accepted {
     spec can_bar = not (old @sources)[exchange.source].is_barred
     is_fair_vote(old @sources, @sources, @timeline.uptime, can_bar)

@@ -13,7 +13,7 @@ proof fn believed_histories(sources: [Source], now: Uptime) {
   }
 }
 
-spec fn vouches_for(source: Source, drift: Int, majority: Majority, now: Uptime) -> Bool {
+spec fn votes_for_drift(source: Source, drift: Int, majority: Majority, now: Uptime) -> Bool {
   source.history is some(history)
     and history.range_at(now).overlaps(majority.bounds)
     and history.drift.low <= drift <= history.drift.high
@@ -23,7 +23,8 @@ proof fn counts_drift_votes(sources: [Source], drift: Int, majority: Majority, n
   spec ranges = histories(sources)
     .filter(history => history.range_at(now).overlaps(majority.bounds))
     .map(history => Range { low: history.drift.low, high: history.drift.high })
-  claim votes(ranges, drift) == sources.count(source => vouches_for(source, drift, majority, now))
+  claim votes(ranges, drift)
+    == sources.count(source => votes_for_drift(source, drift, majority, now))
 }
 
 proof fn counts_right_sources(sources: [Source], now: Uptime, truth: Truth) {
@@ -55,7 +56,7 @@ proof fn true_drift_has_votes(
   require truth.is_between(now, majority.bounds.low, majority.bounds.high)
   require truth.least_drift <= drift <= truth.most_drift
 
-  claim sources.count(source => vouches_for(source, drift, majority, now))
+  claim sources.count(source => votes_for_drift(source, drift, majority, now))
     >= sources.count(source => tells_truth(source, now, truth))
 }
 
@@ -69,9 +70,9 @@ proof fn bounds_hold(
   require can_find(truth, sources, majority, now, oscillator)
 
   claim truth.is_between(now, majority.bounds.low, majority.bounds.high)
-  claim sources.count(source => vouches_for(source, truth.least_drift, majority, now))
+  claim sources.count(source => votes_for_drift(source, truth.least_drift, majority, now))
     >= majority.honest_count
-  claim sources.count(source => vouches_for(source, truth.most_drift, majority, now))
+  claim sources.count(source => votes_for_drift(source, truth.most_drift, majority, now))
     >= majority.honest_count
 
   prove every source in sources {
@@ -82,7 +83,7 @@ proof fn bounds_hold(
 
   counts_right_sources(sources, now, truth)
 
-  // So enough ranges hold the truth for the bounds to, and those sources all vouch for its drift.
+  // So enough ranges hold the truth for the bounds to, and those sources all vote for its drift.
   prove sources.count(source => tells_truth(source, now, truth)) >= majority.honest_count
   below = truth.offset(now).floor_div(billion)
   above = -(-truth.offset(now)).floor_div(billion)

@@ -75,7 +75,7 @@ pub proof fn right_sources_dont_bar_each_other(
     point = truth.offset(now).floor_div(billion)
     prove every index, source in after {
       if not before[index].is_barred and source.history is not none {
-        vouches_for(source, point, now)
+        range_has(source, point, now)
       }
     } by {
       right_source_tells_truth(source, now, oscillator, truth)
@@ -109,7 +109,7 @@ proof fn fair_vote_withstands_one_bad_source(
   } by {
     point = truth.offset(now).floor_div(billion)
     prove every index, source in after {
-      if index != bad { vouches_for(source, point, now) }
+      if index != bad { range_has(source, point, now) }
     } by {
       right_source_tells_truth(source, now, oscillator, truth)
     }
@@ -118,7 +118,7 @@ proof fn fair_vote_withstands_one_bad_source(
   }
 }
 
-spec fn vouches_for(source: Source, point: Int, now: Uptime) -> Bool {
+spec fn range_has(source: Source, point: Int, now: Uptime) -> Bool {
   source.history is some(history)
     and history.range_at(now).low <= point <= history.range_at(now).high
 }
@@ -127,40 +127,40 @@ spec fn vouches_for(source: Source, point: Int, now: Uptime) -> Bool {
 proof fn some_right_source_agrees(sources: [Source], bad: Int, point: i128, now: Uptime) {
   require sources.size >= 3
   require every index, source in sources {
-    index == bad or (is_answering(source) and vouches_for(source, point, now))
+    index == bad or (is_answering(source) and range_has(source, point, now))
   }
 
   claim has_majority(sources, now) and most_are_answering(sources)
   claim any source in sources { is_answering(source) and not dissents(source, sources, now) }
 
-  counts_vouchers(sources, point, now)
-  counts_all_but_one(sources, bad, source => vouches_for(source, point, now))
+  counts_ranges_that_have(sources, point, now)
+  counts_all_but_one(sources, bad, source => range_has(source, point, now))
   counts_all_but_one(sources, bad, source => is_answering(source))
   prove 2 * votes(ranges_at(sources, now), point) > sources.size
 
   // Such a majority has a right source too, which then overlaps every range.
   prove every shared: i128 {
     if 0 <= bad < sources.size
-        and vouches_for(sources[bad], shared, now)
+        and range_has(sources[bad], shared, now)
         and 2 * votes(ranges_at(sources, now), shared) > sources.size {
       any source in sources { is_answering(source) and not dissents(source, sources, now) }
     }
   } by {
-    counts_vouchers(sources, shared, now)
+    counts_ranges_that_have(sources, shared, now)
     counts_overlap(
       sources,
-      source => vouches_for(source, shared, now),
-      source => is_answering(source) and vouches_for(source, point, now),
+      source => range_has(source, shared, now),
+      source => is_answering(source) and range_has(source, point, now),
     )
     counts_all_but_one(
       sources,
       bad,
-      source => is_answering(source) and vouches_for(source, point, now),
+      source => is_answering(source) and range_has(source, point, now),
     )
   }
 
   first = sources[if bad == 0 { 1 } else { 0 }]
-  prove is_answering(first) and vouches_for(first, point, now)
+  prove is_answering(first) and range_has(first, point, now)
 }
 
 proof fn counts_all_but_one(sources: [Source], bad: Int, test: fn(Source) -> Bool) {
@@ -169,7 +169,7 @@ proof fn counts_all_but_one(sources: [Source], bad: Int, test: fn(Source) -> Boo
   claim sources.count(test) >= sources.size - 1
 }
 
-proof fn counts_vouchers(sources: [Source], point: i128, now: Uptime) {
+proof fn counts_ranges_that_have(sources: [Source], point: i128, now: Uptime) {
   claim votes(ranges_at(sources, now), point)
-    == sources.count(source => vouches_for(source, point, now))
+    == sources.count(source => range_has(source, point, now))
 }
