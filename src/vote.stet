@@ -50,71 +50,91 @@ pub fn hold_vote(edit sources: List<Source>, now: Uptime, can_bar: Bool) -> Majo
     majority.allows_for_any_minority(ranges_at(sources, now), sources.size)
   }
 
-  claim sources.size == old sources.size
-  claim every index, source in sources {
-    source.pending == (old sources)[index].pending
-      and source.history == (old sources)[index].history
-      and source.last_asked == (old sources)[index].last_asked
-      and source.unanswered == (old sources)[index].unanswered
-  }
+  claim only_standings_differ(old sources, sources)
 
   majority = find_majority(ranges_at(sources, now), sources.size) else {
-    for edit source in sources {
-      if source.standing is :believed { source.standing = :unconfirmed }
-    }
-
+    believe_nobody(edit sources)
     return none
   }
 
-  barring = if can_bar { barring_majority(sources, majority, now) } else { none }
   had_believed = has_believed(sources)
-  agreeing_replies = sources.filter_map(source => agreeing_reply(source, majority, now))
-  needed = majority_of(sources.size)
-  spec before = sources
-  spec unbarred = ranges_unbarred_in(before, before, now)
-  prove every since: Uptime {
-    agreeing_replies.count(at => at > since) == count_agreeing_anew(since, before, now)
-  } by {
-    counts_agreeing_replies(before, before, majority, since, now)
-  }
-
-  for index, edit source in sources {
-    invariant every at in 0..index {
-      is_fairly_judged(
-        before[at],
-        sources[at],
-        before,
-        now,
-        can_bar,
-        unbarred,
-        is_last_resort: false,
-      )
-    }
-
-    judge(edit source, majority, agreeing_replies, needed, now, barring)
-  }
-
-  proof standings_dont_count(before, sources, now)
-  spec is_last_resort = needs_last_resort(before, before, now)
-  prove is_last_resort
-    == (believes_someone(before) and not believes_someone(sources) and most_are_answering(sources))
+  judge_each(edit sources, majority, now, can_bar)
+  spec judged = sources
   if had_believed and not has_believed(sources) {
     clear_as_last_resort(edit sources, majority, now)
   }
 
-  prove every at in 0..sources.size {
-    is_fairly_judged(before[at], sources[at], before, now, can_bar, unbarred, is_last_resort)
-  }
-
-  proof standings_dont_count(before, sources, now)
-  prove needs_last_resort(before, sources, now) == is_last_resort
-  proof same_unbarred_ranges(before, before, before, sources, now)
-  proof agreeing_anew_is_answering(sources, now)
+  proof the_steps_make_a_fair_vote(old sources, judged, sources, majority, now, can_bar)
   majority
 }
 
 pub fn ranges_at(sources: [Source], now: Uptime) -> List<Range> {
   sources.filter_map(source => source.history?.range_at(now))
+}
+
+fn believe_nobody(edit sources: List<Source>) {
+  for edit source in sources {
+    if source.standing is :believed { source.standing = :unconfirmed }
+  }
+}
+
+// What each source is judged by. It's all counted before any standing changes.
+data Tally {
+  now: Uptime,
+  majority: Majority,
+  // A source that disagrees with this one too is barred.
+  barring: Majority?,
+  // When each source that's in reach and agrees last replied.
+  agreeing_replies: List<Uptime>,
+  // How many sources make a majority.
+  needed: Int,
+}
+
+fn judge_each(edit sources: List<Source>, majority: Majority, now: Uptime, can_bar: Bool) {
+  proved require settles_every_source(majority, sources, now)
+
+  claim only_standings_differ(old sources, sources)
+  claim are_judged_up_to(sources.size, old sources, sources, now, can_bar)
+
+  tally = Tally {
+    now,
+    majority,
+    barring: if can_bar { barring_majority(sources, majority, now) } else { none },
+    agreeing_replies: sources.filter_map(source => agreeing_reply(source, majority, now)),
+    needed: majority_of(sources.size),
+  }
+
+  prove every since: Uptime {
+    tally.agreeing_replies.count(at => at > since) == count_agreeing_anew(since, sources, now)
+  } by {
+    counts_agreeing_replies(sources, sources, majority, since, now)
+  }
+
+  for index, edit source in sources {
+    invariant are_judged_up_to(index, old sources, sources, now, can_bar)
+
+    tally.judge(edit source)
+  }
+}
+
+fn Tally.judge(self, edit source: Source) {
+  history = source.history else return
+  range = history.range_at(@now)
+  if not @majority.agrees_with(range) {
+    source.standing = :outvoted
+    source.outvoted_at = @now
+    if @barring?.agrees_with(range) == false { source.is_barred = true }
+    return
+  }
+
+  // In a long outage, the ranges widen until even a bad source overlaps the rest. So it's only
+  // cleared here by new replies, both its own and a majority's, while they're all still in reach.
+  since = source.outvoted_at
+  is_cleared = agreeing_reply(source, @majority, @now) is some(replied)
+    and replied > since
+    and @agreeing_replies.count(at => at > since) >= @needed
+  if is_cleared { source.is_barred = false }
+  if not source.is_barred { source.standing = :believed }
 }
 
 // Returns the majority among the sources that aren't barred, which still takes more than half of
@@ -144,48 +164,13 @@ fn agreeing_reply(source: Source, majority: Majority, now: Uptime) -> Uptime? {
   if majority.agrees_with(history.range_at(now)) { history.summary.at } else { none }
 }
 
-fn judge(
-  edit source: Source,
-  majority: Majority,
-  agreeing_replies: [Uptime],
-  needed: Int,
-  now: Uptime,
-  barring: Majority?,
-) {
-  history = source.history else return
-  range = history.range_at(now)
-  if not majority.agrees_with(range) {
-    source.standing = :outvoted
-    source.outvoted_at = now
-    if barring?.agrees_with(range) == false { source.is_barred = true }
-    return
-  }
-
-  // In a long outage, the ranges widen until even a bad source overlaps the rest. So it's only
-  // cleared here by new replies, both its own and a majority's, while they're all still in reach.
-  since = source.outvoted_at
-  is_cleared = agreeing_reply(source, majority, now) is some(replied)
-    and replied > since
-    and agreeing_replies.count(at => at > since) >= needed
-  if is_cleared { source.is_barred = false }
-  if not source.is_barred { source.standing = :believed }
-}
-
 fn has_believed(sources: [Source]) -> Bool { sources.any(source => source.standing is :believed) }
 
 // A bad source can get the right ones outvoted in turn, by overlapping each alone. So that this
 // doesn't leave nobody believed, those that agree now needn't wait for new replies. In an outage
 // they still must, since old ranges are wide enough to agree with anything.
 fn clear_as_last_resort(edit sources: List<Source>, majority: Majority, now: Uptime) {
-  claim sources.size == old sources.size and every index, source in sources {
-    spec before = (old sources)[index]
-    source
-      == if most_are_answering(old sources) and agreeing_reply(before, majority, now) is not none {
-        Source { ..before, is_barred: false, standing: :believed }
-      } else {
-        before
-      }
-  }
+  claim has_tried_last_resort(old sources, sources, majority, now)
 
   in_reach = sources.count(source => source.history is not none and source.is_reachable())
   if in_reach < majority_of(sources.size) { return }

@@ -10,6 +10,79 @@ spec fn is_settled_by(majority: Majority, source: Source, sources: [Source], now
   }
 }
 
+spec fn settles_every_source(majority: Majority, sources: [Source], now: Uptime) -> Bool {
+  every source in sources { is_settled_by(majority, source, sources, now) }
+}
+
+// The first `count` sources have been fairly judged, leaving the last resort aside.
+spec fn are_judged_up_to(
+  count: Int,
+  before: [Source],
+  after: [Source],
+  now: Uptime,
+  can_bar: Bool,
+) -> Bool {
+  unbarred = ranges_unbarred_in(before, before, now)
+  count <= before.size and count <= after.size and every at in 0..count {
+    is_fairly_judged(before[at], after[at], before, now, can_bar, unbarred, is_last_resort: false)
+  }
+}
+
+// Each source was `judged`, and if that left nobody believed, the last resort was tried.
+proof fn the_steps_make_a_fair_vote(
+  before: [Source],
+  judged: [Source],
+  after: [Source],
+  majority: Majority,
+  now: Uptime,
+  can_bar: Bool,
+) {
+  require has_majority(before, now), settles_every_source(majority, before, now)
+  require only_standings_differ(before, judged),
+    are_judged_up_to(judged.size, before, judged, now, can_bar)
+  require if believes_someone(before) and not believes_someone(judged) {
+    has_tried_last_resort(judged, after, majority, now)
+  } else {
+    identical(after, judged)
+  }
+
+  claim is_fair_vote(before, after, now, can_bar)
+  claim identical(ranges_at(before, now), ranges_at(after, now))
+  claim clears_only_in_reach(before, after)
+
+  standings_dont_count(before, judged, now)
+  spec is_last_resort = needs_last_resort(before, before, now)
+  prove is_last_resort
+    == (believes_someone(before) and not believes_someone(judged) and most_are_answering(judged))
+
+  spec unbarred = ranges_unbarred_in(before, before, now)
+  prove every at in 0..after.size {
+    is_fairly_judged(before[at], after[at], before, now, can_bar, unbarred, is_last_resort)
+  }
+
+  standings_dont_count(before, after, now)
+  prove needs_last_resort(before, after, now) == is_last_resort
+  same_unbarred_ranges(before, before, before, after, now)
+  agreeing_anew_is_answering(after, now)
+}
+
+spec fn has_tried_last_resort(
+  before: [Source],
+  after: [Source],
+  majority: Majority,
+  now: Uptime,
+) -> Bool {
+  before.size == after.size and every index, source in after {
+    source
+      == if most_are_answering(before)
+          and agreeing_reply(before[index], majority, now) is not none {
+            Source { ..before[index], is_barred: false, standing: :believed }
+          } else {
+            before[index]
+          }
+  }
+}
+
 proof fn counts_agreeing_replies(
   some_sources: [Source],
   sources: [Source],

@@ -18,6 +18,16 @@ pub spec fn are_up_to_date(sources: [Source], now: Uptime) -> Bool {
   }
 }
 
+// The sources differ in nothing but how they've been judged.
+pub spec fn only_standings_differ(before: [Source], after: [Source]) -> Bool {
+  before.size == after.size and every index, source in after {
+    source.pending == before[index].pending
+      and source.history == before[index].history
+      and source.last_asked == before[index].last_asked
+      and source.unanswered == before[index].unanswered
+  }
+}
+
 // Short of being forgotten, a barred source is only cleared while it and most of the sources are
 // answering.
 pub spec fn clears_only_in_reach(before: [Source], after: [Source]) -> Bool {
