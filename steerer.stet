@@ -150,17 +150,19 @@ export fn Steerer.new(settings: Settings, now: Int) -> Steerer fails BadSetting 
     every source in result.sources { source.pending is none }
   }
 
-  Steerer.starting(settings.checked(), now, drift: 0)
+  Steerer.blank(settings.checked(), Timeline { clock: now }, Estimate.new(0))
 }
 
-fn Steerer.starting(config: Config, now: Int, drift: Rate) -> Steerer {
-  proved require config.min_poll <= config.max_poll
+// No source has been asked or heard from, and the link hasn't been said to be up.
+fn Steerer.blank(config: Config, timeline: Timeline, take estimate: Estimate) -> Steerer {
+  proved require config.min_poll <= config.max_poll and timeline.speed <= config.max_speed
+  proved require estimate.was_made_by(timeline.uptime)
 
   Steerer {
     config,
-    timeline: Timeline { clock: now },
+    timeline,
     sources: List.filled(config.source_count, Source {}),
-    estimate: Estimate.new(drift),
+    estimate,
     since_link_up: List.filled(config.source_count, none),
   }
 }
@@ -576,10 +578,8 @@ export fn Steerer.clock_was_disturbed(edit self, now: Int) {
   claim @timeline.clock == now and @timeline.speed == old @timeline.speed
   claim every source in @sources { source.pending is none }
 
-  @timeline = Timeline { clock: now, speed: @timeline.speed }
-  @sources = List.filled(@config.source_count, Source {})
-  @estimate = @estimate.after_disturbance()
-  @since_link_up = List.filled(@config.source_count, none)
+  timeline = Timeline { clock: now, speed: @timeline.speed }
+  self = Steerer.blank(@config, timeline, @estimate.after_disturbance())
 }
 
 fn Steerer.advance_to(edit self, now: Int) {
@@ -621,7 +621,8 @@ export fn Steerer.restore(settings: Settings, stored: [u8], now: Int, doubt: Dou
 
   saved_drift = save.estimate.drift.rate
   drift = if saved_drift.abs() <= config.oscillator.max_drift { saved_drift } else { 0 }
-  Restored { steerer: Steerer.starting(config, now, drift), kept: :only_drift }
+  steerer = Steerer.blank(config, Timeline { clock: now }, Estimate.new(drift))
+  Restored { steerer, kept: :only_drift }
 }
 
 // Returns none unless everything in the save can be kept.
@@ -642,11 +643,6 @@ fn Steerer.resuming(config: Config, save: Save, now: Int, doubt: Doubt) -> Steer
     sources.push(try source.restored(gap))
   }
 
-  Steerer {
-    config,
-    timeline: Timeline { clock: now, uptime: saved.uptime },
-    sources,
-    estimate: try save.estimate.restored(gap),
-    since_link_up: List.filled(config.source_count, none),
-  }
+  timeline = Timeline { clock: now, uptime: saved.uptime }
+  Steerer { ..Steerer.blank(config, timeline, try save.estimate.restored(gap)), sources }
 }
