@@ -2,6 +2,8 @@
 // that calls it keeps the sockets and the clock.
 //
 // A time is in nanoseconds since 1970. Each `now` must be a fresh reading of the system clock.
+//
+// A claim with a heading in bold is a promise to the daemon. src/terms/ defines the claims' terms.
 
 // A panic would abort the daemon.
 must not panic
@@ -146,9 +148,7 @@ export fn Steerer.new(settings: Settings, now: Int) -> Steerer fails BadSetting 
     result.estimate.drift.rate == 0 and result.estimate.drift.carried == 0
   }
 
-  claim if succeeds {
-    every source in result.sources { source.pending is none }
-  }
+  claim if succeeds { result.awaits_nothing() }
 
   Steerer.blank(settings.checked(), Timeline { clock: now }, Estimate.new(0))
 }
@@ -263,76 +263,35 @@ export fn Steerer.report(edit self, exchange: Exchange) -> Receipt {
   claim if result is not :accepted { identical(self, old self) }
   claim if result is :accepted { @sources[exchange.source].pending is none }
 
-  // An accepted reply puts its source back on the usual polling, and no other.
-  claim every index, count in @since_link_up {
-    count
-      == if result is :accepted and index == exchange.source {
-        none
-      } else {
-        (old @since_link_up)[index]
-      }
-  }
-
-  // An accepted reply becomes its source's newest sample.
-  claim if result is :accepted {
-    (old @sources)[exchange.source].pending is some(request)
-      and @sources[exchange.source].history is some(history)
-      and history.samples.last() == measure(
-        request.uptime,
-        exchange.answer(),
-        history.summary.at,
-        @config.oscillator.max_drift,
-      )
-  }
-
-  // Its first since a start, a disturbance or a restore is its only one, and its hour begins there.
-  claim if result is :accepted and @sources[exchange.source].history is some(history) {
-    if (old @sources)[exchange.source].history is some(before) and not before.is_restored {
-      history.first_reply == before.first_reply
-    } else {
-      history.samples.size == 1 and history.first_reply == history.summary.at
+  // **An honest reply is accepted.**
+  claim every truth: Truth, arrived: Uptime {
+    if truth.keeps_to(@config.oscillator) and (old self).is_honest(exchange, arrived, truth) {
+      result is :accepted
     }
   }
 
+  // **An accepted reply becomes a sample,** and ends the quick polling of just its source.
+  claim if result is :accepted { @has_recorded(exchange, old self) }
+  claim if result is :accepted { @has_ended_quick_polling_of(exchange.source, old self) }
+
   // **Majority.** A source that disagrees with one is outvoted, and one that agrees is believed.
   claim if result is :accepted { outvotes_every_dissenter(@sources, @timeline.uptime) }
-  claim if result is :accepted {
-    spec can_bar = not (old @sources)[exchange.source].is_barred
-    is_fair_vote(old @sources, @sources, @timeline.uptime, can_bar)
-  }
+  claim if result is :accepted { @has_voted_fairly_on(exchange.source, old self) }
 
   // **The aim is the believed sources'.** A new estimate comes from them as they now stand, and a
   // reply from one of them always gives one.
   claim if result is :accepted { @has_taken_in(exchange.source, old @estimate) }
 
-  // **Within the uncertainty.** An honest reply is accepted, and keeps its source right. While most
-  // of the sources are right, any new estimate is too, even if the last one wasn't.
-  claim every truth: Truth, arrived: Uptime {
-    if truth.keeps_to(@config.oscillator) and (old self).is_honest(exchange, arrived, truth) {
-      result is :accepted
-        and (@sources[exchange.source].is_right(truth)
-          or not (old @sources)[exchange.source].is_right(truth))
-    }
-  }
+  // **No drift from an outvoted source.** A reply can't pass a drift off as the carried one.
+  claim @estimate.drift.carried == old @estimate.drift.carried
 
-  claim every index, source in @sources {
-    index == exchange.source
-      or (source.history == (old @sources)[index].history
-        and source.pending == (old @sources)[index].pending)
-  }
-
-  claim every truth: Truth {
-    if truth.keeps_to(@config.oscillator) and most_are_right(@sources, truth) {
-      identical(@estimate, old @estimate) or @estimate.holds(truth)
-    }
-  }
-
+  // The rest are steps toward the laws in src/laws.stet.
+  claim @has_left_others_alone(exchange.source, old self)
+  claim @keeps_an_honest_source_right(exchange, old self)
+  claim @is_right_if_revised(old @estimate)
   claim if result is :accepted {
     @timeline == (old @timeline).advanced_to(max(exchange.reply_received, old @timeline.clock))
   }
-
-  // **No drift from an outvoted source.** A reply can't pass a drift off as the carried one.
-  claim @estimate.drift.carried == old @estimate.drift.carried
 
   request = @request_answered_by(exchange) else return :unrequested
   if exchange.reply_received < exchange.request_sent { return :impossible }
@@ -395,68 +354,34 @@ export fn Steerer.steer(edit self, now: Int, survey: Survey) -> Advice {
   // **Majority.** A source that disagrees with one by now is outvoted, so it has no part in this.
   claim if @estimate.has_fix() { are_up_to_date(@sources, @timeline.uptime) }
 
-  // If that was so already, nothing is revised.
-  claim @timeline.uptime == ((old self).uptime_at(now) else 0)
-  claim if not @estimate.has_fix() or are_up_to_date(old @sources, @timeline.uptime) {
-    @has_only_read(now, old self)
-  }
+  // **The clock goes to the aim, and nowhere else.**
+  claim @heads_for_the_aim(result, now)
 
-  claim if (old self).uptime_at(now) is not none {
-    @has_no_news_since(old self)
-      and @estimate.drift.carried == old @estimate.drift.carried
-      and @since_link_up == old @since_link_up
-  }
-
-  // **Within the uncertainty.** While most of the sources are right, any new estimate is too.
-  claim every truth: Truth {
-    if truth.keeps_to(@config.oscillator) and most_are_right(@sources, truth) {
-      identical(@estimate, old @estimate) or @estimate.holds(truth)
-    }
-  }
-
-  // **The clock goes to the aim, and nowhere else.** What a step leaves is worked off over 64 s, on
-  // top of the drift.
-  claim result.step_ns == 0 or result.step_ns == @was_behind(now)
-  claim result.speed_ppb == (result.drift_ppb + (@was_behind(now) - result.step_ns) / 64).clamp(
-    -@config.max_speed,
-    @config.max_speed,
-  )
-  claim result.drift_ppb == @estimate.drift.rate
-
-  // Outside a survey, it's stepped just when the error is certain to be over the threshold.
+  // **A step takes certainty.** Outside a survey, that's all that it takes.
   claim if result.step_ns != 0 { @was_certainly_wrong(now) }
-  claim if survey is :idle
-      and @was_behind(now).abs() <= Int.max_value()
-      and Int.min_value() <= now + @was_behind(now) <= Int.max_value() {
+  claim if survey is :idle and @could_step_from(now) {
     (result.step_ns != 0) == @was_certainly_wrong(now)
   }
 
-  // A slew is ended in time.
-  claim result.speed_ppb == result.drift_ppb
-    or (result.wake_at - now - result.step_ns) <= 64 * (billion + result.speed_ppb)
-  claim now + result.step_ns <= result.wake_at <= result.next_poll_at
+  // **A slew is ended in time.**
+  claim result.wakes_in_time(now)
 
-  // No reply is timed across a step.
-  claim every index, source in @sources {
-    source.pending is none or source.pending == (old @sources)[index].pending
-  }
+  // **No reply is timed across a step.**
+  claim if result.step_ns != 0 { @awaits_nothing() }
 
-  claim if result.step_ns != 0 {
-    every source in @sources { source.pending is none }
-  }
-
-  // Later answers suppose that the clock was given this advice.
+  // **Later answers suppose that the clock was given this advice.**
   claim @timeline.clock == now + result.step_ns and @timeline.speed == result.speed_ppb
   claim result.accuracy == @accuracy(now + result.step_ns)
+
+  // The rest are steps toward the laws in src/laws.stet.
+  claim @has_only_read_and_voted(now, old self)
+  claim @has_opened_no_request_since(old self)
+  claim @is_right_if_revised(old @estimate)
 
   @advance_to(now)
   @vote_if_due()
   spec voters = @sources
-  prove every truth: Truth {
-    if truth.keeps_to(@config.oscillator) and most_are_right(voters, truth) {
-      identical(@estimate, old @estimate) or @estimate.holds(truth)
-    }
-  }
+  prove @is_right_if_revised(old @estimate)
 
   var step = 0, behind: i128 = 0
   if @estimate.clock_error(@timeline) is some(error) {
@@ -484,6 +409,9 @@ export fn Steerer.steer(edit self, now: Int, survey: Survey) -> Advice {
 
   proof a_slew_time_on_the_clock(@timeline, wake_wait)
 
+  // A shorter wait ends no later. Without this, the proof takes a long search.
+  prove @timeline.clock_after(wake_wait) <= @timeline.clock_after(poll_wait)
+
   Advice {
     step_ns: step,
     speed_ppb: @timeline.speed,
@@ -503,11 +431,7 @@ fn Steerer.vote_if_due(edit self) {
   claim identical(self, old self) or @has_revised(old @estimate)
   claim identical(self, old self)
     or is_fair_vote(old @sources, @sources, @timeline.uptime, can_bar: false)
-  claim every truth: Truth {
-    if truth.keeps_to(@config.oscillator) and most_are_right(@sources, truth) {
-      identical(@estimate, old @estimate) or @estimate.holds(truth)
-    }
-  }
+  claim @is_right_if_revised(old @estimate)
 
   if not @estimate.has_fix() or not is_vote_due(@sources, @timeline.uptime) { return }
 
@@ -520,7 +444,7 @@ fn Steerer.vote_if_due(edit self) {
 
 // A reply that's on its way might be stamped before the step or after it, so it can't be used.
 fn Steerer.step_to(edit self, clock: Int) {
-  claim every source in @sources { source.pending is none }
+  claim @awaits_nothing()
 
   @timeline.clock = clock
   for edit source in @sources { source.pending = none }
@@ -576,10 +500,13 @@ fn Steerer.request_answered_by(self, exchange: Exchange) -> Request? {
 export fn Steerer.clock_was_disturbed(edit self, now: Int) {
   claim @has_started_again_since(old self)
   claim @timeline.clock == now and @timeline.speed == old @timeline.speed
-  claim every source in @sources { source.pending is none }
+  claim @awaits_nothing()
 
   timeline = Timeline { clock: now, speed: @timeline.speed }
   self = Steerer.blank(@config, timeline, @estimate.after_disturbance())
+
+  // No two sources are answering now. Without this, the proof takes a long search.
+  prove @sources.size < 2 or (@sources[0].history is none and @sources[1].history is none)
 }
 
 fn Steerer.advance_to(edit self, now: Int) {

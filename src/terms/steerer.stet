@@ -12,12 +12,29 @@ spec fn Steerer.awaits(self, source: Int, sent: Int) -> Bool {
     and request.clock == sent
 }
 
+spec fn Steerer.awaits_nothing(self) -> Bool {
+  every source in @sources { source.pending is none }
+}
+
+spec fn Steerer.has_opened_no_request_since(self, before: Steerer) -> Bool {
+  @sources.size == before.sources.size and every index, source in @sources {
+    source.pending is none or source.pending == before.sources[index].pending
+  }
+}
+
 // It's none if the reading shows that the clock was disturbed.
 spec fn Steerer.uptime_at(self, now: Int) -> Uptime? { @timeline.advanced_to(now)?.uptime }
 
 // No source is being polled as a new one because the link came up.
 spec fn Steerer.polls_as_usual(self) -> Bool {
   every count in @since_link_up { count is none }
+}
+
+// The replier is back on the usual polling, and every other source is polled as it was.
+spec fn Steerer.has_ended_quick_polling_of(self, replier: Int, before: Steerer) -> Bool {
+  @since_link_up.size == before.since_link_up.size and every index, count in @since_link_up {
+    count == if index == replier { none } else { before.since_link_up[index] }
+  }
 }
 
 // The shortest poll has passed, doubled for each two `requests` after the first, or the longest
@@ -59,6 +76,27 @@ spec fn Steerer.has_only_read(self, now: Int, before: Steerer) -> Bool {
   @timeline.uptime == uptime and @has_not_voted_since(before)
 }
 
+// The same, unless a vote was due. Even that brings no news, and leaves the carried drift alone.
+spec fn Steerer.has_only_read_and_voted(self, now: Int, before: Steerer) -> Bool {
+  was_vote_due = @estimate.has_fix() and not are_up_to_date(before.sources, @timeline.uptime)
+  @timeline.uptime == (before.uptime_at(now) else 0)
+    and (was_vote_due or @has_only_read(now, before))
+    and if before.uptime_at(now) is not none {
+      @has_no_news_since(before)
+        and @estimate.drift.carried == before.estimate.drift.carried
+        and @since_link_up == before.since_link_up
+    }
+}
+
+// While most of the sources are right, any new estimate is too, even if the last one wasn't.
+spec fn Steerer.is_right_if_revised(self, before: Estimate) -> Bool {
+  every truth: Truth {
+    if truth.keeps_to(@config.oscillator) and most_are_right(@sources, truth) {
+      identical(@estimate, before) or @estimate.holds(truth)
+    }
+  }
+}
+
 // What the clock should read when it reads `now`, if that's known.
 spec fn Steerer.aim(self, now: Int) -> Int? { @estimate.aim(try @uptime_at(now)) }
 
@@ -77,6 +115,46 @@ spec fn Steerer.is_honest(self, exchange: Exchange, arrived: Uptime, truth: Trut
     and exchange.answer().is_honest(request.uptime, arrived, truth)
 }
 
+spec fn Steerer.keeps_an_honest_source_right(self, exchange: Exchange, before: Steerer) -> Bool {
+  @sources.size == before.sources.size and every truth: Truth, arrived: Uptime {
+    if truth.keeps_to(@config.oscillator) and before.is_honest(exchange, arrived, truth) {
+      @sources[exchange.source].is_right(truth)
+        or not before.sources[exchange.source].is_right(truth)
+    }
+  }
+}
+
+// The reply is its source's newest sample. The first since a start, a disturbance or a restore is
+// its only one, and its hour begins there.
+spec fn Steerer.has_recorded(self, exchange: Exchange, before: Steerer) -> Bool {
+  earlier = before.sources.get(exchange.source) else return false
+  request = earlier.pending else return false
+  history = @sources.get(exchange.source)?.history else return false
+  sample =
+    measure(request.uptime, exchange.answer(), history.summary.at, @config.oscillator.max_drift)
+  history.samples.last() == sample
+    and if earlier.history is some(kept) and not kept.is_restored {
+      history.first_reply == kept.first_reply
+    } else {
+      history.samples.size == 1 and history.first_reply == history.summary.at
+    }
+}
+
+// Every source but the replier has the same samples, and the same open request.
+spec fn Steerer.has_left_others_alone(self, replier: Int, before: Steerer) -> Bool {
+  @sources.size == before.sources.size and every index, source in @sources {
+    index == replier
+      or (source.history == before.sources[index].history
+        and source.pending == before.sources[index].pending)
+  }
+}
+
+// A vote on a barred source's reply bars nobody.
+spec fn Steerer.has_voted_fairly_on(self, replier: Int, before: Steerer) -> Bool {
+  source = before.sources.get(replier) else return false
+  is_fair_vote(before.sources, @sources, @timeline.uptime, can_bar: not source.is_barred)
+}
+
 // How far the clock really is behind when it reads `now`, in billionths of a nanosecond.
 spec fn Steerer.true_error(self, now: Int, truth: Truth) -> Int? {
   truth.time(try @uptime_at(now)) - now * billion
@@ -92,6 +170,28 @@ spec fn Steerer.was_behind(self, reading: Int) -> Int {
 spec fn Steerer.was_certainly_wrong(self, reading: Int) -> Bool {
   @estimate.clock_error(Timeline { ..@timeline, clock: reading }) is some(error)
     and error.behind.abs() - error.margin > @config.step_threshold
+}
+
+// The step from `reading` to the aim fits in 64 bits, and so does the aim.
+spec fn Steerer.could_step_from(self, reading: Int) -> Bool {
+  @was_behind(reading).abs() <= Int.max_value()
+    and Int.min_value() <= reading + @was_behind(reading) <= Int.max_value()
+}
+
+// Any step goes right to the aim. What's left is worked off over 64 s, on top of the drift.
+spec fn Steerer.heads_for_the_aim(self, advice: Advice, reading: Int) -> Bool {
+  behind = @was_behind(reading)
+  speed = advice.drift_ppb + (behind - advice.step_ns) / 64
+  (advice.step_ns == 0 or advice.step_ns == behind)
+    and advice.speed_ppb == speed.clamp(-@config.max_speed, @config.max_speed)
+    and advice.drift_ppb == @estimate.drift.rate
+}
+
+// The daemon is woken by the next poll, and within 64 s if the clock is being slewed.
+spec fn Advice.wakes_in_time(self, reading: Int) -> Bool {
+  stepped = reading + @step_ns
+  stepped <= @wake_at <= @next_poll_at
+    and (@speed_ppb == @drift_ppb or @wake_at - stepped <= 64 * (billion + @speed_ppb))
 }
 
 // The estimate is a revision of `before` by the sources as they now stand. It may be left as it was
