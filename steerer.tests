@@ -31,6 +31,60 @@ fn exchange(source: Int, sent: Int, ahead: Int, trip: Int = 10 * millisecond) ->
   }
 }
 
+// What a source says. It's `ahead` of the clock by so much, plus what it has gained since the
+// start.
+data Reply {
+  source: Int,
+  ahead: Int = 0,
+  gains_ppm: Int = 0,
+  error: Int = 0,
+  trip: Int = 10 * millisecond,
+}
+
+// These two take an entry for each source, which is none if it doesn't reply.
+fn ahead_by(times: [Int?]) -> List<Reply> {
+  replies_from(times, (source, ahead) => Reply { source, ahead })
+}
+
+fn gaining(rates_ppm: [Int?]) -> List<Reply> {
+  replies_from(rates_ppm, (source, gains_ppm) => Reply { source, gains_ppm })
+}
+
+fn replies_from(entries: [Int?], reply_of: fn(Int, Int) -> Reply) -> List<Reply> {
+  var replies = List<Reply>()
+  for source, entry in entries {
+    if entry is some(value) { replies.push(reply_of(source, value)) }
+  }
+
+  replies
+}
+
+// Asks the sources that are due, and has just these replies accepted, in order.
+fn poll(edit steerer: Steerer, now: Int, replies: [Reply]) {
+  _ = ask_all(edit steerer, now)
+  for reply in replies {
+    ahead = reply.ahead + (now - start) / 1_000_000 * reply.gains_ppm
+    answer = Exchange {
+      ..exchange(reply.source, now, ahead, reply.trip),
+      source_error_ns: reply.error,
+    }
+
+    expect steerer.report(answer) == :accepted
+  }
+}
+
+// This is just over the longest poll, so every source is due in each round.
+const round_time = 1100 * second
+
+fn round_at(round: Int) -> Int { start + round * round_time }
+
+// Polls in each round from `from`, up to but not including `to`.
+fn poll_rounds(edit steerer: Steerer, from: Int, to: Int, replies: [Reply]) {
+  for round in from..to { poll(edit steerer, round_at(round), replies) }
+}
+
+fn drift_of(steerer: Steerer) -> Int { steerer.estimate.drift.rate }
+
 // Returns the seconds between the first requests to a lone source.
 fn poll_intervals(count: Int, is_answering: Bool) -> List<Int> {
   var steerer = new_steerer(1), intervals = List<Int>(), last = 0, seconds = 0
@@ -119,80 +173,65 @@ test "everything is asked again if the clock goes backward" {
   expect steerer.report(exchange(0, start, 0)) == :unrequested
 }
 
-// Asks the sources that are due, and has each reply that it's `ahead` by so much. A source whose
-// entry is none doesn't reply.
-fn poll(edit steerer: Steerer, now: Int, ahead: [Int?]) {
-  for source in ask_all(edit steerer, now) {
-    if ahead[source] is some(by) {
-      expect steerer.report(exchange(source, now, by)) == :accepted
-    }
-  }
-}
-
 fn standings(steerer: Steerer) -> List<Standing> {
   List.filled_by(steerer.sources.size, source => steerer.standing(source) else panic("it exists"))
 }
 
 test "nobody is believed until most of the sources overlap" {
   var steerer = new_steerer(3)
-  poll(edit steerer, start, [0, second, none])
+  poll(edit steerer, start, ahead_by([0, second, none]))
   expect standings(steerer) == [:unconfirmed, :unconfirmed, :unconfirmed]
 
-  poll(edit steerer, start + 16 * second, [0, second, 0])
+  poll(edit steerer, start + 16 * second, ahead_by([0, second, 0]))
   expect standings(steerer) == [:believed, :outvoted, :believed]
   expect steerer.standing(each(-1, 3)) is none
 }
 
 test "nobody is believed once the majority breaks up" {
   var steerer = new_steerer(2)
-  poll(edit steerer, start, [0, 0])
-  poll(edit steerer, start + 16 * second, [0, second])
+  poll(edit steerer, start, ahead_by([0, 0]))
+  poll(edit steerer, start + 16 * second, ahead_by([0, second]))
   expect standings(steerer) == [:unconfirmed, :unconfirmed]
 }
 
 test "an outvoted source is seldom asked, and is believed again once it mends" {
   var steerer = new_steerer(3)
-  poll(edit steerer, start, [0, second, 0])
+  poll(edit steerer, start, ahead_by([0, second, 0]))
   expect ask_all(edit steerer, start + 1000 * second) == [0, 2]
 
   // Its old samples lose it one more vote before its new reply is in, so it takes a second round.
-  poll(edit steerer, start + 1100 * second, [0, 0, 0])
-  poll(edit steerer, start + 2200 * second, [0, 0, 0])
+  poll(edit steerer, round_at(1), ahead_by([0, 0, 0]))
+  poll(edit steerer, round_at(2), ahead_by([0, 0, 0]))
   expect standings(steerer) == [:believed, :believed, :believed]
 }
 
 test "an outage doesn't clear an outvoted source" {
   var steerer = new_steerer(3)
-  poll(edit steerer, start, [0, second, 0])
+  poll(edit steerer, start, ahead_by([0, second, 0]))
 
   // After a day, the others' ranges are wide enough to take in its error.
-  poll(edit steerer, start + 86_400 * second, [none, second, none])
+  poll(edit steerer, start + 86_400 * second, ahead_by([none, second, none]))
   expect standings(steerer) == [:believed, :outvoted, :believed]
 }
 
-test "nor does its own silence" {
+test "an outvoted source isn't cleared by its own silence" {
   var steerer = new_steerer(3)
-  poll(edit steerer, start, [0, second, 0])
-  poll(edit steerer, start + 86_400 * second, [0, none, 0])
+  poll(edit steerer, start, ahead_by([0, second, 0]))
+  poll(edit steerer, start + 86_400 * second, ahead_by([0, none, 0]))
   expect standings(steerer) == [:believed, :outvoted, :believed]
 }
 
-// Polls every 1,100 s, and has the same replies each time.
-fn poll_rounds(edit steerer: Steerer, from: Int, to: Int, ahead: [Int?]) {
-  for round in from..to { poll(edit steerer, start + round * 1100 * second, ahead) }
-}
-
-test "nor does its silence and then an outage, or the other way round" {
+test "an outvoted source isn't cleared by its silence and an outage, in either order" {
   good_ones: List<Int?> = [0, none, 0]
   bad_one: List<Int?> = [none, second, none]
   (first, then) = each((good_ones, bad_one), (bad_one, good_ones))
   var steerer = new_steerer(3)
-  poll_rounds(edit steerer, 0, 10, [0, second, 0])
+  poll_rounds(edit steerer, 0, 10, ahead_by([0, second, 0]))
 
   // Each spell is long enough for the silent ones' ranges to take in what the others say.
-  poll_rounds(edit steerer, 10, 110, first)
-  poll_rounds(edit steerer, 110, 220, [none, none, none])
-  poll_rounds(edit steerer, 220, 221, then)
+  poll_rounds(edit steerer, 10, 110, ahead_by(first))
+  poll_rounds(edit steerer, 110, 220, [])
+  poll_rounds(edit steerer, 220, 221, ahead_by(then))
   expect standings(steerer) == [:believed, :outvoted, :believed]
 }
 
@@ -206,10 +245,10 @@ fn is_near(value: Int, target: Int, tolerance: Int = millisecond) -> Bool {
 
 test "the accuracy is unknown until a majority agrees, and after a disturbance" {
   var steerer = new_steerer(3)
-  poll(edit steerer, start, [0, none, none])
+  poll(edit steerer, start, ahead_by([0, none, none]))
   expect steerer.accuracy(start + second) is none
 
-  poll(edit steerer, start + 16 * second, [0, 0, none])
+  poll(edit steerer, start + 16 * second, ahead_by([0, 0, none]))
   expect steerer.accuracy(start + 17 * second) is not none
   expect steerer.accuracy(start) is none
 
@@ -219,7 +258,7 @@ test "the accuracy is unknown until a majority agrees, and after a disturbance" 
 
 test "the offset comes from the majority, and the uncertainty adds half the round trip" {
   var steerer = new_steerer(3)
-  poll(edit steerer, start, [-9 * second, 2 * second, 2 * second])
+  poll(edit steerer, start, ahead_by([-9 * second, 2 * second, 2 * second]))
   accuracy = accuracy_at(steerer, start + second)
   expect is_near(accuracy.offset_ns, 2 * second)
   expect is_near(accuracy.uncertainty_ns, 2 * second + 10 * millisecond)
@@ -227,7 +266,7 @@ test "the offset comes from the majority, and the uncertainty adds half the roun
 
 test "a source that's as vague as can be has no say beside two precise ones" {
   var steerer = new_steerer(3)
-  poll(edit steerer, start, [0, 0, none])
+  poll(edit steerer, start, ahead_by([0, 0, none]))
 
   // After ten seconds, it says that it's 292 years ago, give or take as much. That just overlaps.
   now = start + 10 * second
@@ -245,14 +284,14 @@ test "a source that's as vague as can be has no say beside two precise ones" {
 
 test "before the drift is learned, the uncertainty grows at the oscillator's worst" {
   var steerer = new_steerer(1)
-  poll(edit steerer, start, [0])
+  poll(edit steerer, start, ahead_by([0]))
   expect is_near(accuracy_at(steerer, start + 10_000 * second).uncertainty_ns, 2010 * millisecond)
 }
 
-test "afterward it grows little faster than the wander" {
+test "once the drift is learned, the uncertainty grows little faster than the wander" {
   var steerer = new_steerer(1)
   for round in 0..=20 {
-    poll(edit steerer, start + round * 1000 * second, [round * 40 * millisecond])
+    poll(edit steerer, start + round * 1000 * second, gaining([40]))
   }
 
   accuracy = accuracy_at(steerer, start + 30_000 * second)
@@ -262,20 +301,18 @@ test "afterward it grows little faster than the wander" {
 
 test "an outvoted source's replies don't move the estimate" {
   var steerer = new_steerer(3)
-  poll(edit steerer, start, [0, second, 0])
+  poll(edit steerer, start, ahead_by([0, second, 0]))
   before = copy steerer.estimate
-  poll(edit steerer, start + 86_400 * second, [none, each(second, -second, 0), none])
+  poll(edit steerer, start + 86_400 * second, ahead_by([none, each(second, -second, 0), none]))
   expect steerer.estimate == before
 }
 
 test "a source that's long gone can't settle a dispute, or move the clock" {
   var steerer = new_steerer(3)
-  poll(edit steerer, start, [none, none, 3 * second])
-  for round in 1..=9 {
-    poll(edit steerer, start + round * 10_000 * second, [none, none, none])
-  }
+  poll(edit steerer, start, ahead_by([none, none, 3 * second]))
+  for round in 1..=9 { poll(edit steerer, start + round * 10_000 * second, []) }
 
-  poll(edit steerer, start + 100_000 * second, [second, 2 * second, none])
+  poll(edit steerer, start + 100_000 * second, ahead_by([second, 2 * second, none]))
   expect standings(steerer) == [:outvoted, :outvoted, :believed]
   expect accuracy_at(steerer, start + 100_001 * second).offset_ns == 0
 }
@@ -299,7 +336,7 @@ test "with nothing known, the clock is left alone until the next poll" {
 test "a large error is slewed during a survey, and stepped once when it ends" {
   sign = each(1, -1)
   var steerer = new_steerer(1)
-  poll(edit steerer, start, [sign * 60 * second])
+  poll(edit steerer, start, ahead_by([sign * 60 * second]))
   during = steerer.steer(start + second, :recording)
   expect during.step_ns == 0 and during.speed_ppb == sign * 500_000 and during.is_tracking
 
@@ -314,7 +351,7 @@ test "a large error is slewed during a survey, and stepped once when it ends" {
 
 test "a small error is slewed, and the daemon is woken to end the slew" {
   var steerer = Steerer.new(Settings { ..default_settings(1), min_poll_ns: 1024 * second }, start)
-  poll(edit steerer, start, [8 * millisecond])
+  poll(edit steerer, start, ahead_by([8 * millisecond]))
   slewing = steerer.steer(start + second, :idle)
   expect slewing.step_ns == 0 and is_near(slewing.speed_ppb, 125_000, 100)
   expect is_near(slewing.wake_at, start + 65 * second + 8 * millisecond)
@@ -327,21 +364,21 @@ test "a small error is slewed, and the daemon is woken to end the slew" {
 
 test "a reply that crosses a step is dropped" {
   var steerer = new_steerer(3)
-  poll(edit steerer, start, [5 * second, 5 * second, none])
+  poll(edit steerer, start, ahead_by([5 * second, 5 * second, none]))
   expect steerer.steer(start + second, :idle).step_ns != 0
   expect steerer.report(exchange(2, start, 5 * second, trip: 4 * second)) == :unrequested
 }
 
 test "a clock that starts in 1970 is stepped to the present" {
   var steerer = Steerer.new(default_settings(1), 0)
-  poll(edit steerer, 0, [start])
+  poll(edit steerer, 0, ahead_by([start]))
   expect is_near(steerer.steer(second, :idle).step_ns, start)
 }
 
 test "the learned drift is still cancelled after a disturbance" {
   var steerer = new_steerer(1)
   for round in 0..=20 {
-    poll(edit steerer, start + round * 1000 * second, [round * 40 * millisecond])
+    poll(edit steerer, start + round * 1000 * second, gaining([40]))
   }
 
   advice = steerer.steer(start, :idle)
@@ -350,32 +387,26 @@ test "the learned drift is still cancelled after a disturbance" {
 
 test "a dispute in an outage doesn't stop a slew that's certain to be needed" {
   var steerer = new_steerer(3)
-  poll(edit steerer, start, [60 * second, 60 * second + 15 * millisecond, 61 * second])
-  for round in 1..=4 {
-    poll(edit steerer, start + round * 1100 * second, [none, none, none])
-  }
+  poll(edit steerer, start, ahead_by([60 * second, 60 * second + 15 * millisecond, 61 * second]))
+  poll_rounds(edit steerer, 1, 5, [])
 
   // By now, the bad source just overlaps one of the old ranges.
-  poll(edit steerer, start + 5500 * second, [none, none, 61_125 * millisecond])
+  poll(edit steerer, round_at(5), ahead_by([none, none, 61_125 * millisecond]))
   expect standings(steerer) == [:outvoted, :believed, :outvoted]
-  expect steerer.steer(start + 5501 * second, :recording).speed_ppb == 500_000
+  expect steerer.steer(round_at(5) + second, :recording).speed_ppb == 500_000
 }
 
 // Sources 0 and 1 agree on a drift of 40,000 ppb, and source 2 is far out. Returns the next time
 // that they're all due.
 fn learn_from_two_of_three(edit steerer: Steerer) -> Int {
-  for round in 0..20 {
-    ahead = round * 44 * millisecond
-    poll(edit steerer, start + round * 1100 * second, [ahead, ahead, -1000 * second])
-  }
-
-  start + 22_000 * second
+  poll_rounds(edit steerer, 0, 20, gaining([40, 40]) + [Reply { source: 2, ahead: -1000 * second }])
+  round_at(20)
 }
 
 test "the drift outlasts the majority, but not a vote that leaves nobody believed" {
   var steerer = new_steerer(3)
   now = learn_from_two_of_three(edit steerer)
-  poll(edit steerer, now, [880 * millisecond, 10 * second, none])
+  poll(edit steerer, now, ahead_by([880 * millisecond, 10 * second, none]))
   expect standings(steerer) == [:unconfirmed, :unconfirmed, :outvoted]
   expect steerer.steer(now + 20 * millisecond, :recording).drift_ppb == 40_000
 
@@ -388,11 +419,11 @@ test "the drift outlasts the majority, but not a vote that leaves nobody believe
 
 test "the aim outlasts the majority, but not a vote that leaves nobody believed" {
   var steerer = new_steerer(3)
-  poll(edit steerer, start, [60 * second, 60 * second, -1000 * second])
+  poll(edit steerer, start, ahead_by([60 * second, 60 * second, -1000 * second]))
 
   // No drift has been learned, so there's none to drop.
-  now = start + 1100 * second
-  poll(edit steerer, now, [none, 70 * second, none])
+  now = round_at(1)
+  poll(edit steerer, now, ahead_by([none, 70 * second, none]))
   expect standings(steerer) == [:unconfirmed, :unconfirmed, :outvoted]
   expect steerer.steer(now + second, :recording).speed_ppb == 500_000
 
@@ -405,19 +436,10 @@ test "the aim outlasts the majority, but not a vote that leaves nobody believed"
   expect advice.accuracy is some(accuracy) and accuracy.uncertainty_ns > 69 * second
 }
 
-// Polls every 1,100 s. Each source gains its own parts per million on the clock, or is silent.
-fn poll_gaining(edit steerer: Steerer, from: Int, to: Int, gains_ppm: [Int?]) {
-  for round in from..to {
-    ahead = gains_ppm.map(ppm => ppm.map(rate => rate * round * 1100 * 1000))
-    poll(edit steerer, start + round * 1100 * second, ahead)
-  }
-}
-
 // Has one source say that it's a minute ahead, and returns the drift after that outvotes it.
 fn drift_after_outvoting(edit steerer: Steerer, source: Int, round: Int) -> Int {
-  now = start + round * 1100 * second
-  _ = ask_all(edit steerer, now)
-  expect steerer.report(exchange(source, now, 60 * second)) == :accepted
+  now = round_at(round)
+  poll(edit steerer, now, [Reply { source, ahead: 60 * second }])
   expect steerer.standing(source) == :outvoted
   steerer.steer(now + second, :recording).drift_ppb
 }
@@ -425,24 +447,24 @@ fn drift_after_outvoting(edit steerer: Steerer, source: Int, round: Int) -> Int 
 test "a dropped drift comes from a source in reach before one that's out of reach" {
   (second_source, drift) = each((some(41), 41_000), (none, 40_000))
   var steerer = new_steerer(3)
-  poll_gaining(edit steerer, 0, 10, [42, second_source else 40, 40])
-  poll_gaining(edit steerer, 10, 15, [42, second_source, none])
+  poll_rounds(edit steerer, 0, 10, gaining([42, second_source else 40, 40]))
+  poll_rounds(edit steerer, 10, 15, gaining([42, second_source, none]))
   expect drift_after_outvoting(edit steerer, 0, 15) == drift
 }
 
 test "outvoting a source that had no part in the drift leaves it alone" {
   var steerer = new_steerer(3)
-  poll_gaining(edit steerer, 0, 10, [41, 40, 40])
-  poll_gaining(edit steerer, 10, 20, [41, none, none])
-  poll_gaining(edit steerer, 20, 30, [none, none, none])
+  poll_rounds(edit steerer, 0, 10, gaining([41, 40, 40]))
+  poll_rounds(edit steerer, 10, 20, gaining([41, none, none]))
+  poll_rounds(edit steerer, 20, 30, [])
   expect drift_after_outvoting(edit steerer, 1, 30) == 41_000
 }
 
-test "the drift from sources out of reach is dropped too if one of them is outvoted" {
+test "a drift from sources out of reach is dropped if one of them is outvoted" {
   var steerer = new_steerer(5)
-  poll_gaining(edit steerer, 0, 1, [42, 40, 40, 40, 40])
-  poll_gaining(edit steerer, 1, 10, [42, 40, none, none, none])
-  poll_gaining(edit steerer, 10, 20, [42, none, none, none, none])
+  poll_rounds(edit steerer, 0, 1, gaining([42, 40, 40, 40, 40]))
+  poll_rounds(edit steerer, 1, 10, gaining([42, 40, none, none, none]))
+  poll_rounds(edit steerer, 10, 20, gaining([42, none, none, none, none]))
 
   expect drift_after_outvoting(edit steerer, 0, 20) == 40_000
   expect drift_after_outvoting(edit steerer, 1, 21) == 0
@@ -450,15 +472,15 @@ test "the drift from sources out of reach is dropped too if one of them is outvo
 
 test "the drift that's carried over the last disturbance is kept, whoever gave it" {
   var steerer = new_steerer(3)
-  poll_gaining(edit steerer, 0, 10, [40, 40, 40])
-  steerer.clock_was_disturbed(start + 10 * 1100 * second)
-  poll_gaining(edit steerer, 10, 11, [41, 41, 41])
-  poll_gaining(edit steerer, 11, 20, [41, none, none])
+  poll_rounds(edit steerer, 0, 10, gaining([40, 40, 40]))
+  steerer.clock_was_disturbed(round_at(10))
+  poll_rounds(edit steerer, 10, 11, gaining([41, 41, 41]))
+  poll_rounds(edit steerer, 11, 20, gaining([41, none, none]))
 
   // This time, the clock is set back.
-  poll_gaining(edit steerer, 0, 1, [0, 0, 0])
+  poll_rounds(edit steerer, 0, 1, gaining([0, 0, 0]))
   next = each(1, 10)
-  poll_gaining(edit steerer, 1, next, [90, none, none])
+  poll_rounds(edit steerer, 1, next, gaining([90, none, none]))
   expect drift_after_outvoting(edit steerer, 0, next) == 41_000
 }
 
@@ -467,19 +489,16 @@ test "a source whose range drifts away in a total outage is outvoted, and loses 
 
   // Source 0 is near, and gains 100 ppm from round 20. That's still within the others' ranges.
   for round in 0..26 {
-    now = start + round * 1100 * second
-    for source in ask_all(edit steerer, now) {
-      ahead = if source == 0 { max(round - 19, 0) * 110 * millisecond } else { 0 }
-      trip = if source == 0 { millisecond } else { 900 * millisecond }
-      expect steerer.report(exchange(source, now, ahead, trip)) == :accepted
-    }
+    near = Reply { source: 0, ahead: max(round - 19, 0) * 110 * millisecond, trip: millisecond }
+    far = [1, 2].map(source => Reply { source, trip: 900 * millisecond })
+    poll(edit steerer, round_at(round), [near] + far)
   }
 
   expect standings(steerer) == [:believed, :believed, :believed]
-  expect steerer.estimate.drift.rate == 100_000
+  expect drift_of(steerer) == 100_000
 
   // A day later its range is clear of theirs, though nobody has replied.
-  later = start + 100 * 1100 * second
+  later = round_at(100)
   _ = ask_all(edit steerer, later)
   before = accuracy_at(steerer, later)
   advice = steerer.steer(later, :recording)
@@ -497,21 +516,19 @@ test "a source whose range drifts away in a total outage is outvoted, and loses 
 // Source 0 is far out.
 fn steerer_at_round_20(first: Int) -> Steerer {
   var steerer = new_steerer(3)
-  for round in 0..20 {
-    ahead = round * 44 * millisecond
-    source_2 = if round >= first { some(ahead + 15 * millisecond) } else { none }
-    poll(edit steerer, start + round * 1100 * second, [-1000 * second, ahead, source_2])
-  }
-
+  first_two = [Reply { source: 0, ahead: -1000 * second }, Reply { source: 1, gains_ppm: 40 }]
+  last = Reply { source: 2, ahead: 15 * millisecond, gains_ppm: 40 }
+  poll_rounds(edit steerer, 0, first, first_two)
+  poll_rounds(edit steerer, first, 20, first_two + [last])
   expect standings(steerer) == [:outvoted, :believed, :believed]
   steerer
 }
 
 // Has source 0 alone reply, wrong by so much, and returns the drift after that.
 fn drift_after_lie(edit steerer: Steerer, round: Int, wrong_by_ms: Int) -> Int {
-  ahead = (round * 44 + wrong_by_ms) * millisecond
-  poll(edit steerer, start + round * 1100 * second, [ahead, none, none])
-  steerer.estimate.drift.rate
+  lie = Reply { source: 0, ahead: wrong_by_ms * millisecond, gains_ppm: 40 }
+  poll(edit steerer, round_at(round), [lie])
+  drift_of(steerer)
 }
 
 test "an outvoted source that crosses the others' ranges in an outage doesn't cost the drift" {
@@ -532,61 +549,50 @@ test "a drift that had to go back to 0 returns with the source that gave it" {
   expect drift_after_lie(edit steerer, 20, 100) == 0
   expect standings(steerer) == [:outvoted, :outvoted, :believed]
 
-  poll_rounds(edit steerer, 21, 30, [none, none, none])
+  poll_rounds(edit steerer, 21, 30, [])
   expect drift_after_lie(edit steerer, 30, 60_000) == 40_000
 }
 
 test "a source that an outvoted one has outvoted is barred if it goes on disagreeing" {
   var steerer = steerer_at_round_20(first: 0)
   _ = drift_after_lie(edit steerer, 20, -25)
-  poll_rounds(edit steerer, 21, 22, [none, (21 * 44 - 25) * millisecond, 60 * second])
+  near = Reply { source: 1, ahead: -25 * millisecond, gains_ppm: 40 }
+  poll(edit steerer, round_at(21), [near, Reply { source: 2, ahead: 60 * second }])
 
   // Three months on, the ranges are wide enough to take in its error.
-  poll_rounds(edit steerer, 22, 30, [none, none, none])
-  poll_rounds(edit steerer, 7000, 7001, [none, none, (7000 * 44 + 60_000) * millisecond])
+  poll_rounds(edit steerer, 22, 30, [])
+  poll(edit steerer, round_at(7000), [Reply { source: 2, ahead: 60 * second, gains_ppm: 40 }])
   expect steerer.standing(2) == :outvoted
 }
 
 test "a source that a barred one has outvoted is believed again with no reply, once it agrees" {
   var steerer = steerer_at_round_20(first: 19)
   expect drift_after_lie(edit steerer, 20, 100) == 0
-  expect steerer.steer(start + 30 * 1100 * second, :recording).drift_ppb == 40_000
+  expect steerer.steer(round_at(30), :recording).drift_ppb == 40_000
   expect standings(steerer) == [:outvoted, :believed, :believed]
 }
 
 test "sources that never agreed aren't believed just because their ranges have widened" {
   var steerer = new_steerer(3)
-  poll(edit steerer, start, [0, second, 1000 * second])
+  poll(edit steerer, start, ahead_by([0, second, 1000 * second]))
   expect steerer.steer(start + 86_400 * second, :idle).accuracy is none
   expect standings(steerer) == [:unconfirmed, :unconfirmed, :unconfirmed]
 }
 
-// What a source says: how many milliseconds it's ahead of the clock, and its stated error.
-data Reply { source: Int, ahead_ms: Int, error_ms: Int }
-
-fn high(source: Int) -> Reply { Reply { source, ahead_ms: 400, error_ms: 500 } }
-fn low(source: Int) -> Reply { Reply { source, ahead_ms: -400, error_ms: 500 } }
-fn precise(source: Int, ahead_ms: Int) -> Reply { Reply { source, ahead_ms, error_ms: 50 } }
-
-// Asks every source if it's due, and has these ones answer at once, in order.
-fn hear(edit steerer: Steerer, seconds: Int, replies: [Reply]) {
-  now = start + seconds * second
-  _ = ask_all(edit steerer, now)
-  for reply in replies {
-    answer = Exchange {
-      ..exchange(reply.source, now, reply.ahead_ms * millisecond, trip: 0),
-      source_error_ns: reply.error_ms * millisecond,
-    }
-
-    expect steerer.report(answer) == :accepted
-  }
+// These replies take no time, so their ranges are just what they state.
+fn stating(source: Int, ahead_ms: Int, error_ms: Int) -> Reply {
+  Reply { source, ahead: ahead_ms * millisecond, error: error_ms * millisecond, trip: 0 }
 }
+
+fn high(source: Int) -> Reply { stating(source, 400, 500) }
+fn low(source: Int) -> Reply { stating(source, -400, 500) }
+fn precise(source: Int, ahead_ms: Int) -> Reply { stating(source, ahead_ms, 50) }
 
 // Every source is due each 16 s, and these ones answer the first request.
 fn steerer_that_heard(source_count: Int, replies: [Reply]) -> Steerer {
   settings = Settings { ..default_settings(source_count), max_poll_ns: 16 * second }
   var steerer = Steerer.new(settings, start) catch _ { panic("the settings are valid") }
-  hear(edit steerer, 0, replies)
+  poll(edit steerer, start, replies)
   steerer
 }
 
@@ -605,55 +611,61 @@ fn split_five() -> Steerer {
 
 test "a vote that outvotes the last believed source clears a barred one that agrees" {
   var steerer = split_three()
-  hear(edit steerer, 16, [precise(2, -700)])
+  poll(edit steerer, start + 16 * second, [precise(2, -700)])
   expect standings(steerer) == [:outvoted, :believed, :outvoted]
   expect is_near(accuracy_at(steerer, start + 16 * second).offset_ns, -400 * millisecond)
 
   for reply in [high(0), low(1), precise(2, -700)] {
-    hear(edit steerer, 32, [reply])
+    poll(edit steerer, start + 32 * second, [reply])
     expect standings(steerer) == [:outvoted, :believed, :outvoted]
   }
 }
 
-test "it clears every barred source that agrees" {
+test "a vote that outvotes the last believed sources clears every barred one that agrees" {
   var steerer = split_five()
-  hear(edit steerer, 16, [precise(4, -700)])
+  poll(edit steerer, start + 16 * second, [precise(4, -700)])
   expect standings(steerer) == [:outvoted, :outvoted, :believed, :believed, :outvoted]
 }
 
 test "nobody is cleared early while some source is still believed" {
   var steerer = split_three()
-  hear(edit steerer, 16, [precise(2, 5000)])
+  poll(edit steerer, start + 16 * second, [precise(2, 5000)])
   expect standings(steerer) == [:believed, :outvoted, :outvoted]
 }
 
 test "a barred source that's out of reach isn't cleared, though nobody is left" {
   var steerer = split_three()
-  for seconds in [16, 32, 48] { hear(edit steerer, seconds, [high(0), precise(2, 700)]) }
-  hear(edit steerer, 64, [precise(2, -700)])
+  for seconds in [16, 32, 48] {
+    poll(edit steerer, start + seconds * second, [high(0), precise(2, 700)])
+  }
+
+  poll(edit steerer, start + 64 * second, [precise(2, -700)])
   expect standings(steerer) == [:outvoted, :outvoted, :outvoted]
 }
 
-test "nor is one in reach, while most of the sources aren't" {
+test "a barred source in reach isn't cleared as a last resort while most sources aren't" {
   var steerer = split_five()
-  for seconds in [16, 32, 48] { hear(edit steerer, seconds, [low(2), precise(4, 700)]) }
-  hear(edit steerer, 64, [precise(4, -700)])
+  for seconds in [16, 32, 48] {
+    poll(edit steerer, start + seconds * second, [low(2), precise(4, 700)])
+  }
+
+  poll(edit steerer, start + 64 * second, [precise(4, -700)])
   expect standings(steerer) == [:outvoted, :outvoted, :outvoted, :outvoted, :outvoted]
 }
 
-test "of the barred sources that agree, just those in reach are cleared" {
+test "of the barred sources that agree, the last resort clears just those in reach" {
   var steerer = split_five()
   for seconds in [16, 32, 48] {
-    hear(edit steerer, seconds, [high(0), low(2), precise(4, 700)])
+    poll(edit steerer, start + seconds * second, [high(0), low(2), precise(4, 700)])
   }
 
-  hear(edit steerer, 64, [precise(4, -700)])
+  poll(edit steerer, start + 64 * second, [precise(4, -700)])
   expect standings(steerer) == [:outvoted, :outvoted, :believed, :outvoted, :outvoted]
 }
 
-test "a vote in steer clears a barred source as a last resort too" {
+test "a vote in steer clears a barred source as a last resort" {
   var steerer = split_three()
-  hear(edit steerer, 16, [precise(2, -1000)])
+  poll(edit steerer, start + 16 * second, [precise(2, -1000)])
   expect standings(steerer) == [:believed, :outvoted, :outvoted]
 
   // By now, the bad source's range has widened into the low one's.
@@ -669,49 +681,41 @@ test "a vote in steer clears a barred source as a last resort too" {
 }
 
 test "nobody is cleared early by a vote that believes some other source in the last one's place" {
-  less_high = Reply { ..high(1), ahead_ms: 300 }
+  less_high = stating(1, 300, 500)
   var steerer = steerer_that_heard(5, [high(0), less_high, low(2), low(3), precise(4, -160)])
   expect standings(steerer) == [:outvoted, :believed, :believed, :believed, :outvoted]
 
   // A barred source's reply bars nobody, so source 1 comes back by itself.
-  hear(edit steerer, 16, [precise(4, -700)])
+  poll(edit steerer, start + 16 * second, [precise(4, -700)])
   expect standings(steerer) == [:outvoted, :outvoted, :believed, :believed, :outvoted]
-  hear(edit steerer, 32, [precise(4, 700)])
+  poll(edit steerer, start + 32 * second, [precise(4, 700)])
   expect standings(steerer) == [:outvoted, :believed, :outvoted, :outvoted, :outvoted]
 }
 
-test "nor by a vote that finds no majority, or one that began with nobody believed" {
+test "nobody is cleared early by a vote that finds no majority, or began with nobody believed" {
   var steerer = split_three()
-  hear(edit steerer, 16, [precise(0, 5000)])
+  poll(edit steerer, start + 16 * second, [precise(0, 5000)])
   expect standings(steerer) == [:unconfirmed, :outvoted, :outvoted]
 
-  hear(edit steerer, 16, [precise(2, -700)])
+  poll(edit steerer, start + 16 * second, [precise(2, -700)])
   expect standings(steerer) == [:outvoted, :outvoted, :outvoted]
 }
 
 test "a barred source's vote gets another outvoted, but not barred" {
   var steerer = steerer_that_heard(3, [high(0), low(1), precise(2, 5000)])
-  hear(edit steerer, 16, [precise(2, 700), high(0)])
+  poll(edit steerer, start + 16 * second, [precise(2, 700), high(0)])
   expect standings(steerer) == [:believed, :outvoted, :outvoted]
 
-  hear(edit steerer, 32, [precise(2, 5000)])
+  poll(edit steerer, start + 32 * second, [precise(2, 5000)])
   expect standings(steerer) == [:believed, :believed, :outvoted]
 }
 
 test "it takes more than half of all the sources to bar one, and not just of the unbarred" {
   far = [precise(3, 5000), precise(4, 9000)]
   var steerer = steerer_that_heard(5, [high(0), high(1), low(2)] + far)
-  hear(edit steerer, 16, [precise(3, 700), precise(0, 700)])
+  poll(edit steerer, start + 16 * second, [precise(3, 700), precise(0, 700)])
   expect standings(steerer) == [:believed, :believed, :outvoted, :outvoted, :outvoted]
   expect steerer.sources.map(source => source.is_barred) == [false, false, false, true, true]
-}
-
-// Has each source that's due reply, as if it had gained its own parts per million since the start.
-// Returns the drift after that.
-fn drift_at(edit steerer: Steerer, elapsed: Int, gains_ppm: [Int?]) -> Int {
-  ahead = gains_ppm.map(ppm => ppm.map(rate => elapsed / 1_000_000 * rate))
-  poll(edit steerer, start + elapsed, ahead)
-  steerer.estimate.drift.rate
 }
 
 // Every source is due each 16 s, so its samples never span an hour. They all gain so much for a
@@ -720,7 +724,11 @@ fn disturbed_steerer(source_count: Int, gain_ppm: Int) -> Steerer {
   settings = Settings { ..default_settings(source_count), max_poll_ns: 16 * second }
   var steerer = Steerer.new(settings, start) catch _ { panic("the settings are valid") }
   for round in 0..64 {
-    _ = drift_at(edit steerer, round * 16 * second, List.filled(source_count, some(gain_ppm)))
+    poll(
+      edit steerer,
+      start + round * 16 * second,
+      gaining(List.filled(source_count, some(gain_ppm))),
+    )
   }
 
   steerer.clock_was_disturbed(start)
@@ -730,35 +738,40 @@ fn disturbed_steerer(source_count: Int, gain_ppm: Int) -> Steerer {
 test "a kept drift is only replaced once a source's replies are an hour apart" {
   var steerer = disturbed_steerer(1, 40)
   for round in 0..224 {
-    expect drift_at(edit steerer, round * 16 * second, [45]) == 40_000
+    poll(edit steerer, start + round * 16 * second, gaining([45]))
+    expect drift_of(steerer) == 40_000
   }
 
   (elapsed, drift) = each((hour - 1, 40_000), (hour, 45_000))
-  expect drift_at(edit steerer, elapsed, [45]) == drift
+  poll(edit steerer, start + elapsed, gaining([45]))
+  expect drift_of(steerer) == drift
 }
 
-test "the hour is each source's own, and once the drift is replaced they all count" {
+test "a kept drift waits for each source's own hour, and once it's replaced they all count" {
   var steerer = disturbed_steerer(3, 40)
-  for round in 0..100 {
-    _ = drift_at(edit steerer, round * 16 * second, [none, none, none])
-  }
+  for round in 0..100 { poll(edit steerer, start + round * 16 * second, []) }
 
   for round in 100..200 {
-    _ = drift_at(edit steerer, round * 16 * second, [41, none, none])
+    poll(edit steerer, start + round * 16 * second, gaining([41, none, none]))
   }
 
   for round in 200..325 {
-    expect drift_at(edit steerer, round * 16 * second, [41, 42, 42]) == 40_000
+    poll(edit steerer, start + round * 16 * second, gaining([41, 42, 42]))
+    expect drift_of(steerer) == 40_000
   }
 
   (others, drift) = each((none, 41_000), (some(42), 42_000))
-  expect drift_at(edit steerer, 325 * 16 * second, [41, others, others]) == drift
+  poll(edit steerer, start + 325 * 16 * second, gaining([41, others, others]))
+  expect drift_of(steerer) == drift
 }
 
 test "a drift of 0 is replaced as soon as there's a usable one" {
   var steerer = disturbed_steerer(1, 0)
-  for round in 0..20 { _ = drift_at(edit steerer, round * 16 * second, [45]) }
-  expect steerer.estimate.drift.rate == 45_000
+  for round in 0..20 {
+    poll(edit steerer, start + round * 16 * second, gaining([45]))
+  }
+
+  expect drift_of(steerer) == 45_000
 }
 
 // Sources 0 and 1 are believed, and give a drift of 40,000 ppb. Source 2 is barred.
@@ -768,7 +781,7 @@ fn settled_steerer() -> Steerer {
   steerer
 }
 
-const saved_at = start + 22_000 * second
+const saved_at = round_at(20)
 
 const one_second = Doubt.at_most(second, 0)
 
@@ -786,7 +799,7 @@ test "keeping only the drift is just like a disturbance" {
   restored = restarted(steerer, doubt, span)
   steerer.clock_was_disturbed(saved_at + span)
   expect restored == Restored { steerer, kept: :only_drift }
-  expect steerer.estimate.drift.rate == 40_000
+  expect drift_of(steerer) == 40_000
 }
 
 test "only the drift is kept if the sources or the oscillator's limits have changed" {
@@ -803,9 +816,9 @@ test "only the drift is kept if the sources or the oscillator's limits have chan
   expect restored.kept == :only_drift and restored.steerer.steer(saved_at, :idle).drift_ppb == drift
 }
 
-test "or if the save's own reading shows a disturbance" {
+test "only the drift is kept if the save's own reading shows a disturbance" {
   restored = Steerer.restore(default_settings(3), settled_steerer().save(start), start, one_second)
-  expect restored.kept == :only_drift and restored.steerer.estimate.drift.rate == 40_000
+  expect restored.kept == :only_drift and drift_of(restored.steerer) == 40_000
 }
 
 test "a restore says why it's refused" {
@@ -843,9 +856,9 @@ test "keeping everything widens each range and the uncertainty by the doubt" {
   }
 }
 
-test "if there was no uncertainty, there's still none" {
+test "if there was no uncertainty at the save, there's none after the restore" {
   var before = new_steerer(3)
-  poll(edit before, start, [0, 10 * second, none])
+  poll(edit before, start, ahead_by([0, 10 * second, none]))
   var restored = restarted(before, :at_most(hour, 0))
   expect restored.kept == :everything and restored.steerer.steer(saved_at, :idle).accuracy is none
 }
@@ -883,11 +896,11 @@ test "after a restore every source is due, and polling starts over unless it's o
   expect ask_all(edit steerer, saved_at + 1024 * second).has(2)
 }
 
-test "a source is out of reach until it replies, and then starts its samples again" {
+test "a restored source is out of reach until it replies, and then starts its samples again" {
   var steerer = restarted(settled_steerer(), one_second).steerer
   expect not steerer.steer(saved_at, :recording).is_tracking
 
-  poll(edit steerer, saved_at, [1500 * millisecond, none, none])
+  poll(edit steerer, saved_at, ahead_by([1500 * millisecond, none, none]))
   expect steerer.sources.map(source => source.history?.samples.size else 0) == [1, 20, 20]
   advice = steerer.steer(saved_at + second, :recording)
   expect advice.is_tracking and is_near(advice.accuracy?.offset_ns else 0, 1500 * millisecond)
@@ -895,22 +908,22 @@ test "a source is out of reach until it replies, and then starts its samples aga
 
 test "however large the doubt, a dropped drift can come from saved samples" {
   var before = new_steerer(3)
-  poll_gaining(edit before, 0, 10, [42, 40, 40])
-  poll_gaining(edit before, 10, 20, [42, none, none])
+  poll_rounds(edit before, 0, 10, gaining([42, 40, 40]))
+  poll_rounds(edit before, 10, 20, gaining([42, none, none]))
   var steerer = restarted(before, :at_most(each(0, second, 24 * hour), 0)).steerer
-  expect steerer.estimate.drift.rate == 42_000
+  expect drift_of(steerer) == 42_000
 
-  poll(edit steerer, saved_at, [50 * hour, none, none])
+  poll(edit steerer, saved_at, ahead_by([50 * hour, none, none]))
   expect standings(steerer) == [:outvoted, :believed, :believed]
-  expect steerer.estimate.drift.rate == 40_000
+  expect drift_of(steerer) == 40_000
 }
 
-test "with no other, it goes back to the one from the last disturbance, and not the restart" {
+test "a dropped drift with no other goes back to the last disturbance's, and not a restart's" {
   var before = new_steerer(3)
-  poll_gaining(edit before, 0, 1, [42, 40, 40])
-  poll_gaining(edit before, 1, 20, [42, none, none])
+  poll_rounds(edit before, 0, 1, gaining([42, 40, 40]))
+  poll_rounds(edit before, 1, 20, gaining([42, none, none]))
   var steerer = restarted(before, one_second).steerer
-  expect steerer.estimate.drift.rate == 42_000 and drift_after_outvoting(edit steerer, 0, 20) == 0
+  expect drift_of(steerer) == 42_000 and drift_after_outvoting(edit steerer, 0, 20) == 0
 }
 
 test "a source that was outvoted but not barred isn't believed just because of the doubt" {
@@ -921,11 +934,11 @@ test "a source that was outvoted but not barred isn't believed just because of t
   now = saved_at + second
   var steerer = Steerer.restore(default_settings(3), before.save(now), now, one_second).steerer
   _ = steerer.steer(now, :idle)
-  poll(edit steerer, now, [none, none, 895 * millisecond])
+  poll(edit steerer, now, ahead_by([none, none, 895 * millisecond]))
   expect standings(steerer) == [:outvoted, :believed, :outvoted]
 
   // It's cleared once a majority has replied too.
-  poll(edit steerer, now + 20 * second, [none, 880 * millisecond, none])
+  poll(edit steerer, now + 20 * second, ahead_by([none, 880 * millisecond, none]))
   expect standings(steerer) == [:outvoted, :believed, :believed]
 }
 
@@ -970,11 +983,11 @@ fn seconds_asked(edit steerer: Steerer, source: Int, from: Int, seconds: Int) ->
 
 test "once the link is up, a source is polled as a new one is, whatever its standing" {
   var steerer = settled_steerer()
-  poll_rounds(edit steerer, 20, 40, [none, none, none])
+  poll_rounds(edit steerer, 20, 40, [])
   expect standings(steerer) == [:believed, :believed, :outvoted]
 
   steerer.link_came_up()
-  expect seconds_asked(edit steerer, each(0, 2), start + (39 * 1100 + 16) * second, 4100)
+  expect seconds_asked(edit steerer, each(0, 2), round_at(39) + 16 * second, 4100)
     == [0, 16, 32, 64, 96, 160, 224, 352, 480, 736, 992, 1504, 2016, 3040, 4064]
 }
 
@@ -1002,7 +1015,7 @@ test "an accepted reply ends the quick polling of its source, even if it's to an
   expect ask_all(edit steerer, saved_at + 16 * second) == [1, 2]
 }
 
-test "a disturbance or a restart ends it too, and a save holds nothing of it" {
+test "a disturbance or a restart ends the quick polling, and a save holds nothing of it" {
   var told = settled_steerer(), untold = settled_steerer()
   told.link_came_up()
   expect told.save(saved_at) == untold.save(saved_at)
@@ -1025,19 +1038,19 @@ test "a disturbance or a restart ends it too, and a save holds nothing of it" {
 
 test "saying that the link is up brings no source back in reach, so it clears no barred one" {
   var steerer = new_steerer(3)
-  poll_rounds(edit steerer, 0, 10, [0, second, 0])
-  poll_rounds(edit steerer, 10, 110, [0, none, 0])
-  poll_rounds(edit steerer, 110, 220, [none, none, none])
+  poll_rounds(edit steerer, 0, 10, ahead_by([0, second, 0]))
+  poll_rounds(edit steerer, 10, 110, ahead_by([0, none, 0]))
+  poll_rounds(edit steerer, 110, 220, [])
 
   // The good ones' ranges now take in what the bad one says, and it's the only one to reply.
-  now = start + 220 * 1100 * second
+  now = round_at(220)
   steerer.link_came_up()
   expect not steerer.steer(now, :recording).is_tracking
-  poll(edit steerer, now, [none, second, none])
+  poll(edit steerer, now, ahead_by([none, second, none]))
   expect standings(steerer) == [:believed, :outvoted, :believed]
 }
 
-test "nor does saying so again and again keep a silent source in reach" {
+test "saying again and again that the link is up doesn't keep a silent source in reach" {
   var steerer = settled_steerer()
   for request in 1..=5 {
     now = saved_at + request * 20 * second

@@ -38,7 +38,7 @@ test "a source that jumps starts a new history" {
   expect history_of([sample(0, -10, 10), sample(10, -10, 10), jumped]).samples == [jumped]
 }
 
-test "so does one that jumps with no time in between" {
+test "a source that jumps with no time in between starts a new history" {
   expect history_of([sample(0, -10, 10), sample(0, 20, 30)]).samples == [sample(0, 20, 30)]
 }
 

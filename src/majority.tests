@@ -36,7 +36,7 @@ test "a vague range can't settle a dispute between two precise ones" {
 type Point = Int where 0 <= it <= 9
 
 // The model tries every group of more than half of the ranges.
-test "it matches a search of all the groups" (ends: [(Point, Point); 6]) {
+test "the majority matches a search of all the groups" (ends: [(Point, Point); 6]) {
   ranges = ends[..each(1..7)].map(((a, b)) => Range { low: min(a, b), high: max(a, b) })
   var common_parts = List<Range>()
   for group in 0..(1 << ranges.size) {
