@@ -1,15 +1,15 @@
 // Runs a daemon in camps whose settings are drawn too. Many exchanges are on their way at once, any
 // minority of the sources is bad, and replies are lost, repeated and reported late.
+//
+// This is the camp to extend for a rule that must hold whatever happens. Its trips are too rough to
+// show how close the clock is, which is the job of closeness.tests.
 
 import random
 import /src/correction { Survey }
 import /src/doubt { Doubt }
-import /src/settings { Settings }
+import /src/settings { Settings, default_settings }
 import /src/units { billion, second }
-import /steerer { Accuracy, Advice, Exchange, Steerer }
-
-const millisecond = 1_000_000
-const start = 1_800_000_000 * second
+import /steerer { Accuracy, Advice, Exchange, Steerer, millisecond, start }
 
 // A reply, and the true time at which it reaches the camp.
 data Packet { arrives: Int, exchange: Exchange }
@@ -65,11 +65,22 @@ fn drawn_settings(edit rng: random.Rng) -> Settings {
   }
 }
 
-fn new_camp(seed: u64) -> Camp {
+fn drawn_camp(seed: u64) -> Camp {
   var rng = random.new(seed)
   settings = drawn_settings(edit rng)
+  bad_count = up_to(edit rng, (settings.source_count - 1) / 2)
+  clock_error = pick(edit rng, [0, 50 * millisecond, -70 * second, -start])
+  Camp.new(rng, settings, bad_count, clock_error)
+}
+
+// The default settings are hardly ever drawn. This has them, with three sources of which one is
+// bad.
+fn default_camp(seed: u64, clock_error_ms: i32) -> Camp {
+  Camp.new(random.new(seed), default_settings(3), 1, Int(clock_error_ms) * millisecond)
+}
+
+fn Camp.new(take rng: random.Rng, settings: Settings, bad_count: Int, clock_error: Int) -> Camp {
   count = settings.source_count
-  bad_count = up_to(edit rng, (count - 1) / 2)
   var lies = List.filled_by(count, source => {
     if source < bad_count { some(Lie { by: 0, gains_ppb: 0 }) } else { none }
   })
@@ -78,7 +89,7 @@ fn new_camp(seed: u64) -> Camp {
 
   limit = settings.max_drift_ppb
   cold_drift = up_to(edit rng, max(2 * limit - settings.wander_ppb, 0)) - limit
-  clock = start + pick(edit rng, [0, 50 * millisecond, -70 * second, -start])
+  clock = start + clock_error
   steerer = Steerer.new(settings, clock) catch _ { panic("the settings are in range") }
   Camp {
     rng,
@@ -215,10 +226,7 @@ fn Camp.take_turn(edit self) {
 fn Camp.change_conditions(edit self) {
   match @rng.below(12) {
     0 => @survey = if @survey is :idle { :recording } else { :idle }
-    1 | 2 => {
-      warm_drift = min(@cold_drift + @settings.wander_ppb, @settings.max_drift_ppb)
-      @drift = @cold_drift + up_to(edit @rng, warm_drift - @cold_drift)
-    }
+    1 | 2 => @change_temperature()
     3 => @delay = pick(edit @rng, [0, 10_000, millisecond, 300 * millisecond, 20 * second])
     4 => {
       cut_off_percent = pick(edit @rng, [0, 0, 50, 100])
@@ -226,6 +234,22 @@ fn Camp.change_conditions(edit self) {
     }
     else => {}
   }
+}
+
+fn Camp.change_temperature(edit self) {
+  warm_drift = min(@cold_drift + @settings.wander_ppb, @settings.max_drift_ppb)
+  @drift = @cold_drift + up_to(edit @rng, warm_drift - @cold_drift)
+}
+
+// Everything changes at once, and the daemon sleeps for up to 18 hours. A trip can take a minute.
+fn Camp.take_rough_turn(edit self) {
+  @survey = if @rng.below(2) == 0 { :recording } else { :idle }
+  @change_temperature()
+  @delay = pick(edit @rng, [255 * millisecond, 66 * second])
+  for edit is_cut_off in @is_cut_off { is_cut_off = @rng.below(3) == 0 }
+  longest_sleep = pick(edit @rng, [255, 65_535]) * second
+  @wait_until(@truth() + up_to(edit @rng, longest_sleep))
+  @take_turn()
 }
 
 // Some of the bad sources take up the same new lie. It's often so small that they're believed.
@@ -316,7 +340,7 @@ test "the rules hold in a drawn camp, and the good sources are believed once it'
   seed: u64,
 ) {
   (has_restarts, has_link_ups) = each((false, false), (true, false), (true, true))
-  var camp = new_camp(seed)
+  var camp = drawn_camp(seed)
   for _ in 0..250 {
     camp.change_conditions()
     if camp.rng.below(20) == 0 { camp.change_lies() }
@@ -335,8 +359,40 @@ test "the rules hold in a drawn camp, and the good sources are believed once it'
   expect camp.advice.last() is some(advice) and advice.is_tracking and advice.accuracy is not none
 }
 
+test "the rules hold through long sleeps and slow trips, however a bad source jumps about" (
+  seed: u64,
+  clock_error_ms: i32,
+  lies_ms: List<i16>,
+) {
+  var camp = default_camp(seed, clock_error_ms)
+  for lie_ms in lies_ms {
+    camp.tell_lies(_ => Lie { by: Int(lie_ms) * millisecond, gains_ppb: 0 })
+    for _ in 0..3 { camp.take_rough_turn() }
+  }
+}
+
+test "it makes no difference how an outvoted source jumps about" (
+  seed: u64,
+  clock_error_ms: i32,
+  lies_ms: List<i16>,
+) {
+  var one = default_camp(seed, clock_error_ms), other = default_camp(seed, clock_error_ms)
+  one.tell_lies(_ => Lie { by: far, gains_ppb: 0 })
+  other.tell_lies(_ => Lie { by: -far, gains_ppb: 0 })
+
+  one.hear_from_all()
+  other.hear_from_all()
+  for lie_ms in lies_ms {
+    other.tell_lies(_ => Lie { by: Int(lie_ms) * millisecond - far, gains_ppb: 0 })
+    one.take_rough_turn()
+    other.take_rough_turn()
+  }
+
+  expect one.advice == other.advice
+}
+
 test "it makes no difference what several outvoted sources say, together or apart" (seed: u64) {
-  var one = new_camp(seed), other = new_camp(seed)
+  var one = drawn_camp(seed), other = drawn_camp(seed)
   one.tell_lies(_ => Lie { by: far, gains_ppb: 0 })
   other.tell_lies(source => Lie { by: -far - source * 60 * second, gains_ppb: source * 3000 })
 
