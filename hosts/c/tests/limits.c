@@ -1,5 +1,5 @@
-// Limits that README.md describes, and what it says that a camp can do about them. If a change makes
-// one of these fail by doing better, bring README.md up to date too.
+// Limits that README.md and NOTES.md describe, and what a camp can do about them. If a change makes one
+// of these fail by doing better, bring those pages up to date too.
 #include "harness.h"
 
 #define USUAL_DOUBT steerer_known_doubt(2 * SECOND, 50000)
